@@ -1,0 +1,45 @@
+// A finished terrarium: its solids, the shape of each face, and the hiding places.
+import ../geometry/plane { Outline }
+import ../geometry/quad { Quad }
+import ../geometry/space { Vector }
+import ../rules/grid { Grid }
+import ../rules/hiding { HidingPlace }
+import ../rules/lattice { Face }
+import ./layout
+import ./plan { Material, Plan }
+import ./sculpt
+
+// A face, with the shape that it was carved into.
+pub data Facet { face: Face, material: Material, quad: Quad, outline: Outline, normal: Vector }
+
+pub data World {
+  plan: Plan,
+  grid: Frozen<Grid>,
+  facets: Map<Face, Facet>,
+  start: Face,
+  hiding_places: List<HidingPlace>,
+}
+
+pub fn World.new(seed: Int) -> World {
+  (tank, start) = layout.arrange(seed)
+  solids = Frozen.of(tank.grid)
+  faces = tank.grid.surfaces()
+  var facets = Map<Face, Facet>()
+  for i, shape in sculpt.carve(tank, faces) {
+    face = faces[i]
+    facets[face] = Facet {
+      face,
+      material: tank.material_of(face),
+      quad: shape,
+      outline: shape.flatten(),
+      normal: shape.normal(),
+    }
+  }
+
+  hiding_places = hiding.choose(solids, start, tank.nooks)
+  World { plan: tank, grid: solids, facets, start, hiding_places }
+}
+
+pub fn World.facet(self, face: Face) -> read Facet {
+  @facets.get(face) else panic("that face isn't a surface")
+}
