@@ -1,0 +1,106 @@
+// The gecko. Her head goes where it's steered, and the rest of her follows in its track.
+import ../geometry/plane { Point }
+import ../geometry/space { Vector }
+import ../rules/trail { Trail }
+import ../terrarium/world { World }
+import ./spot { Spot }
+
+// These are measured back from her snout.
+pub const body_length = 2.1
+pub const shoulder = 0.5
+
+// How far she goes from one left footprint to the next, and how far out to the side they fall.
+pub const stride = 0.64
+pub const straddle = 0.24
+
+const track_spacing = 0.04
+
+// Where her snout was when she had traveled this far.
+pub data Waypoint { traveled: F64, position: Vector, normal: Vector }
+
+// `step` is the position in the trail of the face that she was on, and `at` and `heading` are in
+// that face's outline. A foot may reach over the edge, so `landed` is where it really came down.
+pub data Footprint { step: Int, at: Point, heading: Point, landed: Spot }
+
+pub type Gecko {
+  pub readonly trail: Trail,
+  at: Point,
+  heading: Point,
+  pub readonly traveled: F64 = 0.0,
+  pub readonly prints: List<Footprint> = [],
+  track: List<Waypoint>,
+}
+
+// She starts in the middle of her face, looking toward the back of the tank.
+pub fn Gecko.new(tank: World) -> Gecko {
+  outline = tank.facet(tank.start).outline
+  (from, to) = outline.edge(tank.start.side_toward(:north))
+  heading = (from.mix(to, 0.5) - outline.center()).unit()
+  backward = Spot { face: tank.start, at: outline.center(), heading: -heading }
+  var track = List<Waypoint>(), behind = 0.0
+  while behind <= body_length + track_spacing {
+    track.insert(0, waypoint(tank, backward.glide(tank, behind).0, -behind))
+    behind += track_spacing
+  }
+
+  Gecko { trail: Trail(tank.grid, tank.start), at: outline.center(), heading, track }
+}
+
+fn waypoint(tank: World, place: Spot, traveled: F64) -> Waypoint {
+  Waypoint { traveled, position: place.position(tank), normal: tank.facet(place.face).normal }
+}
+
+// Her face is read from the trail, so she can't be on one that the trail doesn't have.
+pub fn Gecko.spot(self) -> Spot { Spot { face: @trail.here(), at: @at, heading: @heading } }
+
+// A positive angle turns her to the left.
+pub fn Gecko.turn(edit self, angle: F64) {
+  @heading = @heading.turned(Point.at_angle(angle)).unit()
+}
+
+pub fn Gecko.walk(edit self, tank: World, distance: F64) {
+  var remaining = distance
+  while remaining > 1e-9 {
+    @inch(tank, min(remaining, track_spacing))
+    remaining -= track_spacing
+  }
+}
+
+fn Gecko.inch(edit self, tank: World, distance: F64) {
+  (end, sides) = @spot().glide(tank, distance)
+  for side in sides { _ = @trail.cross(side) }
+  @at = end.at
+  @heading = end.heading
+  @traveled += distance
+
+  @track.push(waypoint(tank, end, @traveled))
+  while @track[1].traveled < @traveled - body_length { _ = @track.remove(0) }
+  if @traveled >= F64(@prints.size + 1) * stride / 2.0 { @leave_print(tank) }
+}
+
+// Her left and right feet take turns, starting with the left.
+fn Gecko.leave_print(edit self, tank: World) {
+  side = if @prints.size % 2 == 0 { 1.0 } else { -1.0 }
+  outward = @heading.left() * side
+  (reached, _) = Spot { ..@spot(), heading: outward }.glide(tank, straddle)
+  landed = Spot { ..reached, heading: reached.heading.left() * -side }
+  @prints.push(Footprint {
+    step: @trail.faces.size - 1,
+    at: @at + outward * straddle,
+    heading: @heading,
+    landed,
+  })
+}
+
+// The part of her that's this far behind her snout.
+pub fn Gecko.body_at(self, behind: F64) -> Waypoint {
+  traveled = @traveled - behind
+  next = @track.partition_point(point => point.traveled < traveled).clamp(1, @track.size - 1)
+  (a, b) = (@track[next - 1], @track[next])
+  share = ((traveled - a.traveled) / (b.traveled - a.traveled)).clamp(0.0, 1.0)
+  Waypoint {
+    traveled,
+    position: a.position.mix(b.position, share),
+    normal: a.normal.mix(b.normal, share).unit(),
+  }
+}

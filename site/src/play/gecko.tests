@@ -1,0 +1,61 @@
+import random
+import ../rules/lattice { Cell, Direction, Face }
+
+// Every face within two cells of this one, found without the crossing rule.
+fn faces_around(tank: World, face: Face) -> List<Face> {
+  var found = List<Face>()
+  for i in 0..125 {
+    cell = Cell {
+      x: face.cell.x + i % 5 - 2,
+      y: face.cell.y + i / 5 % 5 - 2,
+      z: face.cell.z + i / 25 - 2,
+    }
+
+    for outward in Direction.all {
+      if tank.grid.value.is_surface(Face { cell, outward }) { found.push(Face { cell, outward }) }
+    }
+  }
+
+  found
+}
+
+test "however she wanders, she never jumps, leaves her face or goes through another" {
+  seed = each(1..=6)
+  tank = World(seed)
+  var her = Gecko(tank), rng = random.new(seed)
+  for _ in 0..3000 {
+    (from, first_step) = (her.spot().position(tank), her.trail.faces.size - 1)
+    her.turn(rng.normal() * 0.2)
+    her.walk(tank, 0.1)
+    to = her.spot().position(tank)
+    expect (to - from).length() < 0.11
+
+    outline = tank.facet(her.trail.here()).outline
+    for side in 0..4 { expect outline.clearance(side, her.spot().at) > -1e-9 }
+    for face in faces_around(tank, her.trail.here()) {
+      expect her.trail.faces[first_step..].has(face) or not tank.facet(face).quad.blocks(from, to)
+    }
+  }
+}
+
+test "walking straight on takes her from the soil up the glass and onto the lid" {
+  tank = World(1)
+  var her = Gecko(tank)
+  her.turn(180.0.to_radians())
+  her.walk(tank, 19.0)
+  materials = Set.of(her.trail.faces.map(face => tank.facet(face).material.name))
+  expect materials == Set.of(["soil", "glass", "lid"])
+}
+
+test "her prints fall on alternate sides, half a stride apart, and her tail follows her" {
+  tank = World(1)
+  var her = Gecko(tank)
+  start = her.spot().position(tank)
+  her.walk(tank, 1.3)
+
+  // She's heading north, so her left is the west.
+  expect her.prints.map(print => print.landed.position(tank).x < start.x)
+    == [true, false, true, false]
+  expect her.prints.all(print => print.landed.forward(tank).z < -0.8)
+  expect (her.body_at(1.3).position - start).length() < 1e-6
+}
