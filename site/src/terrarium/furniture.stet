@@ -22,8 +22,9 @@ fn leaf(base: Vector, reach: Vector, half_width: F64, facing: Vector = skyward) 
 
 pub fn dish(edit tank: Plan, spot: Vector) {
   tank.pool = spot + skyward * 2.35
-  _ = tank.add(:dish, :tube(spot + skyward * 0.6, spot + skyward * 2.8, 3.05, 2.2))
-  _ = tank.add(:water, :tube(spot + skyward * 0.6, tank.pool, 2.4, -9.0))
+  _ = tank.add(:dish, :tube(spot + skyward * 0.6, spot + skyward * 2.8, 3.05, 2.1))
+  _ = tank.add(:water, :tube(spot + skyward * 0.6, tank.pool, 2.1, 0.0))
+  tank.keep_clear(tank.pool, 3.6)
 }
 
 pub fn coconut(edit tank: Plan, spot: Vector, door: Vector) {
@@ -67,7 +68,7 @@ pub fn ledge(edit tank: Plan, edit rng: Rng, spot: Vector) {
 pub fn cork_bark(edit tank: Plan, edit rng: Rng, spot: Vector) {
   foot = Vector(spot.x, 4.2, 0.0)
   head = foot + skyward * whole(edit rng, 6, 8)
-  bark = tank.add(:bark, :tube(foot, head, 3.05, 2.2))
+  bark = tank.add(:bark, :tube(foot, head, 3.05, 2.1))
   tank.suggest(:bark, bark, :north, foot.mix(head, 0.5) + Vector { z: 2.5 })
   for share in [0.0, 0.33, 0.67, 1.0] { tank.keep_clear(foot.mix(head, share), 2.3) }
 }

@@ -24,7 +24,20 @@ pub fn Shape.holds(self, point: Vector) -> Bool {
 
 // Moves a corner of a face that looks `outward` onto the skin.
 pub fn Shape.pull(self, point: Vector, outward: Vector) -> Vector {
-  if self is :sheet(flat) { return flat.pull(point, outward) }
+  match self {
+    :sheet(flat) => flat.pull(point, outward)
+    :tube(from, to, outer, inner) => {
+      axis = (to - from).unit()
+      radial = (point - from).without(axis)
+      if outward.dot(axis) > 0.5 { return point - axis * (point - to).dot(axis) }
+      if outward.dot(axis) < -0.5 { return point - axis * (point - from).dot(axis) }
+      point - radial + radial.unit() * (if outward.dot(radial) > 0.0 { outer } else { inner })
+    }
+    else => @nearest_on_skin(point)
+  }
+}
+
+fn Shape.nearest_on_skin(self, point: Vector) -> Vector {
   nudge = 0.01
   here = @distance(point)
   uphill = Vector(
@@ -71,7 +84,7 @@ fn husk_distance(at: Vector, door: Vector) -> F64 {
   max(shell, -doorway)
 }
 
-test "a tube is hollow, and pulls a point to its nearer wall" {
+test "a tube is hollow, and pulls a point to the wall that its face is on" {
   log = Shape.tube(Vector {}, Vector { x: 6.0 }, 2.0, 1.0)
   expect log.holds(Vector(3.0, 1.5, 0.0)) and not log.holds(Vector(3.0, 0.5, 0.0))
   expect log.pull(Vector(3.0, 1.8, 0.0), space.skyward).y.is_near(2.0, 0.01)

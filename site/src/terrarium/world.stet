@@ -43,3 +43,18 @@ pub fn World.new(seed: Int) -> World {
 pub fn World.facet(self, face: Face) -> read Facet {
   @facets.get(face) else panic("that face isn't a surface")
 }
+
+// Whether sight stops here. The tank's bottom stops it, but its walls, its lid and the panes don't.
+pub fn World.is_opaque(self, point: Vector) -> Bool {
+  part = @grid.value.part_at(point.cell()) else return point.y < 0.0
+  @plan.parts[part].material != :pane
+}
+
+pub fn World.is_clear(self, from: Vector, to: Vector) -> Bool {
+  samples = ((to - from).length() * 1.5).to_int_clamped(1, 100)
+  for i in 1..=samples {
+    if @is_opaque(from.mix(to, F64(i) / F64(samples))) { return false }
+  }
+
+  true
+}

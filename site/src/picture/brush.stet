@@ -1,0 +1,58 @@
+// The few kinds of mark that everything is drawn with.
+import browser
+import math { tau }
+import ../geometry/plane { Point }
+
+pub type Pen = CanvasRenderingContext2D
+
+// Gives the canvas this many of its own pixels to each of the page's, and returns its size on the
+// page.
+pub fn fit(canvas: HTMLCanvasElement, pen: Pen, density: F64) -> Point {
+  size = Point(F64(canvas.client_width), F64(canvas.client_height))
+  (width, height) =
+    ((size.x * density).to_int_clamped(1, 8192), (size.y * density).to_int_clamped(1, 8192))
+  if canvas.width != width or canvas.height != height {
+    canvas.width = width
+    canvas.height = height
+  }
+
+  pen.set_transform(density, 0.0, 0.0, density, 0.0, 0.0)
+  pen.line_cap = :round
+  pen.line_join = :round
+  size
+}
+
+pub fn trace_path(pen: Pen, points: [Point]) {
+  pen.begin_path()
+  for point in points { pen.line_to(point.x, point.y) }
+}
+
+pub fn polygon(pen: Pen, points: [Point], color: Str) {
+  trace_path(pen, points)
+  pen.fill_style = color
+  pen.fill()
+}
+
+pub fn line(pen: Pen, points: [Point], width: F64, color: Str) {
+  trace_path(pen, points)
+  pen.line_width = width
+  pen.stroke_style = color
+  pen.stroke()
+}
+
+pub fn disc(pen: Pen, center: Point, radius: F64, color: Str) {
+  pen.begin_path()
+  pen.arc(center.x, center.y, radius, 0, tau)
+  pen.fill_style = color
+  pen.fill()
+}
+
+// A light that fades to nothing at its rim. `channels` is its color, as in "255 200 120".
+pub fn glow(pen: Pen, center: Point, radius: F64, channels: Str, strength: F64) {
+  fade = pen.create_radial_gradient(center.x, center.y, 0, center.x, center.y, radius)
+  fade.add_color_stop(0, "rgb({channels} / {strength.to_fixed(3)})")
+  fade.add_color_stop(0.4, "rgb({channels} / {(strength * 0.35).to_fixed(3)})")
+  fade.add_color_stop(1, "rgb({channels} / 0)")
+  pen.fill_style = fade
+  pen.fill_rect(center.x - radius, center.y - radius, radius * 2.0, radius * 2.0)
+}

@@ -1,0 +1,95 @@
+// The camera, for which down is wherever the gecko's feet are. It hangs on springs, so however
+// sharp an edge is, the view rolls over it.
+import ../geometry/ease { easing, smoothly }
+import ../geometry/frame { Frame }
+import ../geometry/plane { Point }
+import ../geometry/space { Vector, skyward }
+import ../play/gecko { Gecko }
+import ../rules/grid
+import ../terrarium/world { World }
+import ./lens { Lens }
+
+// From outside, the camera stands this many radians round from the front of the tank.
+pub type Vantage = behind_her | outside(angle: F64)
+
+const tank_center = Vector(F64(grid.width), F64(grid.height) - 2.0, F64(grid.depth)) / 2.0
+const outside_distance = 46.0
+const following_distance = 3.3
+
+// In radians a second.
+const fastest_roll = 2.6
+
+// `remoteness` runs from 0 behind her to 1 outside the tank. `gaze` rises to 1 while she hangs
+// upside down up high, where the view lifts and widens to take in the ground over her head.
+pub type Camera {
+  frame: Frame,
+  spin: Vector = Vector {},
+  gaze: F64 = 0.0,
+  pub readonly focus: Vector,
+  pub readonly remoteness: F64 = 1.0,
+}
+
+pub fn Camera.new(her: Gecko) -> Camera {
+  Camera { frame: outside_frame(0.0), focus: focus_on(her) }
+}
+
+fn focus_on(her: Gecko) -> Vector {
+  shoulders = her.body_at(gecko.shoulder)
+  shoulders.position + shoulders.normal * 0.25
+}
+
+fn outside_frame(angle: F64) -> Frame { Frame(Vector(-angle.sin(), -0.26, -angle.cos()), skyward) }
+
+// The camera looks this many radians above her, so that she's low in the picture.
+fn Camera.headroom(self) -> F64 { 0.38 + 0.3 * @gaze }
+
+// The camera rises to look over whatever is behind her, if that helps.
+fn Camera.following_frame(self, tank: World, her: Gecko) -> Frame {
+  normal = tank.facet(her.trail.here()).normal
+  up = (normal * 1.5 + her.body_at(0.4).normal).unit()
+  forward = up.cross(her.spot().forward(tank).cross(normal))
+  focus = focus_on(her)
+  lowest = 0.62 - 0.2 * @gaze
+  elevation = [lowest, 0.85, 1.1, 1.35].first_where(angle => {
+    tank.is_clear(focus, focus + (up * angle.sin() - forward * angle.cos()) * following_distance)
+  })
+
+  Frame(forward, up).tipped_down((elevation else lowest) - @headroom())
+}
+
+pub fn Camera.follow(edit self, tank: World, her: Gecko, vantage: Vantage, seconds: F64) {
+  (goal, drift) = match vantage {
+    :behind_her => (@following_frame(tank, her), -seconds)
+    :outside(angle) => (outside_frame(angle), seconds)
+  }
+
+  pull = @frame.spin_to(goal) * 3.2
+  @spin = @spin.mix(pull.unit() * min(pull.length(), fastest_roll), easing(11.0, seconds))
+  @frame = @frame.turned(@spin * seconds)
+  @focus = @focus.mix(focus_on(her), easing(10.0, seconds))
+  is_hanging = her.body_at(0.0).normal.y < -0.7 and @focus.y > 7.0
+  @gaze += ((if is_hanging { 1.0 } else { 0.0 }) - @gaze) * easing(1.6, seconds)
+  @remoteness = (@remoteness + drift / 1.4).clamp(0.0, 1.0)
+}
+
+// From outside, the tank is fitted beside `margin`, which is what's covered at the left and the
+// top.
+pub fn Camera.lens(self, size: Point, margin: Point = Point {}) -> Lens {
+  far = smoothly(@remoteness)
+  distance = following_distance * (outside_distance / following_distance).pow(far)
+  aim = @focus.mix(
+    tank_center,
+    (distance - following_distance) / (outside_distance - following_distance),
+  )
+  wide = max(0.3 * size.length(), 0.5 * size.y) * (1.0 - 0.22 * @gaze)
+  narrow = min(1.2 * (size.x - margin.x), 1.75 * (size.y - margin.y))
+  Lens {
+    eye: aim - @frame.tipped_down(@headroom() * (1.0 - far)).forward * distance,
+    right: @frame.right(),
+    up: @frame.up,
+    forward: @frame.forward,
+    size,
+    middle: (size + margin * far) / 2.0,
+    focal_length: wide + (narrow - wide) * far,
+  }
+}

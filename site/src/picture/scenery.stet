@@ -1,0 +1,135 @@
+// Works out, once for each terrarium, the colored patches that it's painted with.
+import ../geometry/quad { Quad }
+import ../geometry/space { Vector, noise, skyward }
+import ../rules/crossing
+import ../rules/grid
+import ../rules/lattice { Corner, Direction, Face }
+import ../terrarium/plan { Material }
+import ../terrarium/world { Facet, World }
+import ./color { Color, color_of, rgb }
+import ./light
+
+// `face` is none for a patch that she can't walk on, such as the tank's frame.
+pub data Patch {
+  quad: Quad,
+  center: Vector,
+  normal: Vector,
+  color: Color,
+  opacity: F64 = 1.0,
+  face: Face? = none,
+}
+
+const moss = rgb(104, 148, 58)
+
+pub fn patches(tank: World) -> List<Patch> {
+  var all = frame() + behind_glass(tank)
+  for _, facet in tank.facets {
+    all.push(Patch {
+      ..plain(facet.quad, lit_color(tank, facet)),
+      opacity: opacity_of(facet.material),
+      face: facet.face,
+    })
+  }
+
+  all
+}
+
+fn plain(shape: Quad, tint: Color) -> Patch {
+  Patch { quad: shape, center: shape.center(), normal: shape.normal(), color: tint }
+}
+
+table opacity_of(material: Material) -> F64 {
+  :glass => 0.13
+  :lid   => 0.16
+  :pane  => 0.36
+  else   => 1.0
+}
+
+// A face's color before any light falls on it.
+pub fn own_color(facet: Facet) -> Color {
+  center = facet.quad.center()
+  color_of(facet.material).mix(moss, mossiness(facet)) * (1.0 + 0.07 * noise(center * 5.0))
+}
+
+fn mossiness(facet: Facet) -> F64 {
+  if facet.material is not (:soil | :rock | :log) { return 0.0 }
+  (noise(facet.quad.center() * 0.55) * 4.0 + facet.normal.y * 3.0 - 3.2).clamp(0.0, 0.9)
+}
+
+fn lit_color(tank: World, facet: Facet) -> Color {
+  (center, own) = (facet.quad.center(), own_color(facet))
+  match facet.material {
+    // Diagonal bands of sheen are what make glass look like glass.
+    :glass | :pane => own * (0.85 + 0.4 * ((center.x + center.y + center.z) * 0.45).sin())
+    :lid | :water => own
+    // The lamp shines through a leaf.
+    :leaf => own.lit_by(light.falling_on(tank, center, facet.normal))
+      + rgb(44, 46, 0) * (0.5 - 0.5 * facet.normal.y)
+    else => own.lit_by(light.falling_on(tank, center, facet.normal))
+  }
+}
+
+// What's pressed against the walls and the lid has no face there, but it shows from outside.
+fn behind_glass(tank: World) -> List<Patch> {
+  var carved = Map<Corner, Vector>(), pressed = List<Patch>()
+  for face, facet in tank.facets {
+    if facet.material is not (:glass | :lid) { continue }
+    for side in 0..4 { carved[face.corner(side)] = facet.quad.corners[side] }
+  }
+
+  for cell in grid.all_cells() {
+    part = tank.grid.value.part_at(cell) else continue
+    for outward in Direction.all {
+      if outward == :down or grid.is_in_tank(cell.step(outward)) { continue }
+      shade = 0.5 + 0.08 * noise(space.center_of(cell) * 3.0)
+      tint = color_of(tank.plan.parts[part].material) * shade
+      pressed.push(plain(pressed_shape(Face { cell, outward }, carved), tint))
+    }
+  }
+
+  pressed
+}
+
+fn pressed_shape(face: Face, carved: Map<Corner, Vector>) -> Quad {
+  var corners = [Vector {}; 4]
+  for side in 0..4 {
+    corners[side] = carved.get(face.corner(side)) else space.place_of(face.corner(side))
+  }
+
+  Quad { corners }
+}
+
+// The bars along the tank's edges.
+fn frame() -> List<Patch> {
+  (x, y, z) =
+    (Vector { x: F64(grid.width) }, Vector { y: F64(grid.height) }, Vector { z: F64(grid.depth) })
+  feet = [Vector {}, x, x + z, z]
+  var bars = List<Patch>()
+  for i, foot in feet {
+    next = feet[(i + 1) % 4]
+    bars.append(bar(foot, foot + y) + bar(foot + y, next + y) + bar(foot, next))
+  }
+
+  bars
+}
+
+// A bar is cut into short pieces, so that it curves with the lens.
+fn bar(from: Vector, to: Vector) -> List<Patch> {
+  count = (to - from).length().to_int_clamped(1, 100)
+  (piece, axis) = ((to - from) / F64(count), (to - from).unit())
+  var pieces = List<Patch>(), edge = Vector(0.1, 0.1, 0.1).without(axis)
+  for _ in 0..4 {
+    next = axis.cross(edge)
+    for i in 0..count {
+      at = from + piece * F64(i)
+      shape = Quad { corners: [at + edge, at + next, at + piece + next, at + piece + edge] }
+      pieces.push(
+        plain(shape, rgb(168, 132, 78) * (0.75 + 0.3 * shape.normal().y + 0.15 * shape.normal().z))
+      )
+    }
+
+    edge = next
+  }
+
+  pieces
+}
