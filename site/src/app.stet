@@ -1,31 +1,23 @@
-import browser
-import ./geometry/space { Vector }
-import ./picture/brush
-import ./picture/lens { Lens }
-import ./picture/scene
-import ./picture/scenery
-import ./terrarium/world { World }
+// Every Wall a Floor: explore a terrarium as a gecko.
+import ./controls
+import ./game
+import ./play/steering
+import ./stage { Stage }
 
-fn show(canvas: HTMLCanvasElement) {
-  pen = canvas.get_context("2d") else return
-  size = brush.fit(canvas, pen, 1.0)
-  (focus, forward, right) =
-    (Vector(13.0, 7.0, 9.0), Vector(0.0, -0.3, -1.0).unit(), Vector { x: 1.0 })
-  sight = Lens {
-    eye: focus - forward * 44.0,
-    right,
-    up: right.cross(forward),
-    forward,
-    size,
-    middle: size / 2.0,
-    focal_length: size.y * 1.8,
-  }
-
-  scene.paint(pen, sight, scenery.patches(World(1)), focus)
+fn press_key(event: KeyEvent) {
+  if event.ctrl or event.meta or event.alt { return }
+  control = steering.control_for(event.code) else return
+  event.prevent_default()
+  controls.hold(event.code, control)
+  if control == :about and not event.repeat { game.turn_about() }
 }
 
 view Page() {
-  <main>
-    <canvas class="scene" role="img" aria-label="The terrarium" on.mount={show(element)}></canvas>
+  <main class="dark" on.keydown={press_key(event)} on.keyup={controls.release(event.code)}>
+    <Stage/>
+    <div class="hud">
+      <p class="whereabouts">{game.walk.whereabouts()}</p>
+      <button aria-pressed={game.is_outside} on.click={game.toggle_view()}>"Whole tank"</button>
+    </div>
   </main>
 }

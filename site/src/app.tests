@@ -1,6 +1,17 @@
-import test_tabs { css, open_tab }
+import test_tabs { BrowserTab, css, open_tab, wait }
 
-test "the terrarium is painted" with test_tabs {
+with test_tabs
+
+fn whereabouts(tab: BrowserTab) -> Text { tab.texts(css(".whereabouts"))[0] }
+
+test "she turns about, climbs the front glass and ends up on the lid" {
   tab = open_tab("/")
-  expect tab.color_at(css(".scene"), 640.0, 640.0).a == 255
+  tab.set_frame_rate(4)
+  expect whereabouts(tab) == "Right way up on the soil"
+  tab.press("down")
+  tab.key_down("up")
+  wait(4s)
+  expect whereabouts(tab) == "Sideways on the glass"
+  wait(4s)
+  expect whereabouts(tab) == "Upside down on the lid"
 }

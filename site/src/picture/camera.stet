@@ -93,3 +93,16 @@ pub fn Camera.lens(self, size: Point, margin: Point = Point {}) -> Lens {
     focal_length: wide + (narrow - wide) * far,
   }
 }
+
+// Where a point of the picture is from her: x is ahead and y is to her left, in quarters of the
+// picture's height. From behind her, ahead is always up the picture, even in the middle of a roll.
+pub fn Camera.bearing(self, sight: Lens, her: Gecko, point: Point) -> Point {
+  origin = sight.project(@focus)
+  offset = (point - origin) / (sight.size.y / 4.0)
+  if @remoteness < 0.5 { return Point(-offset.y, -offset.x) }
+  head = her.body_at(0.0)
+  forward = (head.position - her.body_at(0.1).position).unit()
+  ahead = (sight.project(@focus + forward) - origin).unit()
+  left = (sight.project(@focus + head.normal.cross(forward)) - origin).unit()
+  Point(offset.dot(ahead), offset.dot(left))
+}

@@ -11,7 +11,7 @@ pub const shoulder = 0.5
 
 // How far she goes from one left footprint to the next, and how far out to the side they fall.
 pub const stride = 0.64
-pub const straddle = 0.24
+pub const straddle = 0.28
 
 const track_spacing = 0.04
 

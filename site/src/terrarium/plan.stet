@@ -5,22 +5,21 @@ import ../rules/hiding { Nook, Shelter }
 import ../rules/lattice { Cell, Direction, Face }
 import ./shape { Shape }
 
-pub table Material | title: Str {
-  soil             | "soil"
-  rock             | "rock"
-  branch           | "branch"
-  log              | "log"
-  bark             | "bark"
-  leaf             | "leaf"
-  stem             | "stem"
-  vine             | "vine"
-  coconut          | "coconut"
-  dish             | "dish"
-  water            | "water"
-  pane             | "pane"
-  glass            | "glass"
-  lid              | "lid"
-}
+pub type Material =
+  | soil
+  | rock
+  | branch
+  | log
+  | bark
+  | leaf
+  | stem
+  | vine
+  | coconut
+  | dish
+  | water
+  | pane
+  | glass
+  | lid
 
 pub data Part { material: Material, shape: Shape }
 
