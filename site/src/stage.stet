@@ -4,7 +4,9 @@ import ./controls
 import ./game
 import ./picture/brush
 import ./picture/lizard
+import ./picture/room
 import ./picture/scene
+import ./picture/sprites
 
 pub view Stage() {
   <canvas
@@ -30,8 +32,9 @@ fn animate(canvas: HTMLCanvasElement) {
     game.advance(game.viewer.lens(size), min(now - last_frame, 250.0) / 1000.0)
     last_frame = now
     sight = game.viewer.lens(size)
-    pen.clear_rect(0, 0, size.x, size.y)
-    scene.paint(pen, sight, game.patches.value, game.viewer.focus)
+    room.paint(pen, sight)
+    extras = sprites.in_play(game.walk, sight.eye, now / 1000.0)
+    scene.paint(pen, sight, game.patches.value, extras, game.viewer.focus)
     lizard.paint(pen, sight, game.walk.gecko, now / 1000.0)
   }
 }

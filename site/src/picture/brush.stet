@@ -56,3 +56,18 @@ pub fn glow(pen: Pen, center: Point, radius: F64, channels: Str, strength: F64) 
   pen.fill_style = fade
   pen.fill_rect(center.x - radius, center.y - radius, radius * 2.0, radius * 2.0)
 }
+
+// Five splayed toes, each with a round pad. `ahead` and `aside` are each as long as a toe.
+pub fn footprint(pen: Pen, at: Point, ahead: Point, aside: Point, color: Str) {
+  size = (ahead.length() + aside.length()) / 2.0
+  toes = [-1.6, -0.8, 0.0, 0.8, 1.6].map(angle => at + ahead * angle.cos() + aside * angle.sin())
+  line(pen, toes.flat_map(toe => [at, toe]), size * 0.26, color)
+  pen.begin_path()
+  for toe in toes {
+    pen.move_to(toe.x, toe.y)
+    pen.arc(toe.x, toe.y, size * 0.25, 0, tau)
+  }
+
+  pen.fill_style = color
+  pen.fill()
+}

@@ -6,6 +6,7 @@ import ../geometry/plane { Point }
 import ../geometry/space { Vector, skyward }
 import ../play/gecko { Gecko }
 import ../rules/grid
+import ../terrarium/shape { highest_soil }
 import ../terrarium/world { World }
 import ./lens { Lens }
 
@@ -41,9 +42,9 @@ fn focus_on(her: Gecko) -> Vector {
 fn outside_frame(angle: F64) -> Frame { Frame(Vector(-angle.sin(), -0.26, -angle.cos()), skyward) }
 
 // The camera looks this many radians above her, so that she's low in the picture.
-fn Camera.headroom(self) -> F64 { 0.38 + 0.3 * @gaze }
+fn Camera.headroom(self) -> F64 { 0.32 + 0.34 * @gaze }
 
-// The camera rises to look over whatever is behind her, if that helps.
+// The camera rises to look over whatever is behind her, with a little to spare, if that helps.
 fn Camera.following_frame(self, tank: World, her: Gecko) -> Frame {
   normal = tank.facet(her.trail.here()).normal
   up = (normal * 1.5 + her.body_at(0.4).normal).unit()
@@ -51,7 +52,10 @@ fn Camera.following_frame(self, tank: World, her: Gecko) -> Frame {
   focus = focus_on(her)
   lowest = 0.62 - 0.2 * @gaze
   elevation = [lowest, 0.85, 1.1, 1.35].first_where(angle => {
-    tank.is_clear(focus, focus + (up * angle.sin() - forward * angle.cos()) * following_distance)
+    tank.is_clear(
+      focus,
+      focus + (up * (angle - 0.2).sin() - forward * (angle - 0.2).cos()) * following_distance,
+    )
   })
 
   Frame(forward, up).tipped_down((elevation else lowest) - @headroom())
@@ -83,8 +87,9 @@ pub fn Camera.lens(self, size: Point, margin: Point = Point {}) -> Lens {
   )
   wide = max(0.3 * size.length(), 0.5 * size.y) * (1.0 - 0.22 * @gaze)
   narrow = min(1.2 * (size.x - margin.x), 1.75 * (size.y - margin.y))
+  eye = aim - @frame.tipped_down(@headroom() * (1.0 - far)).forward * distance
   Lens {
-    eye: aim - @frame.tipped_down(@headroom() * (1.0 - far)).forward * distance,
+    eye: Vector { ..eye, y: max(eye.y, highest_soil(eye.z) + 0.6) },
     right: @frame.right(),
     up: @frame.up,
     forward: @frame.forward,

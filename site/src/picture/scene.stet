@@ -5,35 +5,61 @@ import ./brush { Pen }
 import ./color { rgb }
 import ./lens { Lens }
 import ./scenery { Patch }
+import ./sprites { Sprite }
+import ./texture { Marks }
 
 const haze = rgb(40, 78, 84)
 
+// A patch or a sprite, by its position in its list.
+data Layer { distance: F64, index: Int, is_sprite: Bool = false }
+
 // Whatever would hide `focus` is painted faintly.
-pub fn paint(pen: Pen, sight: Lens, patches: [Patch], focus: Vector) {
+pub fn paint(pen: Pen, sight: Lens, patches: [Patch], extras: [Sprite], focus: Vector) {
   haze_from = (focus - sight.eye).length()
-  for index in back_to_front(sight, patches) {
-    patch = patches[index]
-    pen.global_alpha = patch.opacity * presence(patch, sight.eye, focus)
-    haziness = (((patch.center - sight.eye).length() - haze_from) / 55.0).clamp(0.0, 0.4)
+  for layer in back_to_front(sight, patches, extras) {
+    if layer.is_sprite {
+      sprites.paint(pen, sight, extras[layer.index])
+      continue
+    }
+
+    patch = patches[layer.index]
+    strength = presence(patch, sight.eye, focus)
+    haziness = ((layer.distance - haze_from) / 55.0).clamp(0.0, 0.4)
+    pen.global_alpha = patch.opacity * strength
     fill_patch(pen, sight, patch, patch.color.mix(haze, haziness).css())
+
+    // Marks fade away before they get too small to make out.
+    scale = sight.scale_at(patch.center)
+    detail = ((scale - 26.0) / 24.0).clamp(0.0, 1.0)
+    if detail == 0.0 { continue }
+    for marks in patch.marks { stroke_marks(pen, sight, marks, scale, strength * detail) }
   }
 
   pen.global_alpha = 1
 }
 
-fn back_to_front(sight: Lens, patches: [Patch]) -> List<Int> {
-  var seen = List<(F64, Int)>()
+fn back_to_front(sight: Lens, patches: [Patch], extras: [Sprite]) -> List<Layer> {
+  var layers = List<Layer>()
   for index, patch in patches {
     ray = patch.center - sight.eye
 
     // Half of a creased patch may show even when the whole is turned a little away.
-    if ray.dot(patch.normal) < 0.12 * ray.length() and sight.sees(patch.center, 1.3) {
-      seen.push((-ray.length(), index))
+    leeway = if patch.opacity == 1.0 { 0.2 * ray.length() } else { 0.0 }
+    if ray.dot(patch.normal) < leeway and sight.sees(patch.center, 1.5) {
+      layers.push(Layer { distance: ray.length(), index })
     }
   }
 
-  seen.sort_by(entry => entry.0)
-  seen.map(entry => entry.1)
+  // A sprite is brought forward a little, so that the patch under it doesn't cover it.
+  for index, sprite in extras {
+    distance = (sprite.position - sight.eye).length() - 0.8
+    if distance > 0.0 and sight.sees(sprite.position, 1.0) {
+      layers.push(Layer { distance, index, is_sprite: true })
+    }
+  }
+
+  layers.sort_by(layer => -layer.distance)
+  layers
 }
 
 // It's 1 for most patches, and falls for one that's in the way of `focus` or right against the eye.
@@ -56,4 +82,18 @@ fn fill_patch(pen: Pen, sight: Lens, patch: Patch, style: Str) {
 
   pen.fill_style = style
   pen.fill()
+}
+
+fn stroke_marks(pen: Pen, sight: Lens, marks: Marks, scale: F64, strength: F64) {
+  pen.begin_path()
+  for stroke in marks.strokes {
+    (from, to) = (sight.project(stroke.0), sight.project(stroke.1))
+    pen.move_to(from.x, from.y)
+    pen.line_to(to.x, to.y)
+  }
+
+  pen.global_alpha = marks.opacity * strength
+  pen.line_width = marks.width * scale
+  pen.stroke_style = marks.color.css()
+  pen.stroke()
 }

@@ -1,4 +1,5 @@
 // Works out, once for each terrarium, the colored patches that it's painted with.
+import random
 import ../geometry/quad { Quad }
 import ../geometry/space { Vector, noise, skyward }
 import ../rules/crossing
@@ -8,27 +9,25 @@ import ../terrarium/plan { Material }
 import ../terrarium/world { Facet, World }
 import ./color { Color, color_of, rgb }
 import ./light
+import ./texture { Marks }
 
-// `face` is none for a patch that she can't walk on, such as the tank's frame.
 pub data Patch {
   quad: Quad,
   center: Vector,
   normal: Vector,
   color: Color,
   opacity: F64 = 1.0,
-  face: Face? = none,
+  marks: List<Marks> = [],
 }
 
 const moss = rgb(104, 148, 58)
 
 pub fn patches(tank: World) -> List<Patch> {
-  var all = frame() + behind_glass(tank)
+  var all = frame() + behind_glass(tank), rng = random.new(0)
   for _, facet in tank.facets {
-    all.push(Patch {
-      ..plain(facet.quad, lit_color(tank, facet)),
-      opacity: opacity_of(facet.material),
-      face: facet.face,
-    })
+    lit = lit_color(tank, facet)
+    marks = texture.marks_on(tank, facet, lit, edit rng)
+    all.push(Patch { ..plain(facet.quad, lit), opacity: opacity_of(facet.material), marks })
   }
 
   all
@@ -117,7 +116,7 @@ fn frame() -> List<Patch> {
 fn bar(from: Vector, to: Vector) -> List<Patch> {
   count = (to - from).length().to_int_clamped(1, 100)
   (piece, axis) = ((to - from) / F64(count), (to - from).unit())
-  var pieces = List<Patch>(), edge = Vector(0.1, 0.1, 0.1).without(axis)
+  var pieces = List<Patch>(), edge = Vector(0.08, 0.08, 0.08).without(axis)
   for _ in 0..4 {
     next = axis.cross(edge)
     for i in 0..count {

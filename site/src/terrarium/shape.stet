@@ -65,9 +65,11 @@ fn Shape.distance(self, point: Vector) -> F64 {
   }
 }
 
-// The soil is banked up toward the back.
+// The soil is banked up toward the back. This is the highest that it can be in any terrarium.
+pub fn highest_soil(z: F64) -> F64 { 3.1 - z * 0.075 }
+
 fn ground_height(point: Vector, offset: Vector) -> F64 {
-  2.5 - point.z * 0.075 + 0.6 * noise(Vector(point.x, 0.0, point.z) * 0.4 + offset)
+  highest_soil(point.z) - 0.6 + 0.6 * noise(Vector(point.x, 0.0, point.z) * 0.4 + offset)
 }
 
 // Cubing the coordinates gives something between an egg and a brick.
