@@ -2,7 +2,9 @@
 import browser
 import ./controls
 import ./game
-import ./picture/brush
+import ./picture/brush { Pen }
+import ./picture/lens { Lens }
+import ./picture/pacer { Pacer }
 import ./picture/lizard
 import ./picture/room
 import ./picture/scene
@@ -22,19 +24,24 @@ pub view Stage() {
 }
 
 fn animate(canvas: HTMLCanvasElement) {
-  pen = canvas.get_context("2d") else return
-  var last_frame = await Window.next_frame()
+  pen = canvas.get_context("2d", alpha: false) else return
+  var last_frame = await Window.next_frame(), pacer = Pacer()
   loop {
     now = await Window.next_frame()
-    size = brush.fit(canvas, pen, min(window.device_pixel_ratio, 2.0))
 
     // A hidden tab gets no frames, so a long gap counts as a short one.
-    game.advance(game.viewer.lens(size), min(now - last_frame, 250.0) / 1000.0)
+    seconds = min(now - last_frame, 250.0) / 1000.0
     last_frame = now
-    sight = game.viewer.lens(size)
-    room.paint(pen, sight)
-    extras = sprites.in_play(game.walk, sight.eye, now / 1000.0)
-    scene.paint(pen, sight, game.patches.value, extras, game.viewer.focus)
-    lizard.paint(pen, sight, game.walk.gecko, now / 1000.0)
+    pacer.record(seconds)
+    size = brush.fit(canvas, pen, min(window.device_pixel_ratio, 1.0 + pacer.quality))
+    game.advance(game.viewer.lens(size), seconds)
+    paint(pen, game.viewer.lens(size), now / 1000.0, pacer.quality)
   }
+}
+
+fn paint(pen: Pen, sight: Lens, time: F64, quality: F64) {
+  room.paint(pen, sight)
+  extras = sprites.in_play(game.walk, sight.eye, time)
+  scene.paint(pen, sight, game.patches.value, extras, game.viewer.focus, quality)
+  lizard.paint(pen, sight, game.walk.gecko, time)
 }

@@ -8,14 +8,19 @@ import ./scenery { Patch }
 import ./sprites { Sprite }
 import ./texture { Marks }
 
-const haze = rgb(40, 78, 84)
-
 // A patch or a sprite, by its position in its list.
 data Layer { distance: F64, index: Int, is_sprite: Bool = false }
 
-// Whatever would hide `focus` is painted faintly.
-pub fn paint(pen: Pen, sight: Lens, patches: [Patch], extras: [Sprite], focus: Vector) {
-  haze_from = (focus - sight.eye).length()
+// Whatever would hide `focus` is painted faintly. At a `quality` under 1, only the nearer patches
+// get their marks.
+pub fn paint(
+  pen: Pen,
+  sight: Lens,
+  patches: [Patch],
+  extras: [Sprite],
+  focus: Vector,
+  quality: F64,
+) {
   for layer in back_to_front(sight, patches, extras) {
     if layer.is_sprite {
       sprites.paint(pen, sight, extras[layer.index])
@@ -24,13 +29,12 @@ pub fn paint(pen: Pen, sight: Lens, patches: [Patch], extras: [Sprite], focus: V
 
     patch = patches[layer.index]
     strength = presence(patch, sight.eye, focus)
-    haziness = ((layer.distance - haze_from) / 55.0).clamp(0.0, 0.4)
     pen.global_alpha = patch.opacity * strength
-    fill_patch(pen, sight, patch, patch.color.mix(haze, haziness).css())
+    fill_patch(pen, sight, patch)
 
     // Marks fade away before they get too small to make out.
     scale = sight.scale_at(patch.center)
-    detail = ((scale - 26.0) / 24.0).clamp(0.0, 1.0)
+    detail = ((scale - 55.0 + 25.0 * quality) / 22.0).clamp(0.0, 1.0)
     if detail == 0.0 { continue }
     for marks in patch.marks { stroke_marks(pen, sight, marks, scale, strength * detail) }
   }
@@ -65,12 +69,14 @@ fn back_to_front(sight: Lens, patches: [Patch], extras: [Sprite]) -> List<Layer>
 // It's 1 for most patches, and falls for one that's in the way of `focus` or right against the eye.
 fn presence(patch: Patch, eye: Vector, focus: Vector) -> F64 {
   hiding = ((patch.center - focus).dot(patch.normal) / 0.2).clamp(0.0, 1.0)
+  clear_of_eye = ((patch.center - eye).length() * 2.5 - 1.0).clamp(0.0, 1.0)
+  if hiding == 0.0 { return clear_of_eye }
   in_line = (2.0 - patch.center.distance_to_segment(eye, focus)).clamp(0.0, 1.0)
-  (1.0 - 0.85 * hiding * in_line) * ((patch.center - eye).length() * 2.0 - 1.2).clamp(0.0, 1.0)
+  (1.0 - 0.85 * hiding * in_line) * clear_of_eye
 }
 
 // Solid patches overlap a little, or the background would show through the seams.
-fn fill_patch(pen: Pen, sight: Lens, patch: Patch, style: Str) {
+fn fill_patch(pen: Pen, sight: Lens, patch: Patch) {
   middle = sight.project(patch.center)
   overlap = if patch.opacity == 1.0 { 0.9 } else { -0.5 }
   pen.begin_path()
@@ -80,7 +86,7 @@ fn fill_patch(pen: Pen, sight: Lens, patch: Patch, style: Str) {
     pen.line_to(spread.x, spread.y)
   }
 
-  pen.fill_style = style
+  pen.fill_style = patch.color
   pen.fill()
 }
 
@@ -94,6 +100,6 @@ fn stroke_marks(pen: Pen, sight: Lens, marks: Marks, scale: F64, strength: F64) 
 
   pen.global_alpha = marks.opacity * strength
   pen.line_width = marks.width * scale
-  pen.stroke_style = marks.color.css()
+  pen.stroke_style = marks.color
   pen.stroke()
 }

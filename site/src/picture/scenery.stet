@@ -11,15 +11,17 @@ import ./color { Color, color_of, rgb }
 import ./light
 import ./texture { Marks }
 
+// The color is kept as CSS, since writing it afresh in each frame is slow.
 pub data Patch {
   quad: Quad,
   center: Vector,
   normal: Vector,
-  color: Color,
+  color: Text,
   opacity: F64 = 1.0,
   marks: List<Marks> = [],
 }
 
+const haze = rgb(40, 84, 92)
 const moss = rgb(104, 148, 58)
 
 pub fn patches(tank: World) -> List<Patch> {
@@ -27,21 +29,25 @@ pub fn patches(tank: World) -> List<Patch> {
   for _, facet in tank.facets {
     lit = lit_color(tank, facet)
     marks = texture.marks_on(tank, facet, lit, edit rng)
-    all.push(Patch { ..plain(facet.quad, lit), opacity: opacity_of(facet.material), marks })
+    all.push(Patch { ..plain(facet.quad, lit), opacity: opacity_of(facet), marks })
   }
 
   all
 }
 
 fn plain(shape: Quad, tint: Color) -> Patch {
-  Patch { quad: shape, center: shape.center(), normal: shape.normal(), color: tint }
+  Patch { quad: shape, center: shape.center(), normal: shape.normal(), color: tint.css() }
 }
 
-table opacity_of(material: Material) -> F64 {
-  :glass => 0.13
-  :lid   => 0.16
-  :pane  => 0.36
-  else   => 1.0
+fn opacity_of(facet: Facet) -> F64 {
+  // Diagonal bands of sheen are what make glass look like glass.
+  sheen = facet.quad.center().dot(Vector(0.45, 0.45, 0.45)).sin()
+  match facet.material {
+    :glass => 0.11 + 0.05 * sheen
+    :pane => 0.34 + 0.08 * sheen
+    :lid => 0.16
+    else => 1.0
+  }
 }
 
 // A face's color before any light falls on it.
@@ -56,16 +62,13 @@ fn mossiness(facet: Facet) -> F64 {
 }
 
 fn lit_color(tank: World, facet: Facet) -> Color {
-  (center, own) = (facet.quad.center(), own_color(facet))
-  match facet.material {
-    // Diagonal bands of sheen are what make glass look like glass.
-    :glass | :pane => own * (0.85 + 0.4 * ((center.x + center.y + center.z) * 0.45).sin())
-    :lid | :water => own
-    // The lamp shines through a leaf.
-    :leaf => own.lit_by(light.falling_on(tank, center, facet.normal))
-      + rgb(44, 46, 0) * (0.5 - 0.5 * facet.normal.y)
-    else => own.lit_by(light.falling_on(tank, center, facet.normal))
-  }
+  if facet.material is :glass | :pane | :lid { return color_of(facet.material) }
+  center = facet.quad.center()
+  var lit = own_color(facet).lit_by(light.falling_on(tank, center, facet.normal))
+
+  // The lamp shines through a leaf, and the air is misty toward the back.
+  if facet.material == :leaf { lit += rgb(44, 46, 0) * (0.5 - 0.5 * facet.normal.y) }
+  lit.mix(haze, max(0.2 - center.z * 0.02, 0.0))
 }
 
 // What's pressed against the walls and the lid has no face there, but it shows from outside.

@@ -7,26 +7,26 @@ import ./color { Color, rgb }
 
 // A stroke that goes nowhere is a dot.
 pub type Stroke = (Vector, Vector)
-pub data Marks { color: Color, width: F64, strokes: List<Stroke>, opacity: F64 = 1.0 }
+pub data Marks { strokes: List<Stroke>, color: Text, width: F64, opacity: F64 }
+
+fn Marks.new(take strokes: List<Stroke>, tint: Color, width: F64, opacity: F64 = 1.0) -> Marks {
+  Marks { strokes, color: tint.css(), width, opacity }
+}
 
 // `base` is the color of the face that they go on.
 pub fn marks_on(tank: World, facet: Facet, base: Color, edit rng: Rng) -> List<Marks> {
   shape = facet.quad
   layers: List<Marks> = match facet.material {
-    :soil if base.green > base.red => [
-      Marks { color: base * 1.3, width: 0.035, strokes: grass(shape, edit rng) },
-    ]
+    :soil if base.green > base.red => [Marks(grass(shape, edit rng), base * 1.3, 0.035)]
     :soil => [
-      Marks { color: base * 0.72, width: 0.05, strokes: dots(shape, 6, edit rng) },
-      Marks { color: base * 1.3, width: 0.08, strokes: dots(shape, rng.below(3), edit rng) },
+      Marks(dots(shape, 6, edit rng), base * 0.72, 0.05),
+      Marks(dots(shape, rng.below(3), edit rng), base * 1.3, 0.08),
     ]
     :glass | :pane => dew(shape, edit rng)
-    :lid => [Marks { color: base, width: 0.014, strokes: wire(shape), opacity: 0.3 }]
-    :leaf | :water => [
-      Marks { color: base * 1.2 + rgb(24, 14, 14), width: 0.05, strokes: grain(tank, facet) },
-    ]
+    :lid => [Marks(wire(shape), base, 0.014, opacity: 0.3)]
+    :leaf | :water => [Marks(grain(tank, facet), base * 1.2 + rgb(24, 14, 14), 0.05)]
     :dish | :stem => []
-    else => [Marks { color: base * 0.76, width: 0.045, strokes: grain(tank, facet) }]
+    else => [Marks(grain(tank, facet), base * 0.76, 0.045)]
   }
 
   layers.filter(layer => not layer.strokes.is_empty())
@@ -71,13 +71,8 @@ fn dew(shape: Quad, edit rng: Rng) -> List<Marks> {
   uphill = skyward.without(shape.normal())
   runs = drops.filter(_ => rng.chance(0.3)).map(drop => (drop.0, drop.0 + uphill * 0.7))
   [
-    Marks {
-      color: rgb(214, 244, 255),
-      width: 0.05 + 0.06 * rng.float(),
-      strokes: drops,
-      opacity: 0.4,
-    },
-    Marks { color: rgb(214, 244, 255), width: 0.03, strokes: runs, opacity: 0.16 },
+    Marks(drops, rgb(214, 244, 255), 0.05 + 0.06 * rng.float(), opacity: 0.4),
+    Marks(runs, rgb(214, 244, 255), 0.03, opacity: 0.16),
   ]
 }
 
