@@ -1,17 +1,34 @@
-// One game: the gecko's walk through one terrarium.
+// One game: the gecko's search for the hiding places of one terrarium.
 import math { pi }
 import ../geometry/ease { easing }
+import ../rules/crossing
+import ../rules/hiding { HidingPlace, Shelter }
+import ../rules/lattice { Face }
 import ../terrarium/world { World }
 import ./gecko { Gecko }
+import ./scent
 import ./steering { Steering }
 
 // In cells a second, and radians a second.
 const walking_speed = 2.7
 const turning_speed = 2.4
 
+const scent_lasts = 15.0
+
+// A long frame is cut into ticks of at most this many seconds, so that she steers the same.
+const longest_tick = 0.02
+
+// `step` is the position in her trail of the face that she found it from.
+pub data Find { shelter: Shelter, step: Int }
+
 pub type Hunt {
   pub readonly world: Frozen<World>,
   pub readonly gecko: Gecko,
+  pub readonly finds: List<Find> = [],
+  pub readonly scent: List<Face> = [],
+  pub readonly scent_seconds: F64 = 0.0,
+  // While she leads, she walks to the next hiding place by herself.
+  pub readonly is_leading: Bool = false,
   speed: F64 = 0.0,
   // The radians that are left of an about-turn.
   turning_about: F64 = 0.0,
@@ -19,15 +36,50 @@ pub type Hunt {
 
 pub fn Hunt.new(tank: Frozen<World>) -> Hunt { Hunt { world: tank, gecko: Gecko(tank.value) } }
 
+pub fn Hunt.has_found(self, shelter: Shelter) -> Bool {
+  @finds.any(find => find.shelter == shelter)
+}
+
+pub fn Hunt.unfound(self) -> List<HidingPlace> {
+  @world.hiding_places.filter(place => not @has_found(place.shelter))
+}
+
+pub fn Hunt.is_over(self) -> Bool { @finds.size == @world.hiding_places.size }
+
 pub fn Hunt.turn_about(edit self) {
+  @is_leading = false
   if @turning_about == 0.0 { @turning_about = pi }
 }
 
+pub fn Hunt.taste_air(edit self) {
+  @scent = scent.route(@world.value, @gecko.trail.here(), @unfound().map(place => place.face))
+  @scent_seconds = scent_lasts
+}
+
+pub fn Hunt.toggle_lead(edit self) {
+  @is_leading = not @is_leading and not @is_over()
+  if @is_leading { @taste_air() }
+}
+
 pub fn Hunt.advance(edit self, asked: Steering, seconds: F64) {
+  if asked != Steering {} { @is_leading = false }
+  if not @is_leading { @scent_seconds = max(@scent_seconds - seconds, 0.0) }
+  ticks = (seconds / longest_tick).ceil().to_int_clamped(1, 100)
+  for _ in 0..ticks {
+    if @is_over() { return }
+    walked = @gecko.trail.faces.size
+    @tick(asked, seconds / F64(ticks))
+    for step in walked..@gecko.trail.faces.size { @look_around(step) }
+  }
+}
+
+fn Hunt.tick(edit self, asked: Steering, seconds: F64) {
   if @turning_about > 0.0 {
     angle = min(@turning_about, 2.0 * turning_speed * seconds)
     @turning_about -= angle
     @move(0.45, angle, seconds)
+  } else if @is_leading {
+    @follow_scent(seconds)
   } else {
     @move(asked.pace, asked.turn * turning_speed * seconds, seconds)
   }
@@ -37,6 +89,31 @@ fn Hunt.move(edit self, pace: F64, angle: F64, seconds: F64) {
   @speed += (pace * walking_speed - @speed) * easing(12.0, seconds)
   @gecko.turn(angle)
   if @speed > 0.05 { @gecko.walk(@world.value, @speed * seconds) }
+}
+
+fn Hunt.follow_scent(edit self, seconds: F64) {
+  (angle, distance) = scent.next_leg(@world.value, @scent, @gecko.spot()) else {
+    @taste_air()
+    return
+  }
+
+  // She slows for a sharp turn, so that she's done turning well before the edge.
+  turn_rate = 2.5 * turning_speed
+  @speed = min(@speed, 0.3 * distance * turn_rate / max(angle.abs(), 0.01))
+  @move(1.0, angle.clamp(-turn_rate * seconds, turn_rate * seconds), seconds)
+}
+
+// She finds a hiding place from any face that shares an edge with it, so she needn't hit it
+// exactly.
+fn Hunt.look_around(edit self, step: Int) {
+  face = @gecko.trail.faces[step]
+  within_reach = [0, 1, 2, 3].map(side => crossing.cross(@world.grid.value, face, side).face)
+  for place in @unfound() {
+    if not within_reach.has(place.face) { continue }
+    @finds.push(Find { shelter: place.shelter, step })
+    @scent_seconds = 0.0
+    @is_leading = false
+  }
 }
 
 // Such as "Upside down on the lid".
