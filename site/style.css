@@ -2,6 +2,107 @@
 
 @palette { color: #f2a541 }
 
-main { position: fixed; inset: 0; overflow: hidden; background: #0d1c22 }
-.scene { display: block; width: 100%; height: 100% }
-.hud { position: absolute; top: 1rem; left: 1rem }
+:root {
+  --font-heading: "Iowan Old Style", "Palatino Linotype", Palatino, Georgia, serif;
+  --radius: 10px;
+  --cream: #f6edd9;
+  --gold: #ffd27a;
+  --ink: #33261c;
+  --smoke: rgb(10 22 32 / 0.74);
+}
+
+main { position: fixed; inset: 0; overflow: hidden; background: #101e30; outline: none }
+.scene { display: block; width: 100%; height: 100%; touch-action: none; user-select: none }
+main :is(h1, h2, p) { margin: 0 }
+.toasts { --toasts-inset: 4.75rem 1rem auto auto }
+.eyebrow { font-size: 0.8rem; letter-spacing: 0.16em; text-transform: uppercase; opacity: 0.8 }
+
+/* The title. `covered` in stage.stet keeps the tank clear of it. */
+.title {
+  position: absolute;
+  inset: 0 auto 0 0;
+  width: 35%;
+  padding-left: 4vw;
+  background: linear-gradient(to right, #0c1826 10%, #0c1826cc 55%, transparent);
+  display: grid;
+  align-content: center;
+  gap: min(1.25rem, 2vh);
+  color: var(--cream);
+
+  h1 { font-size: clamp(2rem, min(5.2vw, 11vh), 6rem); font-weight: 500; line-height: 1 }
+  em { display: block; color: var(--gold) }
+  h1 + p { max-width: 23em; font-size: clamp(0.9rem, 1.35vw, 1.25rem); line-height: 1.5 }
+  button { min-height: 2.75rem; font-size: 1rem }
+}
+
+@media (orientation: portrait) {
+  .title {
+    inset: 0 0 50%;
+    width: auto;
+    padding: 0 7vw;
+    background: linear-gradient(#0c1826, #0c1826cc 75%, transparent);
+
+    h1 { font-size: min(14vw, 7vh) }
+    h1 + p { font-size: clamp(0.9rem, 2vh, 1.25rem) }
+  }
+}
+
+/* What's laid over the walk. Only the buttons take presses, so that the rest can be steered through. */
+.checklist, .whereabouts, .prompt {
+  position: absolute;
+  padding: 0.55rem 0.9rem;
+  border-radius: 14px;
+  background: var(--smoke);
+  color: var(--cream);
+  pointer-events: none;
+  user-select: none;
+}
+
+.checklist {
+  top: 1rem;
+  left: 1rem;
+
+  h2 { font-size: 1.15rem; font-weight: 500 }
+  ul { display: grid; gap: 0.35rem; margin: 0.4rem 0 0.2rem; padding: 0 }
+  li { display: flex; gap: 0.55rem; line-height: 1.25 }
+  svg { margin-top: 0.1rem; color: var(--gold) }
+  small { display: block; color: inherit; opacity: 0.75 }
+  .found, .found svg { color: #a5e58c }
+}
+
+.whereabouts { top: 1rem; right: 1rem; font: italic 1.15rem var(--font-heading) }
+.prompt { top: 44%; left: 50%; translate: -50%; width: max-content; max-width: 92%; font-size: 1rem }
+
+.tools {
+  position: absolute;
+  inset: auto 1rem 1rem auto;
+  display: grid;
+  gap: 0.35rem;
+
+  button { justify-content: start; border: 0; background: var(--smoke); color: var(--cream) }
+  button:hover { background: #1d3a4a }
+  button[aria-pressed="true"] { background: var(--gold); color: var(--ink) }
+}
+
+@media (max-width: 700px), (max-height: 500px) {
+  .checklist {
+    top: 0.5rem;
+    left: 0.5rem;
+
+    h2 { font-size: 0.95rem }
+    ul { display: flex; justify-content: space-between }
+    li div { position: absolute; clip-path: inset(50%) }
+  }
+
+  .whereabouts { top: 0.5rem; right: 0.5rem; max-width: 50%; font-size: 0.95rem }
+}
+
+@media (max-width: 700px) and (orientation: portrait) {
+  .tools {
+    inset: auto 0.5rem 0.5rem;
+    grid-auto-flow: column;
+    gap: 0.25rem;
+
+    button { flex-direction: column; gap: 0.2rem; height: auto; padding: 0.5rem 0.2rem; font-size: 0.72rem }
+  }
+}

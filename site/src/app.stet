@@ -1,23 +1,32 @@
 // Every Wall a Floor: explore a terrarium as a gecko.
+import widgets/toasts
 import ./controls
 import ./game
-import ./play/steering
+import ./hud { Hud }
 import ./stage { Stage }
 
-fn press_key(event: KeyEvent) {
-  if event.ctrl or event.meta or event.alt { return }
-  control = steering.control_for(event.code) else return
-  event.prevent_default()
-  controls.hold(event.code, control)
-  if control == :about and not event.repeat { game.turn_about() }
+view Page() {
+  <main class="dark" on.keydown={hud.press_key(event)} on.keyup={controls.release(event.code)}>
+    <Stage/>
+    match game.phase {
+      :title => <Title/>
+      :walking => <Hud/>
+    }
+    <toasts.ToastList/>
+  </main>
 }
 
-view Page() {
-  <main class="dark" on.keydown={press_key(event)} on.keyup={controls.release(event.code)}>
-    <Stage/>
-    <div class="hud">
-      <p class="whereabouts">{game.walk.whereabouts()}</p>
-      <button aria-pressed={game.is_outside} on.click={game.toggle_view()}>"Whole tank"</button>
+view Title() {
+  <section class="title">
+    <p class="eyebrow">"Terrarium no. {game.seed}"</p>
+    <h1>"Every Wall " <em>"a Floor"</em></h1>
+    <p>
+      "To a gecko, down is wherever her feet are. Walk her up the glass, across the lid and "
+      "under the leaves, and find her five hiding places."
+    </p>
+    <div class="row">
+      <button class="primary" autofocus on.click={game.start_walking()}>"Wake her up"</button>
+      <button class="ghost" on.click={game.new_terrarium()}>"Another terrarium"</button>
     </div>
-  </main>
+  </section>
 }

@@ -1,13 +1,11 @@
-import test_tabs { BrowserTab, css, open_tab, wait }
+import test_tabs { becomes_true, css, wait }
+import ./helpers { open_tank, start_walking, whereabouts }
 
 with test_tabs
 
-fn whereabouts(tab: BrowserTab) -> Text { tab.texts(css(".whereabouts"))[0] }
-
 test "she turns about, climbs the front glass and ends up on the lid" {
   set_time_limit(120s)
-  tab = open_tab("/")
-  tab.set_frame_rate(4)
+  tab = start_walking()
   expect whereabouts(tab) == "Right way up on the soil"
   tab.press("down")
   tab.key_down("up")
@@ -15,4 +13,35 @@ test "she turns about, climbs the front glass and ends up on the lid" {
   expect whereabouts(tab) == "Sideways on the glass"
   wait(4s)
   expect whereabouts(tab) == "Upside down on the lid"
+}
+
+test "when she leads, she stops at a hiding place, and it's ticked off" {
+  set_time_limit(120s)
+  tab = start_walking()
+  expect tab.texts(css(".checklist h2")) == ["0 of 5 hiding places"]
+  tab.press("l")
+  expect tab.attribute("Let her lead", "aria-pressed") == "true"
+  expect becomes_true(20s, () => tab.is_visible("Found: In the hollow log"))
+  expect tab.texts(css(".checklist h2")) == ["1 of 5 hiding places"]
+  expect tab.texts(css(".found")) == ["In the hollow log Found"]
+  expect whereabouts(tab).ends_with("on the log")
+  expect tab.attribute("Let her lead", "aria-pressed") == "false"
+}
+
+test "the address names the terrarium, and brings it back" {
+  set_time_limit(120s)
+  tab = open_tank(address: "/?tank=42")
+  expect tab.texts(css(".eyebrow")) == ["Terrarium no. 42"]
+  tab.click("Another terrarium")
+  address = tab.address()
+  number = address.strip_prefix("/?tank=") else panic("the address has no number")
+  expect number != "42"
+  tab.reload()
+  expect tab.texts(css(".eyebrow")) == ["Terrarium no. {number}"]
+}
+
+test "an address that names no terrarium gets one" {
+  set_time_limit(120s)
+  tab = open_tank(address: each("/", "/?tank=0", "/?tank=1000", "/?tank=moss"))
+  expect 1 <= (tab.address().strip_prefix("/?tank=")?.to_int() else 0) <= 999
 }

@@ -1,27 +1,76 @@
 // The state of the game, and what happens to it in each frame.
+import router
+import widgets/toasts
 import ./controls
 import ./picture/camera { Camera, Vantage }
 import ./picture/lens { Lens }
 import ./picture/scenery
 import ./play/hunt { Hunt }
 import ./play/steering { Steering }
-import ./terrarium/world { World }
+import ./terrarium/world { Seed, World, seed_count }
 
-pub var walk = Hunt(Frozen.of(World(1)))
+pub type Phase = title | walking
+
+pub var phase = Phase.title
+pub var seed = first_seed()
+pub var walk = Hunt(Frozen.of(World(@seed)))
 pub var patches = Frozen.of(scenery.patches(@walk.world.value))
 pub var viewer = Camera(@walk.gecko)
-pub var is_outside = false
+pub var is_helping = false
 
-pub fn turn_about() { @walk.turn_about() }
-pub fn toggle_view() { @is_outside = not @is_outside }
+// Someone who has asked for less motion starts with the view that doesn't roll.
+pub var wants_stillness = Window.matches_media("(prefers-reduced-motion: reduce)")
+pub var is_outside = @wants_stillness
 
-pub fn advance(sight: Lens, seconds: F64) {
-  @walk.advance(asked_of_her(sight), seconds)
-  @viewer.follow(@walk.world.value, @walk.gecko, vantage(), seconds)
+fn first_seed() -> Int {
+  asked = router.query("tank")?.to_int() else 0
+  Seed.of(asked) else (1 + Random.below(seed_count))
 }
 
-fn vantage() -> Vantage {
-  if @is_outside { :outside(0.0) } else { :behind_her }
+// The address always names the terrarium, so that it can be sent to a friend.
+task name_in_address {
+  restart on @seed
+
+  router.replace("?tank={@seed}")
+}
+
+// It's never the same one twice running.
+pub fn new_terrarium() {
+  @seed = 1 + (@seed + Random.below(seed_count - 1)) % seed_count
+  @walk = Hunt(Frozen.of(World(@seed)))
+  @patches = Frozen.of(scenery.patches(@walk.world.value))
+  @viewer = Camera(@walk.gecko)
+  @phase = :title
+}
+
+pub fn start_walking() { @phase = :walking }
+pub fn turn_about() { @walk.turn_about() }
+pub fn taste_air() { @walk.taste_air() }
+pub fn toggle_lead() { @walk.toggle_lead() }
+pub fn toggle_view() { @is_outside = not @is_outside }
+
+pub fn show_help(is_shown: Bool) {
+  @is_helping = is_shown
+  controls.release_all()
+}
+
+pub fn advance(sight: Lens, time: F64, seconds: F64) {
+  if @phase == :walking and not @is_helping {
+    found_before = @walk.finds.size
+    @walk.advance(asked_of_her(sight), seconds)
+    for find in @walk.finds[found_before..] {
+      toasts.show("Found: {find.shelter.title}", kind: :success)
+    }
+  }
+
+  @viewer.follow(@walk.world.value, @walk.gecko, vantage(time), seconds)
+}
+
+fn vantage(time: F64) -> Vantage {
+  match @phase {
+    :title => :outside(if @wants_stillness { 0.0 } else { 0.3 * (time * 0.3).sin() })
+    :walking => if @is_outside { :outside(0.0) } else { :behind_her }
+  }
 }
 
 fn asked_of_her(sight: Lens) -> Steering {

@@ -2,6 +2,8 @@
 import browser
 import ./controls
 import ./game
+import ./geometry/ease { easing }
+import ./geometry/plane { Point }
 import ./picture/brush { Pen }
 import ./picture/lens { Lens }
 import ./picture/pacer { Pacer }
@@ -26,6 +28,7 @@ pub view Stage() {
 fn animate(canvas: HTMLCanvasElement) {
   pen = canvas.get_context("2d", alpha: false) else return
   var last_frame = await Window.next_frame(), pacer = Pacer()
+  var margin = covered(brush.fit(canvas, pen, 1.0))
   loop {
     now = await Window.next_frame()
 
@@ -34,14 +37,22 @@ fn animate(canvas: HTMLCanvasElement) {
     last_frame = now
     pacer.record(seconds)
     size = brush.fit(canvas, pen, min(window.device_pixel_ratio, 1.0 + pacer.quality))
-    game.advance(game.viewer.lens(size), seconds)
-    paint(pen, game.viewer.lens(size), now / 1000.0, pacer.quality)
+    game.advance(game.viewer.lens(size), now / 1000.0, seconds)
+    margin = margin.mix(covered(size), easing(3.0, seconds))
+    paint(pen, game.viewer.lens(size, margin: margin), now / 1000.0, pacer.quality)
   }
+}
+
+// How much of the left or the top the title takes up. The style sheet lays it out to match.
+fn covered(size: Point) -> Point {
+  if game.phase != :title { return Point {} }
+  if size.x > size.y { Point { x: size.x * 0.33 } } else { Point { y: size.y * 0.48 } }
 }
 
 fn paint(pen: Pen, sight: Lens, time: F64, quality: F64) {
   room.paint(pen, sight)
   extras = sprites.in_play(game.walk, sight.eye, time)
   scene.paint(pen, sight, game.patches.value, extras, game.viewer.focus, quality)
+  sprites.paint_stars(pen, sight, game.walk, time)
   lizard.paint(pen, sight, game.walk.gecko, time)
 }

@@ -71,3 +71,12 @@ pub fn footprint(pen: Pen, at: Point, ahead: Point, aside: Point, color: Str) {
   pen.fill_style = color
   pen.fill()
 }
+
+pub fn star(pen: Pen, center: Point, radius: F64, color: Str) {
+  points = List.filled_by(
+    8,
+    i => center
+      + Point.at_angle(tau * F64(i) / 8.0) * (if i % 2 == 0 { radius } else { radius * 0.34 }),
+  )
+  polygon(pen, points, color)
+}

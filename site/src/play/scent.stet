@@ -12,8 +12,8 @@ pub fn route(tank: World, from: Face, goals: [Face]) -> List<Face> {
   around.route_to(nearest)
 }
 
-// How far she should turn to the left, and then go, to reach the edge that the route leaves her face
-// by. It's none if she's off the route, or at its end.
+// How far she should turn to the left, and then go, to reach the edge that the route leaves her
+// face by. It's none if she's off the route, or at its end.
 pub fn next_leg(tank: World, way: [Face], here: Spot) -> (F64, F64)? {
   next = try way.get(try way.find(here.face) + 1)
   for side in 0..4 {

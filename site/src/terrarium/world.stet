@@ -9,6 +9,10 @@ import ./layout
 import ./plan { Material, Plan }
 import ./sculpt
 
+// There are few enough terrariums for a test to walk through every one.
+pub const seed_count = 999
+pub type Seed = Int where 1 <= it <= seed_count
+
 // A face, with the shape that it was carved into.
 pub data Facet { face: Face, material: Material, quad: Quad, outline: Outline, normal: Vector }
 

@@ -1,0 +1,18 @@
+import test_tabs { BrowserTab, css, open_blank_tab }
+
+// A small window and few frames keep the tests quick.
+pub fn open_tank(address: Str = "/?tank=1") -> BrowserTab {
+  tab = open_blank_tab()
+  tab.resize(800, 520)
+  tab.set_frame_rate(4)
+  tab.visit(address)
+  tab
+}
+
+pub fn start_walking() -> BrowserTab {
+  tab = open_tank()
+  tab.click("Wake her up")
+  tab
+}
+
+pub fn whereabouts(tab: BrowserTab) -> Text { tab.texts(css(".whereabouts"))[0] }

@@ -1,0 +1,102 @@
+// What's laid over the terrarium while she walks, and the keys that go with it.
+import icons { Icon }
+import widgets/dialog
+import widgets/shortcuts { Command }
+import ./controls
+import ./game
+import ./play/steering
+import ./rules/hiding { Shelter }
+
+type Action = taste | lead | switch_view | help
+
+live commands = [
+  Command { id: Action.taste, label: "Taste the air, to see the way to a hiding place", keys: "t" },
+  Command { id: Action.lead, label: "Let her lead, as far as the next one", keys: "l" },
+  Command { id: Action.switch_view, label: "See the whole tank, which doesn't roll", keys: "v" },
+  Command { id: Action.help, label: "Show this help", keys: "?" },
+]
+
+var listener = shortcuts.Listener()
+
+fn run(command: Action) {
+  match command {
+    :taste => game.taste_air()
+    :lead => game.toggle_lead()
+    :switch_view => game.toggle_view()
+    :help => game.show_help(true)
+  }
+}
+
+pub fn press_key(event: KeyEvent) {
+  if game.phase != :walking or event.ctrl or event.meta or event.alt { return }
+  if steering.control_for(event.code) is some(control) {
+    event.prevent_default()
+    controls.hold(event.code, control)
+    if control == :about and not event.repeat { game.turn_about() }
+  } else if not event.repeat and @listener.press(event, @commands) is some(command) {
+    run(command)
+  }
+}
+
+pub view Hud() {
+  <section class="checklist" aria-label="Hiding places">
+    <h2>"{game.walk.finds.size} of {game.walk.world.hiding_places.size} hiding places"</h2>
+    <ul>
+      for place in game.walk.world.hiding_places key place.shelter {
+        <Hideout shelter={place.shelter}/>
+      }
+    </ul>
+  </section>
+  <p class="whereabouts">{game.walk.whereabouts()}</p>
+  if game.walk.gecko.traveled < 3.0 {
+    <p class="prompt">
+      <span class="wide-only">
+        "Walk with the arrow keys, or press and hold where she should go."
+      </span>
+      <span class="narrow-only">"Press and hold where she should go."</span>
+    </p>
+  }
+  <div class="tools">
+    <button on.click={run(:taste)}><Icon name={icons.sparkles}/>"Taste the air"</button>
+    <button aria-pressed={game.walk.is_leading} on.click={run(:lead)}>
+      <Icon name={icons.route}/>"Let her lead"
+    </button>
+    <button aria-pressed={game.is_outside} on.click={run(:switch_view)}>
+      <Icon name={icons.box}/>"Whole tank"
+    </button>
+    <button on.click={run(:help)}><Icon name={icons.info}/>"Help"</button>
+  </div>
+  if game.is_helping { <Help/> }
+}
+
+view Hideout(shelter: Shelter) {
+  is_found = game.walk.has_found(shelter)
+
+  <li class.found={is_found}>
+    <Icon name={if is_found { icons.check } else { icons.sparkle }}/>
+    <div>
+      {shelter.title}
+      <small>
+        if is_found { "Found" } else { {shelter.clue} }
+      </small>
+    </div>
+  </li>
+}
+
+view Help() {
+  <dialog.Dialog aria-label="How to play" on.close={game.show_help(false)}>
+    <div class="stack">
+      <h2>"How to play"</h2>
+      <p>
+        "Each star is a hiding place. She can't jump, but she sticks to anything, so look for where one thing touches another."
+      </p>
+      <p>
+        <kbd>"↑"</kbd>" walks, "<kbd>"←"</kbd>" and "<kbd>"→"</kbd>" turn, "<kbd>"↓"</kbd>
+        " turns her about, and "<kbd>"Shift"</kbd>" hurries. W, A, S and D work too. "
+        "With a mouse or a finger, press and hold where she should go."
+      </p>
+      <shortcuts.Sheet commands={@commands}/>
+      <button class="primary" on.click={game.show_help(false)}>"Back to the tank"</button>
+    </div>
+  </dialog.Dialog>
+}
