@@ -73,3 +73,12 @@ pub fn Outline.exit(self, from: Point, heading: Point) -> (Side, F64) {
 
   nearest
 }
+
+// Outlines that only touch don't overlap. Both have to be convex.
+pub fn Outline.overlaps(self, other: Outline) -> Bool {
+  not @shuts_out(other) and not other.shuts_out(self)
+}
+
+fn Outline.shuts_out(self, other: Outline) -> Bool {
+  [0, 1, 2, 3].any(side => other.corners.all(corner => @clearance(side, corner) < 1e-6))
+}
