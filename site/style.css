@@ -106,3 +106,44 @@ main :is(h1, h2, p) { margin: 0 }
     button { flex-direction: column; gap: 0.2rem; height: auto; padding: 0.5rem 0.2rem; font-size: 0.72rem }
   }
 }
+
+/* The ending is laid out while it's still hidden, so that the flying tiles know where to land. */
+.ending {
+  position: absolute;
+  inset: 0;
+  display: grid;
+  grid-template: auto minmax(0, 1fr) auto auto / minmax(0, 1fr);
+  gap: min(0.75rem, 1.5vh);
+  padding: min(1.5rem, 2.5vh) min(2.5rem, 4vw);
+  background: var(--cream);
+  color: var(--ink);
+  visibility: hidden;
+
+  &.shown { visibility: visible }
+  header { display: flex; flex-wrap: wrap; gap: 0.5rem 2rem; justify-content: space-between; align-items: end }
+  h1 { font-size: clamp(1.5rem, min(3.2vw, 6vh), 2.6rem); font-weight: 500 }
+  dl { display: flex; gap: 1.75rem; margin: 0 }
+  dl div { display: block }
+  dt { font-size: 0.8rem; color: #6b5844 }
+  dd { margin: 0; font: min(1.7rem, 5vh) var(--font-heading) }
+}
+
+.plate {
+  container-type: size;
+
+  .zoomable-frame { background: none; border: 0 }
+  canvas { display: block; width: 100cqw; height: 100cqh }
+}
+
+.stretches {
+  display: flex;
+  flex-wrap: wrap;
+  gap: 0.2rem;
+  max-height: 11vh;
+  margin: 0;
+  padding: 0;
+  overflow-y: auto;
+  list-style: none;
+
+  li { margin: 0; padding: 0.1rem 0.45rem; border-radius: 4px; font-size: 0.78rem; color: #1c130c }
+}

@@ -1,6 +1,8 @@
 // Every Wall a Floor: explore a terrarium as a gecko.
+import widgets/dialog
 import widgets/toasts
 import ./controls
+import ./ending { Ending }
 import ./game
 import ./hud { Hud }
 import ./stage { Stage }
@@ -11,8 +13,10 @@ view Page() {
     match game.phase {
       :title => <Title/>
       :walking => <Hud/>
+      :ending => <Ending/>
     }
     <toasts.ToastList/>
+    <dialog.ConfirmDialog/>
   </main>
 }
 

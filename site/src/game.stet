@@ -5,11 +5,12 @@ import ./controls
 import ./picture/camera { Camera, Vantage }
 import ./picture/lens { Lens }
 import ./picture/scenery
+import ./picture/unfolding
 import ./play/hunt { Hunt }
 import ./play/steering { Steering }
 import ./terrarium/world { Seed, World, seed_count }
 
-pub type Phase = title | walking
+pub type Phase = title | walking | ending
 
 pub var phase = Phase.title
 pub var seed = first_seed()
@@ -18,7 +19,12 @@ pub var patches = Frozen.of(scenery.patches(@walk.world.value))
 pub var viewer = Camera(@walk.gecko)
 pub var is_helping = false
 
-// Someone who has asked for less motion starts with the view that doesn't roll.
+// In seconds.
+pub var unfolding_for = 0.0
+pub live is_unfolded = @phase == :ending and @unfolding_for >= unfolding.duration
+
+// Someone who has asked for less motion starts with the view that doesn't roll, and gets the strip
+// at once.
 pub var wants_stillness = Window.matches_media("(prefers-reduced-motion: reduce)")
 pub var is_outside = @wants_stillness
 
@@ -54,21 +60,36 @@ pub fn show_help(is_shown: Bool) {
   controls.release_all()
 }
 
+// She can go on walking afterward, unless she has found every hiding place.
+pub fn unfold() {
+  @phase = :ending
+  @unfolding_for = if @wants_stillness { unfolding.duration } else { 0.0 }
+  controls.release_all()
+}
+
 pub fn advance(sight: Lens, time: F64, seconds: F64) {
-  if @phase == :walking and not @is_helping {
-    found_before = @walk.finds.size
-    @walk.advance(asked_of_her(sight), seconds)
-    for find in @walk.finds[found_before..] {
-      toasts.show("Found: {find.shelter.title}", kind: :success)
-    }
+  match @phase {
+    :title => {}
+    :walking => if not @is_helping { walk_on(sight, seconds) }
+    :ending => @unfolding_for += seconds
   }
 
   @viewer.follow(@walk.world.value, @walk.gecko, vantage(time), seconds)
 }
 
+fn walk_on(sight: Lens, seconds: F64) {
+  found_before = @walk.finds.size
+  @walk.advance(asked_of_her(sight), seconds)
+  for find in @walk.finds[found_before..] {
+    toasts.show("Found: {find.shelter.title}", kind: :success, duration: 3s)
+  }
+
+  if @walk.is_over() { unfold() }
+}
+
 fn vantage(time: F64) -> Vantage {
   match @phase {
-    :title => :outside(if @wants_stillness { 0.0 } else { 0.3 * (time * 0.3).sin() })
+    :title | :ending => :outside(if @wants_stillness { 0.0 } else { 0.3 * (time * 0.3).sin() })
     :walking => if @is_outside { :outside(0.0) } else { :behind_her }
   }
 }

@@ -1,4 +1,4 @@
-import test_tabs { BrowserTab, css, open_blank_tab }
+import test_tabs { BrowserTab, css, open_blank_tab, wait }
 
 // A small window and few frames keep the tests quick.
 pub fn open_tank(address: Str = "/?tank=1") -> BrowserTab {
@@ -16,3 +16,11 @@ pub fn start_walking() -> BrowserTab {
 }
 
 pub fn whereabouts(tab: BrowserTab) -> Text { tab.texts(css(".whereabouts"))[0] }
+
+pub fn unfold(tab: BrowserTab) {
+  tab.click("Unfold")
+  wait(7s)
+}
+
+// The faces walked, how many were upside down, and the footprints.
+pub fn figures(tab: BrowserTab) -> List<Int> { tab.texts(css(".ending dd")).filter_map(text => text.to_int()) }

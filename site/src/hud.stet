@@ -7,12 +7,13 @@ import ./game
 import ./play/steering
 import ./rules/hiding { Shelter }
 
-type Action = taste | lead | switch_view | help
+type Action = taste | lead | switch_view | unfold | help
 
 live commands = [
   Command { id: Action.taste, label: "Taste the air, to see the way to a hiding place", keys: "t" },
   Command { id: Action.lead, label: "Let her lead, as far as the next one", keys: "l" },
   Command { id: Action.switch_view, label: "See the whole tank, which doesn't roll", keys: "v" },
+  Command { id: Action.unfold, label: "Unfold her walk so far", keys: "u" },
   Command { id: Action.help, label: "Show this help", keys: "?" },
 ]
 
@@ -23,6 +24,7 @@ fn run(command: Action) {
     :taste => game.taste_air()
     :lead => game.toggle_lead()
     :switch_view => game.toggle_view()
+    :unfold => game.unfold()
     :help => game.show_help(true)
   }
 }
@@ -64,6 +66,7 @@ pub view Hud() {
     <button aria-pressed={game.is_outside} on.click={run(:switch_view)}>
       <Icon name={icons.box}/>"Whole tank"
     </button>
+    <button on.click={run(:unfold)}><Icon name={icons.footprints}/>"Unfold"</button>
     <button on.click={run(:help)}><Icon name={icons.info}/>"Help"</button>
   </div>
   if game.is_helping { <Help/> }

@@ -1,6 +1,7 @@
 // The canvas that the terrarium is seen and steered on.
 import browser
 import ./controls
+import ./ending
 import ./game
 import ./geometry/ease { easing }
 import ./geometry/plane { Point }
@@ -11,6 +12,7 @@ import ./picture/lizard
 import ./picture/room
 import ./picture/scene
 import ./picture/sprites
+import ./picture/unfolding
 
 pub view Stage() {
   <canvas
@@ -35,6 +37,7 @@ fn animate(canvas: HTMLCanvasElement) {
     // A hidden tab gets no frames, so a long gap counts as a short one.
     seconds = min(now - last_frame, 250.0) / 1000.0
     last_frame = now
+    if game.is_unfolded { continue }
     pacer.record(seconds)
     size = brush.fit(canvas, pen, min(window.device_pixel_ratio, 1.0 + pacer.quality))
     game.advance(game.viewer.lens(size), now / 1000.0, seconds)
@@ -55,4 +58,7 @@ fn paint(pen: Pen, sight: Lens, time: F64, quality: F64) {
   scene.paint(pen, sight, game.patches.value, extras, game.viewer.focus, quality)
   sprites.paint_stars(pen, sight, game.walk, time)
   lizard.paint(pen, sight, game.walk.gecko, time)
+  if game.phase == :ending and ending.sheet is some(sheet) {
+    unfolding.paint(pen, sight, game.walk, sheet.value, ending.corner, game.unfolding_for)
+  }
 }

@@ -40,6 +40,10 @@ pub fn line(pen: Pen, points: [Point], width: F64, color: Str) {
   pen.stroke()
 }
 
+pub fn ring(pen: Pen, points: [Point], width: F64, color: Str) {
+  line(pen, points + points[..1], width, color)
+}
+
 pub fn disc(pen: Pen, center: Point, radius: F64, color: Str) {
   pen.begin_path()
   pen.arc(center.x, center.y, radius, 0, tau)

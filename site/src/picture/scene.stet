@@ -99,7 +99,7 @@ fn stroke_marks(pen: Pen, sight: Lens, marks: Marks, scale: F64, strength: F64) 
   }
 
   pen.global_alpha = marks.opacity * strength
-  pen.line_width = marks.width * scale
+  pen.line_width = marks.width * min(scale, 200.0)
   pen.stroke_style = marks.color
   pen.stroke()
 }

@@ -119,13 +119,5 @@ fn Hunt.look_around(edit self, step: Int) {
 // Such as "Upside down on the lid".
 pub fn Hunt.whereabouts(self) -> Text {
   facet = @world.value.facet(@gecko.trail.here())
-  posture = if facet.normal.y > 0.5 {
-    "Right way up"
-  } else if facet.normal.y < -0.5 {
-    "Upside down"
-  } else {
-    "Sideways"
-  }
-
-  "{posture} on the {facet.material.name}"
+  "{facet.posture().title} on the {facet.material.name}"
 }

@@ -22,7 +22,7 @@ pub fn next_leg(tank: World, way: [Face], here: Spot) -> (F64, F64)? {
 
     // She aims just beyond the edge, at whichever point of it takes the least turning.
     beyond = (from - to).unit().left() * 0.01
-    aims = [0.25, 0.375, 0.5, 0.625, 0.75].map(share => from.mix(to, share) + beyond - here.at)
+    aims = [0.36, 0.43, 0.5, 0.57, 0.64].map(share => from.mix(to, share) + beyond - here.at)
     aim = try aims.min_by(offset => here.heading.angle_to(offset).abs())
     return (here.heading.angle_to(aim), aim.length())
   }

@@ -5,7 +5,7 @@ import ../rules/lattice { Face }
 import ../terrarium/world { World }
 
 // A ribbon that wanders further than this from side to side is cut, so that it reads as a strip.
-const tallest_piece = 7.5
+const tallest_piece = 6.0
 
 // Where each face of a stretch of the trail lies, in a box whose lowest corner is at zero.
 pub data Piece { placements: List<Motion>, size: Point }
@@ -31,7 +31,9 @@ pub fn first_piece(tank: World, faces: [Face], width: F64) -> Piece {
 fn hinge(tank: World, from: Face, to: Face) -> Motion {
   for side in 0..4 {
     arrival = crossing.cross(tank.grid.value, from, side)
-    if arrival.face == to { return tank.facet(to).outline.hinge(arrival.side, tank.facet(from).outline, side) }
+    if arrival.face == to {
+      return tank.facet(to).outline.hinge(arrival.side, tank.facet(from).outline, side)
+    }
   }
 
   panic("a trail's faces follow one another")
@@ -49,5 +51,8 @@ fn leveled(placements: [Motion], laid: [Outline]) -> Piece {
     }
   }
 
-  Piece { placements: placements.map(motion => motion.then(Motion { turn, slide: -low })), size: high - low }
+  Piece {
+    placements: placements.map(motion => motion.then(Motion { turn, slide: -low })),
+    size: high - low,
+  }
 }

@@ -16,6 +16,17 @@ pub type Seed = Int where 1 <= it <= seed_count
 // A face, with the shape that it was carved into.
 pub data Facet { face: Face, material: Material, quad: Quad, outline: Outline, normal: Vector }
 
+pub table Posture | title: Str {
+  upright         | "Right way up"
+  sideways        | "Sideways"
+  upside_down     | "Upside down"
+}
+
+// How she looks from the room while she stands here.
+pub fn Facet.posture(self) -> Posture {
+  if @normal.y > 0.5 { :upright } else if @normal.y < -0.5 { :upside_down } else { :sideways }
+}
+
 pub data World {
   plan: Plan,
   grid: Frozen<Grid>,

@@ -1,0 +1,102 @@
+import test_tabs { BrowserTab, becomes_true, css, wait }
+import ./helpers { figures, start_walking, unfold }
+import ./play/helpers as hunts
+import ./play/steering { Steering }
+
+with test_tabs
+
+fn listed(tab: BrowserTab) -> List<Text> { tab.texts(css(".stretches li")) }
+
+test "a walk that's unfolded can be taken up again, and the strip then grows" {
+  set_time_limit(120s)
+  tab = start_walking()
+  unfold(tab)
+  expect tab.is_visible("Her walk so far") and tab.is_focused("Keep walking")
+  expect figures(tab) == [1, 0, 0] and listed(tab) == ["1 soil"]
+
+  tab.click("Keep walking")
+  tab.press("down")
+  tab.key_down("up")
+  wait(8s)
+  tab.key_up("up")
+  unfold(tab)
+
+  // She starts four rows from the glass, and turning about takes her one face to the side. The soil
+  // there is one cell deep, in a tank that's 15 high.
+  expect listed(tab) == ["1–5 soil", "6–19 glass", "20–22 lid"]
+
+  // She has gone about 20.4 cells, and leaves a print every 0.32.
+  expect figures(tab) == [22, 3, 63]
+}
+
+test "the picture has a footprint wherever she left one, and each tile has its material's color" {
+  set_time_limit(120s)
+  tab = start_walking()
+  tab.press("l")
+  wait(10s)
+  unfold(tab)
+
+  // The same walk is taken again here, without the page.
+  var walk = hunts.new_hunt(1)
+  hunts.lead(edit walk)
+  for _ in 0..8 { walk.advance(Steering {}, 0.25) }
+  expect figures(tab)[0] == walk.gecko.trail.faces.size
+  box = tab.bounding_box(css("#strip"))
+  expected = Plate(walk, Point(box.width.round(), box.height.round()))
+  prints = walk.gecko.prints.map(print => expected.tiles[print.step].placement.move(print.at))
+  medal = expected.tiles[walk.finds[0].step].outline.center()
+  for print in prints.filter(at => (at - medal).length() > 0.5) {
+    at = expected.pixel(print)
+    expect tab.color_at(css("#strip"), at.x, at.y).r < 90
+  }
+
+  for i, face in walk.gecko.trail.faces {
+    outline = expected.tiles[i].outline
+    inside = outline.corners.map(end => end.mix(outline.center(), 0.4)) + [outline.center()]
+    bare = inside.first_where(
+      at => (at - medal).length() > 0.5 and prints.all(print => (print - at).length() > 0.22)
+    ) else continue
+    seen = tab.color_at(css("#strip"), expected.pixel(bare).x, expected.pixel(bare).y)
+    match walk.world.plan.material_of(face) {
+      :soil => expect 170 <= seen.r <= 183
+      :log => expect 187 <= seen.r <= 200
+      else => panic("this walk has only soil and the log")
+    }
+  }
+}
+
+test "finding all five ends the game, and the strip can be saved" {
+  set_time_limit(240s)
+  tab = start_walking()
+  for found in 0..5 {
+    expect tab.texts(css(".checklist h2")) == ["{found} of 5 hiding places"]
+    tab.press("l")
+    expect becomes_true(40s, () => tab.count(css(".found")) != found)
+  }
+
+  wait(7s)
+  expect tab.is_visible("Every hiding place, found") and not tab.is_visible("Keep walking")
+  expect listed(tab).last()?.contains("–{figures(tab)[0]} ") == true
+  tab.click("Save the picture")
+  expect becomes_true(10s, () => tab.downloads().size == 1)
+  expect tab.downloads()[0].name == "gecko-walk-1.png"
+    and tab.downloads()[0].body[1..4] == "PNG".bytes
+
+  tab.click("Another terrarium")
+  tab.click("Wake her up")
+  expect tab.texts(css(".checklist h2")) == ["0 of 5 hiding places"]
+  unfold(tab)
+  expect figures(tab) == [1, 0, 0]
+}
+
+test "leaving an unfinished walk asks first" {
+  set_time_limit(120s)
+  tab = start_walking()
+  unfold(tab)
+  tab.click("Another terrarium")
+  tab.click("Stay")
+  expect tab.address() == "/?tank=1" and tab.is_visible("Her walk so far")
+  tab.click("Another terrarium")
+  tab.click("Leave")
+  expect tab.address() != "/?tank=1" and tab.is_visible("Wake her up")
+}
