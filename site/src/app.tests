@@ -1,4 +1,4 @@
-import test_tabs { becomes_true, css, wait }
+import test_tabs { becomes_true, css, open_blank_tab, wait }
 import ./helpers { open_tank, start_walking, whereabouts }
 
 with test_tabs
@@ -44,4 +44,24 @@ test "an address that names no terrarium gets one" {
   set_time_limit(120s)
   tab = open_tank(address: each("/", "/?tank=0", "/?tank=1000", "/?tank=moss"))
   expect 1 <= (tab.address().strip_prefix("/?tank=")?.to_int() else 0) <= 999
+}
+
+test "on a phone, with less motion, the view doesn't roll and the strip comes at once" {
+  set_time_limit(120s)
+  tab = open_blank_tab()
+  tab.resize(360, 700)
+  tab.set_frame_rate(4)
+  tab.set_reduced_motion(true)
+  tab.visit("/?tank=1")
+  tab.click("Wake her up")
+  expect tab.attribute("Whole tank", "aria-pressed") == "true"
+  expect not tab.overflows_horizontally(css(".tools"))
+  expect not tab.bounding_box(css(".checklist")).overlaps(tab.bounding_box(css(".whereabouts")))
+  tab.click("Unfold")
+  expect tab.is_visible("Her walk so far") and not tab.overflows_horizontally(css(".ending"))
+}
+
+test "nothing that's pressed at random breaks the page" {
+  set_time_limit(240s)
+  start_walking().run_random_steps(30)
 }

@@ -23,4 +23,6 @@ pub fn unfold(tab: BrowserTab) {
 }
 
 // The faces walked, how many were upside down, and the footprints.
-pub fn figures(tab: BrowserTab) -> List<Int> { tab.texts(css(".ending dd")).filter_map(text => text.to_int()) }
+pub fn figures(tab: BrowserTab) -> List<Int> {
+  tab.texts(css(".ending dd")).filter_map(text => text.to_int())
+}

@@ -30,6 +30,8 @@ fn run(command: Action) {
 }
 
 pub fn press_key(event: KeyEvent) {
+  // A Mac doesn't report the keys that are let go while Command is down.
+  if event.meta { controls.release_all() }
   if game.phase != :walking or event.ctrl or event.meta or event.alt { return }
   if steering.control_for(event.code) is some(control) {
     event.prevent_default()

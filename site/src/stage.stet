@@ -24,6 +24,7 @@ pub view Stage() {
     on.pointermove={controls.drag(event)}
     on.pointerup={controls.lift(event)}
     on.pointercancel={controls.lift(event)}
+    on.contextmenu={event.prevent_default()}
   ></canvas>
 }
 

@@ -26,3 +26,16 @@ test "from outside, the whole tank is in the picture, on a wide screen or a tall
   sight = Camera(Gecko(World(1))).lens(each(screen, Point(390.0, 800.0)))
   expect sight.sees(Vector(each(0.0, 26.0), each(0.0, 15.0), 18.0), 0.0)
 }
+
+test "a point to her left in the picture is to her left on the ground, from either vantage" {
+  tank = World(1)
+  her = Gecko(tank)
+  var camera = Camera(her)
+  vantage = each(Vantage.behind_her, Vantage.outside(0.0))
+  for _ in 0..240 { camera.follow(tank, her, vantage, tick) }
+
+  // She starts out heading north.
+  west = camera.lens(screen).project(camera.focus + Vector { x: -1.0 })
+  bearing = camera.bearing(camera.lens(screen), her, west)
+  expect bearing.y > 2.0 * bearing.x.abs()
+}

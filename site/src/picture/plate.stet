@@ -48,9 +48,7 @@ pub fn Plate.paint(self, pen: Pen, walk: Hunt, count: Int) {
 
   @paint_prints(pen, walk, count)
   for i, tile in @tiles[..count] {
-    if tile.starts_piece {
-      @write(pen, "{i + 1}", tile.outline.center(), 0.55)
-    }
+    if tile.starts_piece { @write(pen, "{i + 1}", tile.outline.center(), 0.55) }
   }
 
   for find in walk.finds {
@@ -88,11 +86,15 @@ fn Plate.paint_find(self, pen: Pen, find: Find) {
 // The nearest place for a caption, among those on the page that cover the fewest tiles.
 fn Plate.free_spot(self, near: Point, half_size: Point) -> Point {
   reach = half_size + Point(0.75, 0.75) * @scale
-  shifts = [1.1, 1.6].flat_map(far => [6, 2, 4, 0, 5, 7, 3, 1].map(eighth => Point.at_angle(tau * F64(eighth) / 8.0) * far))
-  spots = shifts.map(shift => Point(
-    (near.x + shift.x * reach.x).clamp(half_size.x, @page.x - half_size.x),
-    (near.y + shift.y * reach.y).clamp(half_size.y, @page.y - half_size.y),
-  ))
+  shifts = [1.1, 1.6].flat_map(
+    far => [6, 2, 4, 0, 5, 7, 3, 1].map(eighth => Point.at_angle(tau * F64(eighth) / 8.0) * far)
+  )
+  spots = shifts.map(
+    shift => Point(
+      (near.x + shift.x * reach.x).clamp(half_size.x, @page.x - half_size.x),
+      (near.y + shift.y * reach.y).clamp(half_size.y, @page.y - half_size.y),
+    )
+  )
   spots.min_by(spot => @tiles_within(spot, reach)) else near
 }
 

@@ -1,0 +1,65 @@
+import test_tabs { BrowserTab, css, wait }
+import ./helpers { start_walking, whereabouts }
+
+with test_tabs
+
+const on_soil = "Right way up on the soil"
+const on_glass = "Sideways on the glass"
+
+// Three seconds of walking from here takes her up the front glass.
+fn facing_the_glass() -> BrowserTab {
+  tab = start_walking()
+  tab.press("s")
+  wait(2s)
+  tab
+}
+
+test "holding the pointer ahead of her walks her on, and letting go stops her" {
+  set_time_limit(120s)
+  tab = facing_the_glass()
+  tab.point_at(css(".scene"), 400.0, 220.0)
+  wait(3s)
+  expect whereabouts(tab) == on_soil
+  tab.pointer_down()
+  wait(3s)
+  tab.pointer_up()
+  wait(6s)
+  expect whereabouts(tab) == on_glass
+}
+
+test "a touch that's interrupted stops her, and a second finger doesn't" {
+  set_time_limit(120s)
+  tab = facing_the_glass()
+  tab.finger_down(css(".scene"), 400.0, 220.0)
+  tab.cancel_touch()
+  wait(3s)
+  expect whereabouts(tab) == on_soil
+
+  tab.finger_down(css(".scene"), 400.0, 220.0)
+  tab.finger_down(css(".scene"), 300.0, 480.0, finger: 2)
+  tab.finger_up(finger: 2)
+  wait(3s)
+  expect whereabouts(tab) == on_glass
+}
+
+test "a key that's let go while the help is open doesn't stay held" {
+  set_time_limit(120s)
+  tab = facing_the_glass()
+  tab.key_down("w")
+  tab.click("Help")
+  wait(3s)
+  tab.key_up("w")
+  tab.click("Back to the tank")
+  wait(3s)
+  expect whereabouts(tab) == on_soil
+}
+
+test "of two keys that do the same, letting go of one leaves the other held" {
+  set_time_limit(120s)
+  tab = facing_the_glass()
+  tab.key_down("w")
+  tab.key_down("up")
+  tab.key_up("w")
+  wait(3s)
+  expect whereabouts(tab) == on_glass
+}
