@@ -65,3 +65,12 @@ test "nothing that's pressed at random breaks the page" {
   set_time_limit(240s)
   start_walking().run_random_steps(30)
 }
+
+test "the picture survives a window that suddenly gets narrower than the title was" {
+  set_time_limit(120s)
+  tab = open_tank()
+  wait(1s)
+  tab.resize(120, 520)
+  wait(1s)
+  expect tab.color_at(css(".scene"), 60.0, 400.0).r > 40
+}

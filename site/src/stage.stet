@@ -50,7 +50,7 @@ fn animate(canvas: HTMLCanvasElement) {
 // How much of the left or the top the title takes up. The style sheet lays it out to match.
 fn covered(size: Point) -> Point {
   if game.phase != :title { return Point {} }
-  if size.x > size.y { Point { x: size.x * 0.33 } } else { Point { y: size.y * 0.48 } }
+  if size.x > size.y { Point { x: 0.33 } } else { Point { y: 0.48 } }
 }
 
 fn paint(pen: Pen, sight: Lens, time: F64, quality: F64) {

@@ -76,8 +76,8 @@ pub fn Camera.follow(edit self, tank: World, her: Gecko, vantage: Vantage, secon
   @remoteness = (@remoteness + drift / 1.4).clamp(0.0, 1.0)
 }
 
-// From outside, the tank is fitted beside `margin`, which is what's covered at the left and the
-// top.
+// From outside, the tank is fitted beside `margin`, which is the share of the picture that's
+// covered at the left and at the top.
 pub fn Camera.lens(self, size: Point, margin: Point = Point {}) -> Lens {
   far = smoothly(@remoteness)
   distance = following_distance * (outside_distance / following_distance).pow(far)
@@ -86,7 +86,7 @@ pub fn Camera.lens(self, size: Point, margin: Point = Point {}) -> Lens {
     (distance - following_distance) / (outside_distance - following_distance),
   )
   wide = max(0.3 * size.length(), 0.5 * size.y) * (1.0 - 0.22 * @gaze)
-  narrow = min(1.2 * (size.x - margin.x), 1.75 * (size.y - margin.y))
+  narrow = min(1.2 * size.x * (1.0 - margin.x), 1.75 * size.y * (1.0 - margin.y))
   eye = aim - @frame.tipped_down(@headroom() * (1.0 - far)).forward * distance
   Lens {
     eye: Vector { ..eye, y: max(eye.y, highest_soil(eye.z) + 0.6) },
@@ -94,7 +94,7 @@ pub fn Camera.lens(self, size: Point, margin: Point = Point {}) -> Lens {
     up: @frame.up,
     forward: @frame.forward,
     size,
-    middle: (size + margin * far) / 2.0,
+    middle: (size + Point(size.x * margin.x, size.y * margin.y) * far) / 2.0,
     focal_length: wide + (narrow - wide) * far,
   }
 }

@@ -105,9 +105,9 @@ fn Plate.tiles_within(self, center: Point, reach: Point) -> Int {
   })
 }
 
-// Writes a caption beside a point of the strip. `size` is in cells.
+// Writes a caption beside a point of the strip. `size` is in cells, within what can be read.
 fn Plate.write(self, pen: Pen, words: Str, beside: Point, size: F64) {
-  height = min(size * @scale, 22.0)
+  height = size * @scale.clamp(15.0, 32.0)
   pen.font = "italic {height.to_fixed(2)}px Palatino, Georgia, serif"
   pen.text_align = :center
   pen.text_baseline = :middle
