@@ -92,24 +92,26 @@ fn Hunt.move(edit self, pace: F64, angle: F64, seconds: F64) {
 }
 
 fn Hunt.follow_scent(edit self, seconds: F64) {
-  (angle, distance) = scent.next_leg(@world.value, @scent, @gecko.spot()) else {
+  here = @gecko.spot()
+  angle = scent.turn_to_follow(@world.value, @scent, here) else {
     @taste_air()
     return
   }
 
-  // She slows for a sharp turn, so that she's done turning well before the edge.
+  // She slows for a sharp turn, so that she's done turning well before the edge in front of her.
+  (_, room) = @world.value.facet(here.face).outline.exit(here.at, here.heading)
   turn_rate = 2.5 * turning_speed
-  @speed = min(@speed, 0.3 * distance * turn_rate / max(angle.abs(), 0.01))
-  @move(1.0, angle.clamp(-turn_rate * seconds, turn_rate * seconds), seconds)
+  fastest = min(0.5 * max(room, 0.001) * turn_rate / max(angle.abs(), 1e-6), walking_speed)
+  @speed = min(@speed, fastest)
+  @move(fastest / walking_speed, angle.clamp(-turn_rate * seconds, turn_rate * seconds), seconds)
 }
 
 // She finds a hiding place from any face that shares an edge with it, so she needn't hit it
 // exactly.
 fn Hunt.look_around(edit self, step: Int) {
   face = @gecko.trail.faces[step]
-  within_reach = [0, 1, 2, 3].map(side => crossing.cross(@world.grid.value, face, side).face)
   for place in @unfound() {
-    if not within_reach.has(place.face) { continue }
+    if crossing.side_between(@world.grid.value, face, place.face) is none { continue }
     @finds.push(Find { shelter: place.shelter, step })
     @scent_seconds = 0.0
     @is_leading = false

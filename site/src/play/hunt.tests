@@ -1,8 +1,8 @@
 import ./helpers { finished_hunt, lead, new_hunt }
 
-test "she can really walk to all five hiding places" {
-  set_time_limit(120s)
-  walk = finished_hunt(each(1..=25))
+test "she can really walk to all five hiding places, in every terrarium" {
+  set_time_limit(10m)
+  walk = finished_hunt(each(1..=world.seed_count))
   expect walk.is_over() and Shelter.all.all(shelter => walk.has_found(shelter))
   for find in walk.finds {
     place = walk.world.hiding_places.first_where(other => other.shelter == find.shelter)

@@ -12,20 +12,15 @@ pub fn route(tank: World, from: Face, goals: [Face]) -> List<Face> {
   around.route_to(nearest)
 }
 
-// How far she should turn to the left, and then go, to reach the edge that the route leaves her
-// face by. It's none if she's off the route, or at its end.
-pub fn next_leg(tank: World, way: [Face], here: Spot) -> (F64, F64)? {
+// How far she should turn to the left, to face the edge that the route leaves her face by. It's
+// none if she's off the route, or at its end.
+pub fn turn_to_follow(tank: World, way: [Face], here: Spot) -> F64? {
   next = try way.get(try way.find(here.face) + 1)
-  for side in 0..4 {
-    if crossing.cross(tank.grid.value, here.face, side).face != next { continue }
-    (from, to) = tank.facet(here.face).outline.edge(side)
+  side = try crossing.side_between(tank.grid.value, here.face, next)
+  (from, to) = tank.facet(here.face).outline.edge(side)
 
-    // She aims just beyond the edge, at whichever point of it takes the least turning.
-    beyond = (from - to).unit().left() * 0.01
-    aims = [0.36, 0.43, 0.5, 0.57, 0.64].map(share => from.mix(to, share) + beyond - here.at)
-    aim = try aims.min_by(offset => here.heading.angle_to(offset).abs())
-    return (here.heading.angle_to(aim), aim.length())
-  }
-
-  none
+  // She aims just beyond the middle of the edge, give or take what saves her some turning.
+  beyond = (from - to).unit().left() * 0.001
+  aims = [0.36, 0.43, 0.5, 0.57, 0.64].map(share => from.mix(to, share) + beyond - here.at)
+  aims.map(aim => here.heading.angle_to(aim)).min_by(angle => angle.abs())
 }

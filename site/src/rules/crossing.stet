@@ -25,6 +25,15 @@ pub fn cross(grid: Grid, from: Face, side: Side) -> Arrival {
   }
 }
 
+// The side of one face that leads to the other, if any does.
+pub fn side_between(grid: Grid, from: Face, to: Face) -> Side? {
+  for side in 0..4 {
+    if cross(grid, from, side).face == to { return side }
+  }
+
+  none
+}
+
 fn arrive(face: Face, back: lattice.Direction) -> Arrival {
   Arrival { face, side: face.side_toward(back) }
 }

@@ -8,8 +8,8 @@ pub table Shelter | title: Str          | clue: Str {
   log             | "In the hollow log" | "Go in, and try its ceiling."
   ledge           | "Under the ledge"   | "The flat stone has another side."
   bark            | "Behind the bark"   | "It curls against the back glass."
-  leaf            | "Under a leaf"      | "The highest leaf touches the glass."
-  coconut         | "In the coconut"    | "Only its vine touches the lid."
+  leaf            | "Under a leaf"      | "A top leaf touches the glass."
+  coconut         | "In the coconut"    | "Its vine hangs from the lid."
 }
 
 // A good spot to hide: a face of this part that looks this way, as near to this cell as can be.

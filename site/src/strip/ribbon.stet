@@ -29,14 +29,9 @@ pub fn first_piece(tank: World, faces: [Face], width: F64) -> Piece {
 }
 
 fn hinge(tank: World, from: Face, to: Face) -> Motion {
-  for side in 0..4 {
-    arrival = crossing.cross(tank.grid.value, from, side)
-    if arrival.face == to {
-      return tank.facet(to).outline.hinge(arrival.side, tank.facet(from).outline, side)
-    }
-  }
-
-  panic("a trail's faces follow one another")
+  side = crossing.side_between(tank.grid.value, from, to) else panic("the trail has a gap")
+  entry = crossing.cross(tank.grid.value, from, side).side
+  tank.facet(to).outline.hinge(entry, tank.facet(from).outline, side)
 }
 
 // Turns the piece so that its last face is due right of its first.

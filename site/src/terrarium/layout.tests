@@ -1,6 +1,7 @@
 import ../rules/crossing
 import ../rules/hiding { HidingPlace, Shelter }
 import ./plan { Material }
+import ./world { seed_count }
 
 fn place_in(places: [HidingPlace], shelter: Shelter) -> HidingPlace {
   places.first_where(place => place.shelter == shelter) else panic("a hiding place is missing")
@@ -23,7 +24,8 @@ fn touches_glass(tank: Plan, part: Int?) -> Bool {
 }
 
 test "there are five hiding places, and each is where its title and its clue say" {
-  (tank, start) = arrange(each(1..=40))
+  set_time_limit(5m)
+  (tank, start) = arrange(each(1..=seed_count))
   places = hiding.choose(Frozen.of(tank.grid), start, tank.nooks)
   expect places.size == 5 and tank.material_of(start) == :soil
 
