@@ -1,4 +1,4 @@
-import test_tabs { BrowserTab, css, wait }
+import test_tabs { BrowserTab, becomes_true, css, wait }
 import ./helpers { start_walking, whereabouts }
 
 with test_tabs
@@ -62,4 +62,15 @@ test "of two keys that do the same, letting go of one leaves the other held" {
   tab.key_up("w")
   wait(3s)
   expect whereabouts(tab) == on_glass
+}
+
+test "the dish is on her left, and the log is on her right" {
+  set_time_limit(120s)
+  (key, thing) = each(("left", "dish"), ("right", "log"))
+  tab = start_walking()
+  tab.key_down(key)
+  wait(500ms)
+  tab.key_up(key)
+  tab.key_down("up")
+  expect becomes_true(4s, () => whereabouts(tab).ends_with("on the {thing}"))
 }
