@@ -88,8 +88,11 @@ pub fn Camera.lens(self, size: Point, margin: Point = Point {}) -> Lens {
   wide = max(0.3 * size.length(), 0.5 * size.y) * (1.0 - 0.22 * @gaze)
   narrow = min(1.2 * size.x * (1.0 - margin.x), 1.75 * size.y * (1.0 - margin.y))
   eye = aim - @frame.tipped_down(@headroom() * (1.0 - far)).forward * distance
+
+  // The eye is lifted out of the soil, but never so far that it would crowd her or lose her.
+  lift = (highest_soil(eye.z) + 0.6 - eye.y).clamp(0.0, 1.2)
   Lens {
-    eye: Vector { ..eye, y: max(eye.y, highest_soil(eye.z) + 0.6) },
+    eye: eye + skyward * lift,
     right: @frame.right(),
     up: @frame.up,
     forward: @frame.forward,

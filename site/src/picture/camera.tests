@@ -1,3 +1,6 @@
+import ../play/helpers { new_hunt }
+import ../play/steering { Steering }
+
 const screen = Point(1280.0, 800.0)
 const tick = 1.0 / 60.0
 
@@ -38,4 +41,18 @@ test "a point to her left in the picture is to her left on the ground, from eith
   west = camera.lens(screen).project(camera.focus + Vector { x: -1.0 })
   bearing = camera.bearing(camera.lens(screen), her, west)
   expect bearing.y > 2.0 * bearing.x.abs()
+}
+
+test "through a whole game, she stays in the picture and the camera keeps its distance" {
+  var walk = new_hunt(each(1, 5, 127, 612))
+  var camera = Camera(walk.gecko)
+  for _ in 0..6000 {
+    if not walk.is_leading { walk.toggle_lead() }
+    walk.advance(Steering {}, tick)
+    camera.follow(walk.world.value, walk.gecko, :behind_her, tick)
+    sight = camera.lens(screen)
+    expect sight.sees(camera.focus, 0.0) and (sight.eye - camera.focus).length() > 2.0
+  }
+
+  expect walk.is_over()
 }
