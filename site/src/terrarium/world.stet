@@ -5,6 +5,7 @@ import ../geometry/space { Vector }
 import ../rules/grid { Grid }
 import ../rules/hiding { HidingPlace }
 import ../rules/lattice { Face }
+import ../rules/survey { is_route }
 import ./layout
 import ./plan { Material, Plan }
 import ./sculpt
@@ -27,17 +28,43 @@ pub fn Facet.posture(self) -> Posture {
   if @normal.y > 0.5 { :upright } else if @normal.y < -0.5 { :upside_down } else { :sideways }
 }
 
-pub data World {
-  plan: Plan,
-  grid: Frozen<Grid>,
-  facets: Map<Face, Facet>,
-  start: Face,
-  hiding_places: List<HidingPlace>,
+// No other file can build or change one, so these claims cover every world that's played in.
+pub type World {
+  pub readonly plan: Plan,
+  pub readonly grid: Frozen<Grid>,
+  pub readonly facets: Map<Face, Facet>,
+  pub readonly start: Face,
+  pub readonly hiding_places: List<HidingPlace>,
 }
+  // The solids that she walks on are the ones that were furnished.
+  claim identical(@grid.value, @plan.grid)
+  claim @grid.value.is_surface(@start)
+  // The brief's rule: hiding places are chosen from faces connected to the start.
+  claim every place in @hiding_places { is_route(@grid.value, place.route, @start, place.face) }
+  // None is buried, or hangs in midair.
+  claim every place in @hiding_places { @grid.value.is_surface(place.face) }
+  claim every face, facet in @facets {
+    facet.face == face and facet.material == @plan.material_of(face)
+  }
 
 pub fn World.new(seed: Int) -> World {
   (tank, start) = layout.arrange(seed)
+  World.from_plan(tank, start)
+}
+
+fn World.from_plan(take tank: Plan, start: Face) -> World {
+  require tank.grid.is_surface(start)
+
   solids = Frozen.of(tank.grid)
+  hiding_places = hiding.choose(solids, start, tank.nooks)
+  World { facets: carved_facets(tank), plan: tank, grid: solids, start, hiding_places }
+}
+
+fn carved_facets(tank: Plan) -> Map<Face, Facet> {
+  claim every face, facet in result {
+    facet.face == face and facet.material == tank.material_of(face)
+  }
+
   faces = tank.grid.surfaces()
   var facets = Map<Face, Facet>()
   for i, shape in sculpt.carve(tank, faces) {
@@ -51,8 +78,7 @@ pub fn World.new(seed: Int) -> World {
     }
   }
 
-  hiding_places = hiding.choose(solids, start, tank.nooks)
-  World { plan: tank, grid: solids, facets, start, hiding_places }
+  facets
 }
 
 pub fn World.facet(self, face: Face) -> read Facet {

@@ -24,3 +24,14 @@ test "every carved face is fit to walk on, and none goes through any other" {
     }
   }
 }
+
+test "a stone in midair gets no hiding place, until a stem joins it to the ground" {
+  var tank = Plan()
+  center = Vector(8.5, 8.5, 8.5)
+  start = Face { cell: lattice.Cell { x: 0, y: -1, z: 0 }, outward: :up }
+  tank.suggest(:ledge, tank.add(:rock, :boulder(center, Vector(2.0, 1.0, 2.0))), :down, center)
+  expect World.from_plan(tank, start).hiding_places.is_empty()
+
+  _ = tank.add(:stem, :limb(Vector(8.5, 0.0, 8.5), center, 0.4))
+  expect World.from_plan(tank, start).hiding_places.map(place => place.shelter) == [:ledge]
+}
