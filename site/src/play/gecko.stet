@@ -1,7 +1,7 @@
 // The gecko. Her head goes where it's steered, and the rest of her follows in its track.
 import ../geometry/plane { Point }
 import ../geometry/space { Vector }
-import ../rules/trail { Trail }
+import ../rules/trail { Trail, continues, path }
 import ../terrarium/world { World }
 import ./spot { Spot }
 
@@ -30,9 +30,24 @@ pub type Gecko {
   pub readonly prints: List<Footprint> = [],
   track: List<Waypoint>,
 }
+  // Whatever she does, she only adds to her trail.
+  claim every method { continues(@trail, old @trail) }
+  claim every method except [walk, inch] {
+    identical(@trail, old @trail) and identical(@at, old @at)
+  }
+  // Each footprint is on a face of the trail, and they come in the trail's order.
+  claim every print in @prints { 0 <= print.step < @trail.faces.size }
+  claim every i in 1..@prints.size { @prints[i - 1].step <= @prints[i].step }
+
+// Whether her trail is on this world's ground, and began at its start.
+pub spec fn Gecko.lives_in(self, tank: World) -> Bool {
+  identical(@trail.grid, tank.grid) and @trail.faces[0] == tank.start
+}
 
 // She starts in the middle of her face, looking toward the back of the tank.
 pub fn Gecko.new(tank: World) -> Gecko {
+  claim result.lives_in(tank) and result.trail.faces == [tank.start]
+
   outline = tank.facet(tank.start).outline
   (from, to) = outline.edge(tank.start.side_toward(:north))
   heading = (from.mix(to, 0.5) - outline.center()).unit()
@@ -59,6 +74,8 @@ pub fn Gecko.turn(edit self, angle: F64) {
 }
 
 pub fn Gecko.walk(edit self, tank: World, distance: F64) {
+  proved require @lives_in(tank)
+
   var remaining = distance
   while remaining > 1e-9 {
     @inch(tank, min(remaining, track_spacing))
@@ -67,8 +84,15 @@ pub fn Gecko.walk(edit self, tank: World, distance: F64) {
 }
 
 fn Gecko.inch(edit self, tank: World, distance: F64) {
+  proved require @lives_in(tank)
+
+  // She ends up where the glide did, and her trail gets every face that it went over, and no other.
+  spec glided = (old @spot()).glide(tank, distance)
+  claim identical(@spot(), glided.0)
+  claim @trail.faces == old @trail.faces + path(tank.grid.value, old @trail.here(), glided.1)[1..]
+
   (end, sides) = @spot().glide(tank, distance)
-  for side in sides { _ = @trail.cross(side) }
+  @trail.cross_each(sides)
   @at = end.at
   @heading = end.heading
   @traveled += distance

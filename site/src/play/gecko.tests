@@ -59,3 +59,29 @@ test "her prints fall on alternate sides, half a stride apart, and her tail foll
   expect her.prints.all(print => print.landed.forward(tank).z < -0.8)
   expect (her.body_at(1.3).position - start).length() < 1e-6
 }
+
+test "one long glide goes over the same faces as many short steps" {
+  tank = World(each(1..=3))
+  for angle in 0..12 {
+    var her = Gecko(tank)
+    her.turn(F64(angle) * 0.53)
+    (end, sides) = her.spot().glide(tank, 12.0)
+    var glided = Trail(tank.grid, tank.start)
+    for side in sides { _ = glided.cross(side) }
+    her.walk(tank, 12.0)
+    expect sides.size >= 10 and her.trail.faces == glided.faces
+    expect (her.spot().position(tank) - end.position(tank)).length() < 1e-6
+  }
+}
+
+test "a face whose corner she only clips is in her trail" {
+  tank = World(1)
+  var her = Gecko(tank)
+  (from, to) = tank.facet(tank.start).outline.edge(0)
+  aim = from.mix(to, 0.005) - her.spot().at
+  her.turn(her.spot().heading.angle_to(aim))
+  her.walk(tank, aim.length() - 0.001)
+  expect her.trail.faces == [tank.start]
+  her.walk(tank, track_spacing)
+  expect her.trail.faces.size == 3
+}

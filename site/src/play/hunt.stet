@@ -4,6 +4,7 @@ import ../geometry/ease { easing }
 import ../rules/crossing
 import ../rules/hiding { HidingPlace, Shelter }
 import ../rules/lattice { Face }
+import ../rules/trail { continues }
 import ../terrarium/world { World }
 import ./gecko { Gecko }
 import ./scent
@@ -33,8 +34,17 @@ pub type Hunt {
   // The radians that are left of an about-turn.
   turning_about: F64 = 0.0,
 }
+  claim @gecko.lives_in(@world.value)
+  // Whatever the player does, the world stays the same and her trail is only added to.
+  claim every method {
+    identical(@world, old @world) and continues(@gecko.trail, old @gecko.trail)
+  }
 
-pub fn Hunt.new(tank: Frozen<World>) -> Hunt { Hunt { world: tank, gecko: Gecko(tank.value) } }
+pub fn Hunt.new(tank: Frozen<World>) -> Hunt {
+  claim identical(result.world, tank) and result.gecko.trail.faces == [tank.start]
+
+  Hunt { world: tank, gecko: Gecko(tank.value) }
+}
 
 pub fn Hunt.has_found(self, shelter: Shelter) -> Bool {
   @finds.any(find => find.shelter == shelter)

@@ -3,6 +3,7 @@ import ../geometry/plane { Point }
 import ../geometry/space { Vector }
 import ../rules/crossing
 import ../rules/lattice { Face, Side }
+import ../rules/trail { path }
 import ../terrarium/world { World }
 
 // `at` and `heading` are in the face's outline.
@@ -17,6 +18,11 @@ pub fn Spot.forward(self, tank: World) -> Vector {
 
 // Returns where the line ends, and the side by which it left each face on the way.
 pub fn Spot.glide(self, tank: World, distance: F64) -> (Spot, List<Side>) {
+  claim result.0.face == path(tank.grid.value, @face, result.1)[result.1.size]
+
+  // No crossing is left out, even if the line comes round to a face that it has been on.
+  claim result.1.size == Spot.carried_over.calls.size
+
   var spot = self, remaining = distance, sides = List<Side>()
   loop {
     (side, room) = tank.facet(spot.face).outline.exit(spot.at, spot.heading)
