@@ -1,7 +1,7 @@
 // One game: the gecko's search for the hiding places of one terrarium.
 import math { pi }
 import ../geometry/ease { easing }
-import ../rules/crossing
+import ../rules/crossing { is_step }
 import ../rules/hiding { HidingPlace, Shelter }
 import ../rules/lattice { Face }
 import ../rules/trail { continues }
@@ -39,6 +39,21 @@ pub type Hunt {
   claim every method {
     identical(@world, old @world) and continues(@gecko.trail, old @gecko.trail)
   }
+  // Nothing is found from afar or through a wall, but only from a face of her trail that's one
+  // lawful step from it.
+  claim every find in @finds { is_fair(find, @world.value, @gecko.trail.faces) }
+
+spec fn is_fair(find: Find, tank: World, walked: [Face]) -> Bool {
+  0 <= find.step < walked.size and is_beside(tank, walked[find.step], find.shelter)
+}
+
+spec fn is_beside(tank: World, face: Face, shelter: Shelter) -> Bool {
+  opaque
+
+  any place in tank.hiding_places {
+    place.shelter == shelter and is_step(tank.grid.value, face, place.face)
+  }
+}
 
 pub fn Hunt.new(tank: Frozen<World>) -> Hunt {
   claim identical(result.world, tank) and result.gecko.trail.faces == [tank.start]

@@ -27,6 +27,8 @@ pub fn cross(grid: Grid, from: Face, side: Side) -> Arrival {
 
 // The side of one face that leads to the other, if any does.
 pub fn side_between(grid: Grid, from: Face, to: Face) -> Side? {
+  claim if result is not none and grid.is_surface(from) { is_step(grid, from, to) }
+
   for side in 0..4 {
     if cross(grid, from, side).face == to { return side }
   }
