@@ -28,7 +28,7 @@ fn repaint(canvas: HTMLCanvasElement) {
   fitted = Plate(game.walk, size)
   pen.fill_style = paper.css()
   pen.fill_rect(0, 0, size.x, size.y)
-  fitted.paint(pen, game.walk, fitted.tiles.size)
+  fitted.paint(pen, fitted.tiles.size)
   box = canvas.get_bounding_client_rect()
   @corner = Point(box.left, box.top)
   @sheet = Frozen.of(fitted)

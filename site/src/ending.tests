@@ -1,4 +1,4 @@
-import test_tabs { BrowserTab, becomes_true, css, wait }
+import test_tabs { BrowserTab, becomes_true, css, open_blank_tab, wait }
 import ./helpers { figures, start_walking, unfold }
 import ./play/helpers as hunts
 import ./play/steering { Steering }
@@ -6,6 +6,14 @@ import ./play/steering { Steering }
 with test_tabs
 
 fn listed(tab: BrowserTab) -> List<Text> { tab.texts(css(".stretches li")) }
+
+fn find_all_five(tab: BrowserTab) {
+  for found in 0..5 {
+    expect tab.texts(css(".checklist h2")) == ["{found} of 5 hiding places"]
+    tab.press("l")
+    expect becomes_true(40s, () => tab.count(css(".found")) != found)
+  }
+}
 
 test "a walk that's unfolded can be taken up again, and the strip then grows" {
   set_time_limit(120s)
@@ -68,12 +76,7 @@ test "the picture has a footprint wherever she left one, and each tile has its m
 test "finding all five ends the game, and the strip can be saved" {
   set_time_limit(240s)
   tab = start_walking()
-  for found in 0..5 {
-    expect tab.texts(css(".checklist h2")) == ["{found} of 5 hiding places"]
-    tab.press("l")
-    expect becomes_true(40s, () => tab.count(css(".found")) != found)
-  }
-
+  find_all_five(tab)
   wait(7s)
   expect tab.is_visible("Every hiding place, found") and not tab.is_visible("Keep walking")
   expect listed(tab).last()?.contains("–{figures(tab)[0]} ") == true
@@ -99,4 +102,19 @@ test "leaving an unfinished walk asks first" {
   tab.click("Another terrarium")
   tab.click("Leave")
   expect tab.address() != "/?tank=1" and tab.is_visible("Wake her up")
+}
+
+test "with less motion, a second terrarium can be finished after a first walk was unfolded" {
+  set_time_limit(240s)
+  tab = open_blank_tab()
+  tab.resize(390, 800)
+  tab.set_frame_rate(4)
+  tab.set_reduced_motion(true)
+  tab.visit("/?tank=42")
+  for _ in 0..2 {
+    tab.click("Wake her up")
+    find_all_five(tab)
+    expect tab.is_visible("Every hiding place, found")
+    tab.click("Another terrarium")
+  }
 }

@@ -59,7 +59,9 @@ fn paint(pen: Pen, sight: Lens, time: F64, quality: F64) {
   scene.paint(pen, sight, game.patches.value, extras, game.viewer.focus, quality)
   sprites.paint_stars(pen, sight, game.walk, time)
   lizard.paint(pen, sight, game.walk.gecko, time)
-  if game.phase == :ending and ending.sheet is some(sheet) {
-    unfolding.paint(pen, sight, game.walk, sheet.value, ending.corner, game.unfolding_for)
+
+  // With less motion the strip comes at once, while the sheet is still the last ending's.
+  if game.phase == :ending and not game.is_unfolded and ending.sheet is some(sheet) {
+    unfolding.paint(pen, sight, sheet.value, ending.corner, game.unfolding_for)
   }
 }

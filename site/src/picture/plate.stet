@@ -15,13 +15,24 @@ const ink = "#33261c"
 // In pixels to a cell, so that a short walk isn't blown up to fill the page.
 const largest_scale = 90.0
 
-// The strip, fitted to a page. `origin` is where its top left corner goes.
-pub data Plate { tiles: List<Tile>, page: Point, scale: F64, origin: Point }
+// The strip, fitted to a page. `origin` is where its top left corner goes. It keeps the walk that it
+// was made from, so that it can't be painted with another's footprints or materials.
+pub type Plate {
+  pub readonly walk: Hunt,
+  pub readonly tiles: List<Tile>,
+  page: Point,
+  scale: F64,
+  origin: Point,
+}
+  // The brief's rule: the strip lists exactly the faces that she walked, in order.
+  claim @tiles.map(tile => tile.face) == @walk.gecko.trail.faces
 
 pub fn Plate.new(walk: Hunt, page: Point) -> Plate {
+  claim identical(result.walk, walk)
+
   laid = strip.unfold(walk.world.value, walk.gecko.trail, page)
   scale = min(largest_scale, min(page.x / laid.size.x, page.y / laid.size.y))
-  Plate { tiles: laid.tiles, page, scale, origin: (page - laid.size * scale) / 2.0 }
+  Plate { walk, tiles: laid.tiles, page, scale, origin: (page - laid.size * scale) / 2.0 }
 }
 
 pub fn Plate.pixel(self, point: Point) -> Point { @origin + Point(point.x, -point.y) * @scale }
@@ -34,30 +45,30 @@ pub fn Plate.corners(self, tile: Tile) -> List<Point> {
 pub fn wash(material: Material) -> Color { color_of(material).mix(paper, 0.3) }
 
 // Paints the first `count` tiles, with all that belongs to them.
-pub fn Plate.paint(self, pen: Pen, walk: Hunt, count: Int) {
+pub fn Plate.paint(self, pen: Pen, count: Int) {
   for i in 1..count {
     if @tiles[i].starts_piece { @paint_thread(pen, @tiles[i - 1], @tiles[i]) }
   }
 
   for tile in @tiles[..count] { brush.ring(pen, @corners(tile), 0.8 * @scale, backing) }
   for i, tile in @tiles[..count] {
-    tint = wash(walk.world.value.facet(tile.face).material) * (if i % 2 == 0 { 1.0 } else { 1.06 })
+    tint = wash(@walk.world.value.facet(tile.face).material) * (if i % 2 == 0 { 1.0 } else { 1.06 })
     brush.polygon(pen, @corners(tile), tint.css())
     brush.ring(pen, @corners(tile), 0.03 * @scale, paper.css())
   }
 
-  @paint_prints(pen, walk, count)
+  @paint_prints(pen, count)
   for i, tile in @tiles[..count] {
     if tile.starts_piece { @write(pen, "{i + 1}", tile.outline.center(), 0.55) }
   }
 
-  for find in walk.finds {
+  for find in @walk.finds {
     if find.step < count { @paint_find(pen, find) }
   }
 }
 
-fn Plate.paint_prints(self, pen: Pen, walk: Hunt, count: Int) {
-  for print in walk.gecko.prints {
+fn Plate.paint_prints(self, pen: Pen, count: Int) {
+  for print in @walk.gecko.prints {
     if print.step >= count { return }
     placement = @tiles[print.step].placement
     at = @pixel(placement.move(print.at))

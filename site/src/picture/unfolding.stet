@@ -2,7 +2,6 @@
 import browser
 import ../geometry/ease { smoothly }
 import ../geometry/plane { Point }
-import ../play/hunt { Hunt }
 import ./brush { Pen }
 import ./lens { Lens }
 import ./plate { Plate, paper, wash }
@@ -15,7 +14,7 @@ const flight = 1.1
 pub const duration = lighting_up + peeling + flight
 
 // `corner` is where the plate's page is on this canvas.
-pub fn paint(pen: Pen, sight: Lens, walk: Hunt, sheet: Plate, corner: Point, seconds: F64) {
+pub fn paint(pen: Pen, sight: Lens, sheet: Plate, corner: Point, seconds: F64) {
   pen.global_alpha = smoothly((seconds - lighting_up - 0.6) / peeling)
   pen.fill_style = paper.css()
   pen.fill_rect(0, 0, sight.size.x, sight.size.y)
@@ -28,9 +27,9 @@ pub fn paint(pen: Pen, sight: Lens, walk: Hunt, sheet: Plate, corner: Point, sec
   )
   landed = flown.count(share => share == 1.0)
   pen.translate(corner.x, corner.y)
-  sheet.paint(pen, walk, landed)
+  sheet.paint(pen, landed)
   for i in landed..(F64(count) * (seconds - 0.8) / 1.5).to_int_clamped(0, count) {
-    facet = walk.world.value.facet(sheet.tiles[i].face)
+    facet = sheet.walk.world.value.facet(sheet.tiles[i].face)
     if not sight.sees(facet.quad.center(), 9.0) { continue }
     flat = sheet.corners(sheet.tiles[i])
     corners =

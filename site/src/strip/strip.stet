@@ -19,6 +19,8 @@ type Rows { places: List<(Motion, Bool)> = [], size: Point = Point { y: gap } }
 
 // `page` is the size of what it will be shown on.
 pub fn unfold(tank: World, walked: Trail, page: Point) -> Strip {
+  proved require identical(walked.grid, tank.grid)
+
   // The brief's rule: the strip lists exactly the faces that she walked, in order.
   claim result.tiles.map(tile => tile.face) == walked.faces
 
