@@ -90,7 +90,7 @@ pub view Ending() {
       </Zoomable>
     </div>
     <ol class="stretches" aria-label="The faces, in order" tabindex="0">
-      for stretch in stretches.of(@facets.map(facet => facet.material)) {
+      for stretch in stretches.along(game.walk.world.value, game.walk.gecko.trail) {
         tint = wash(stretch.material)
         <li style.background-color="rgb({tint.red} {tint.green} {tint.blue})">
           "{stretch.numbers()} {stretch.material.name}"

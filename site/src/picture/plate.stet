@@ -15,8 +15,8 @@ const ink = "#33261c"
 // In pixels to a cell, so that a short walk isn't blown up to fill the page.
 const largest_scale = 90.0
 
-// The strip, fitted to a page. `origin` is where its top left corner goes. It keeps the walk that it
-// was made from, so that it can't be painted with another's footprints or materials.
+// The strip, fitted to a page. `origin` is where its top left corner goes. It keeps the walk that
+// it was made from, so that it can't be painted with another's footprints or materials.
 pub type Plate {
   pub readonly walk: Hunt,
   pub readonly tiles: List<Tile>,
