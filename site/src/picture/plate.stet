@@ -1,11 +1,11 @@
 // Paints the strip on paper, like a plate in a naturalist's book.
 import browser
-import math { tau }
 import ../geometry/plane { Point }
 import ../play/hunt { Find, Hunt }
 import ../strip/strip { Tile }
 import ../terrarium/plan { Material }
 import ./brush { Pen }
+import ./captions { Backdrop, Caption, are_clear, number_the_pieces }
 import ./color { Color, color_of, rgb }
 
 pub const paper = rgb(246, 237, 217)
@@ -20,22 +20,36 @@ const largest_scale = 90.0
 pub type Plate {
   pub readonly walk: Hunt,
   pub readonly tiles: List<Tile>,
+  pub readonly captions: List<Caption>,
   page: Point,
   scale: F64,
   origin: Point,
 }
   // The brief's rule: the strip lists exactly the faces that she walked, in order.
   claim @tiles.map(tile => tile.face) == @walk.gecko.trail.faces
+  claim number_the_pieces(@captions.map(caption => caption.label), @tiles)
+  claim every find in @walk.finds {
+    @captions.map(caption => caption.label).has(:hiding_place(find))
+  }
+  claim are_clear(@captions, @page)
 
 pub fn Plate.new(walk: Hunt, page: Point) -> Plate {
   claim identical(result.walk, walk)
 
   laid = strip.unfold(walk.world.value, walk.gecko.trail, page)
   scale = min(largest_scale, min(page.x / laid.size.x, page.y / laid.size.y))
-  Plate { walk, tiles: laid.tiles, page, scale, origin: (page - laid.size * scale) / 2.0 }
+  origin = (page - laid.size * scale) / 2.0
+  centers = laid.tiles.map(tile => on_page(tile.outline.center(), origin, scale))
+  labels = captions.labels_for(laid.tiles, walk.finds)
+  placed = captions.place(labels, Backdrop { centers, page, scale })
+  Plate { walk, tiles: laid.tiles, captions: placed, page, scale, origin }
 }
 
-pub fn Plate.pixel(self, point: Point) -> Point { @origin + Point(point.x, -point.y) * @scale }
+fn on_page(point: Point, origin: Point, scale: F64) -> Point {
+  origin + Point(point.x, -point.y) * scale
+}
+
+pub fn Plate.pixel(self, point: Point) -> Point { on_page(point, @origin, @scale) }
 
 pub fn Plate.corners(self, tile: Tile) -> List<Point> {
   tile.outline.corners.map(corner => @pixel(corner))
@@ -58,12 +72,13 @@ pub fn Plate.paint(self, pen: Pen, count: Int) {
   }
 
   @paint_prints(pen, count)
-  for i, tile in @tiles[..count] {
-    if tile.starts_piece { @write(pen, "{i + 1}", tile.outline.center(), 0.55) }
-  }
-
   for find in @walk.finds {
     if find.step < count { @paint_find(pen, find) }
+  }
+
+  // These come last, so that nothing is painted over them.
+  for caption in @captions {
+    if caption.label.tile() < count { write(pen, caption) }
   }
 }
 
@@ -91,41 +106,19 @@ fn Plate.paint_find(self, pen: Pen, find: Find) {
   center = @tiles[find.step].outline.center()
   brush.disc(pen, @pixel(center), 0.45 * @scale, "#b4441c")
   brush.star(pen, @pixel(center), 0.36 * @scale, "#ffe9a3")
-  @write(pen, find.shelter.title, center, 0.68)
 }
 
-// The nearest place for a caption, among those on the page that cover the fewest tiles.
-fn Plate.free_spot(self, near: Point, half_size: Point) -> Point {
-  reach = half_size + Point(0.75, 0.75) * @scale
-  shifts = [1.1, 1.6].flat_map(
-    far => [6, 2, 4, 0, 5, 7, 3, 1].map(eighth => Point.at_angle(tau * F64(eighth) / 8.0) * far)
-  )
-  spots = shifts.map(
-    shift => Point(
-      (near.x + shift.x * reach.x).clamp(half_size.x, @page.x - half_size.x),
-      (near.y + shift.y * reach.y).clamp(half_size.y, @page.y - half_size.y),
-    )
-  )
-  spots.min_by(spot => @tiles_within(spot, reach)) else near
-}
-
-fn Plate.tiles_within(self, center: Point, reach: Point) -> Int {
-  @tiles.count(tile => {
-    offset = @pixel(tile.outline.center()) - center
-    offset.x.abs() < reach.x and offset.y.abs() < reach.y
-  })
-}
-
-// Writes a caption beside a point of the strip. `size` is in cells, within what can be read.
-fn Plate.write(self, pen: Pen, words: Str, beside: Point, size: F64) {
-  height = size * @scale.clamp(15.0, 32.0)
+// The words, and the rim of paper round them, stay inside the caption's area.
+fn write(pen: Pen, caption: Caption) {
+  (words, at, size) = (caption.label.words(), caption.area.center(), caption.area.size())
+  height = size.y / 1.3
+  rim = height * 0.3
   pen.font = "italic {height.to_fixed(2)}px Palatino, Georgia, serif"
   pen.text_align = :center
   pen.text_baseline = :middle
-  at = @free_spot(@pixel(beside), Point(pen.measure_text(words).width + height, height * 1.3) / 2.0)
-  pen.line_width = height * 0.3
+  pen.line_width = rim
   pen.stroke_style = paper.css()
-  pen.stroke_text(words, at.x, at.y)
+  pen.stroke_text(words, at.x, at.y, max_width: size.x - rim)
   pen.fill_style = ink
-  pen.fill_text(words, at.x, at.y)
+  pen.fill_text(words, at.x, at.y, max_width: size.x - rim)
 }

@@ -1,0 +1,53 @@
+import ../play/helpers { finished_hunt, wandered_hunt }
+
+// These are the plate's sizes in windows of 390 by 800, 800 by 390 and 1280 by 800.
+const pages = [Point(359.0, 520.0), Point(736.0, 233.0), Point(1200.0, 607.0)]
+
+fn are_apart(a: Caption, b: Caption) -> Bool {
+  (gap, sizes) = (a.area.center() - b.area.center(), a.area.size() + b.area.size())
+  gap.x.abs() >= sizes.x / 2.0 or gap.y.abs() >= sizes.y / 2.0
+}
+
+fn pixels_between(caption: Caption, point: Point) -> F64 {
+  (low, high) = (caption.area.low, caption.area.high)
+  (Point(point.x.clamp(low.x, high.x), point.y.clamp(low.y, high.y)) - point).length()
+}
+
+test "a hiding place on the first face of a piece doesn't hide that piece's number" {
+  sheet = Plate(finished_hunt(42, rests: true), pages[0])
+  leaf = sheet.walk.finds[3]
+  both = sheet.captions.filter(caption => caption.label.tile() == leaf.step)
+  expect both.map(caption => caption.label.words()) == ["{leaf.step + 1}", "Under a leaf"]
+  expect are_apart(both[0], both[1])
+}
+
+test "after a whole game, each number and name is beside its tile, and large enough to read" {
+  set_time_limit(120s)
+  walk = finished_hunt(each(1..=42), rests: true)
+  for page in pages {
+    sheet = Plate(walk, page)
+    var wanted = Map.of(walk.finds, find => (Text(find.shelter.title), find.step))
+    for i, tile in sheet.tiles {
+      if tile.starts_piece { wanted["{i + 1}"] = i }
+      expect sheet.corners(tile).all(at => 0.0 < at.x < page.x and 0.0 < at.y < page.y)
+    }
+
+    expect sheet.captions.map(caption => caption.label.words()).sorted() == wanted.keys().sorted()
+    for caption in sheet.captions {
+      tile = sheet.tiles[wanted.get(caption.label.words()) else panic("it wasn't wanted")]
+      expect pixels_between(caption, sheet.pixel(tile.outline.center()))
+        < 3.0 * max(sheet.scale, 15.0)
+      expect caption.area.size().y > 10.0
+    }
+  }
+}
+
+test "a long walk's captions all find room, even on a page that has next to none" {
+  set_time_limit(120s)
+  sheet = Plate(wandered_hunt(3, 900), each(pages[0], Point(359.0, 1.0), Point(1.0, 1.0)))
+  expect sheet.captions.size > 150
+  for i, caption in sheet.captions {
+    expect sheet.captions[..i].all(earlier => are_apart(earlier, caption))
+    expect caption.area.size().y > 0.5 * sheet.scale
+  }
+}
