@@ -1,5 +1,6 @@
-import test_tabs { BrowserTab, becomes_true, css, open_blank_tab, wait }
-import ./helpers { figures, start_walking, unfold }
+import test_tabs { BoundingBox, BrowserTab, becomes_true, css, open_blank_tab, wait }
+import ./helpers { figures, open_tank, start_walking, unfold }
+import ./picture/captions { Area }
 import ./play/helpers as hunts
 import ./play/steering { Steering }
 
@@ -12,6 +13,7 @@ fn find_all_five(tab: BrowserTab) {
     expect tab.texts(css(".checklist h2")) == ["{found} of 5 hiding places"]
     tab.press("l")
     expect becomes_true(40s, () => tab.count(css(".found")) != found)
+    wait(2s)
   }
 }
 
@@ -70,6 +72,50 @@ test "the picture has a footprint wherever she left one, and each tile has its m
       :log => expect 187 <= seen.r <= 200
       else => panic("this walk has only soil and the log")
     }
+  }
+}
+
+// The share of a caption's width that lies between its first ink and its last.
+fn inked_share(tab: BrowserTab, area: Area) -> F64 {
+  columns = List.filled_by(40, i => area.low.x + area.size().x * (F64(i) + 0.5) / 40.0)
+  first = columns.first_where(x => has_ink(tab, area, x)) else return 0.0
+  last = columns.last_where(x => has_ink(tab, area, x)) else return 0.0
+  (last - first) / area.size().x
+}
+
+fn has_ink(tab: BrowserTab, area: Area, x: F64) -> Bool {
+  [0.35, 0.5, 0.65].any(
+    down => tab.color_at(css("#strip"), x, area.low.y + area.size().y * down).r < 110
+  )
+}
+
+test "on a phone, each piece's number and each hiding place's name is painted, and can be seen" {
+  set_time_limit(240s)
+  seed = each(42, 2)
+  tab = open_tank(address: "/?tank={seed}")
+  tab.resize(390, 800)
+  tab.click("Wake her up")
+  find_all_five(tab)
+  wait(7s)
+
+  // The same walk is taken again here, without the page.
+  box = tab.bounding_box(css("#strip"))
+  expected =
+    Plate(hunts.finished_hunt(seed, rests: true), Point(box.width.round(), box.height.round()))
+  expect figures(tab)[0] == expected.tiles.size and expected.captions.size >= 10
+  buttons = tab.bounding_boxes(css(".plate button"))
+  expect buttons.size == 3
+  for caption in expected.captions {
+    share = inked_share(tab, caption.area)
+    match caption.label.words().size {
+      1 => expect 0.05 < share < 0.5
+      2 | 3 => expect 0.35 < share < 0.8
+      else => expect 0.7 < share
+    }
+
+    (low, size) = (caption.area.low, caption.area.size())
+    place = BoundingBox { x: box.x + low.x, y: box.y + low.y, width: size.x, height: size.y }
+    expect not buttons.any(button => button.overlaps(place))
   }
 }
 

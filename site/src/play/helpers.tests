@@ -17,7 +17,9 @@ pub fn finished_hunt(seed: Int, rests: Bool = false) -> Hunt {
   var walk = new_hunt(seed)
   for _ in 0..5 {
     lead(edit walk)
-    if rests { for _ in 0..8 { walk.advance(Steering {}, 0.25) } }
+    if rests {
+      for _ in 0..8 { walk.advance(Steering {}, 0.25) }
+    }
   }
 
   walk
@@ -26,6 +28,9 @@ pub fn finished_hunt(seed: Int, rests: Bool = false) -> Hunt {
 // A walk with loops in it, of about three faces a second.
 pub fn wandered_hunt(seed: Int, seconds: Int) -> Hunt {
   var walk = new_hunt(seed), rng = random.new(seed)
-  for _ in 0..seconds { walk.advance(Steering { pace: 1.0, turn: rng.float() * 2.0 - 1.0 }, 1.0) }
+  for _ in 0..seconds {
+    walk.advance(Steering { pace: 1.0, turn: rng.float() * 2.0 - 1.0 }, 1.0)
+  }
+
   walk
 }
