@@ -91,14 +91,18 @@ pub fn Camera.lens(self, size: Point, margin: Point = Point {}) -> Lens {
 
   // The eye is lifted out of the soil, but never so far that it would crowd her or lose her.
   lift = (highest_soil(eye.z) + 0.6 - eye.y).clamp(0.0, 1.2)
+
+  // The picture slides to make up for that, or she could be pushed off its edge.
+  focal_length = wide + (narrow - wide) * far
+  slide = Point(@frame.right().y, -@frame.up.y) * (lift * focal_length / distance)
   Lens {
     eye: eye + skyward * lift,
     right: @frame.right(),
     up: @frame.up,
     forward: @frame.forward,
     size,
-    middle: (size + Point(size.x * margin.x, size.y * margin.y) * far) / 2.0,
-    focal_length: wide + (narrow - wide) * far,
+    middle: (size + Point(size.x * margin.x, size.y * margin.y) * far) / 2.0 + slide,
+    focal_length,
   }
 }
 

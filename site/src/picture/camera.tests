@@ -1,7 +1,13 @@
+import random
 import ../play/helpers { new_hunt }
 import ../play/steering { Steering }
+import ../rules/crossing
+import ../rules/lattice { Face, Side }
+import ../rules/survey { Survey }
+import ../terrarium/plan { Material }
 
 const screen = Point(1280.0, 800.0)
+const phone = Point(390.0, 800.0)
 const tick = 1.0 / 60.0
 
 test "from the soil to the lid, the view turns over without a jerk, and never loses her" {
@@ -55,4 +61,104 @@ test "through a whole game, she stays in the picture and the camera keeps its di
   }
 
   expect walk.is_over()
+}
+
+// A gecko who has walked from the start to the middle of the last of these faces.
+fn led_along(tank: World, route: [Face]) -> Gecko {
+  var her = Gecko(tank)
+  for next in route[1..] {
+    side = crossing.side_between(tank.grid.value, her.trail.here(), next) else panic("a gap")
+    distance = face_edge(edit her, tank, side)
+    her.walk(tank, distance + 0.001)
+    to_middle = tank.facet(next).outline.center() - her.spot().at
+    her.turn(her.spot().heading.angle_to(to_middle))
+    her.walk(tank, to_middle.length())
+  }
+
+  her
+}
+
+// Turns her toward the middle of this side, and returns how far away that is.
+fn face_edge(edit her: Gecko, tank: World, side: Side) -> F64 {
+  (from, to) = tank.facet(her.trail.here()).outline.edge(side)
+  aim = from.mix(to, 0.5) - her.spot().at
+  her.turn(her.spot().heading.angle_to(aim))
+  aim.length()
+}
+
+// She goes half a cell past the edge and rests. Returns how many degrees the view has rolled.
+fn roll_over(tank: World, take her: Gecko, side: Side, speed: F64, frames_a_second: Int) -> F64 {
+  seconds = 1.0 / F64(frames_a_second)
+  var to_go = face_edge(edit her, tank, side) + 0.5
+  var camera = Camera(her), last_spin = Vector {}
+  for _ in 0..100 { camera.follow(tank, her, :behind_her, 0.05) }
+  at_rest = camera.lens(screen)
+  for _ in 0..3 * frames_a_second {
+    before = camera.lens(screen)
+    her.walk(tank, min(to_go, speed * seconds))
+    to_go -= speed * seconds
+    camera.follow(tank, her, :behind_her, seconds)
+    sight = camera.lens(screen)
+
+    // It takes over a second to turn right over, gathers speed gradually, and doesn't jump.
+    spin = spin_between(before, sight) / seconds
+    expect spin.length() < 180.0.to_radians()
+    expect (spin - last_spin).length() / seconds < 60.0
+    expect (sight.eye - before.eye).length() / seconds < 15.0
+    last_spin = spin
+
+    expect sight.sees(her.spot().position(tank), 0.0)
+    expect camera.lens(phone).sees(her.spot().position(tank), 0.0)
+  }
+
+  // Down is where her feet are again, and she's seen from behind. If her neck is still on another
+  // face, the view may lean toward that one by up to 42 degrees.
+  (sight, normal) = (camera.lens(screen), tank.facet(her.trail.here()).normal)
+  level = sight.right.dot(her.spot().forward(tank).cross(normal).unit())
+  expect level > 42.0.to_radians().cos()
+  if her.body_at(0.4).normal.dot(normal) > 0.999 {
+    expect level > 0.999 and sight.up.dot(normal) > 0.5
+  }
+
+  spin_between(at_rest, sight).length().to_degrees()
+}
+
+fn spin_between(before: Lens, after: Lens) -> Vector {
+  Frame(before.forward, before.up).spin_to(Frame(after.forward, after.up))
+}
+
+test "the view rolls smoothly over every sharp outside edge, such as a leaf's rim" {
+  set_time_limit(120s)
+  tank = World(each(1, 2, 42, 127))
+  (speed, frames_a_second) = each((2.7, 60), (4.6, 20))
+  connected = Survey(tank.grid, tank.start)
+  var rolls = List<(Material, F64)>()
+  for i, face in connected.faces {
+    for side in 0..4 {
+      (near, far) = (tank.facet(face), tank.facet(crossing.cross(tank.grid.value, face, side).face))
+      if far.face.cell != face.cell or near.normal.dot(far.normal) > 0.5 { continue }
+      her = led_along(tank, connected.route_to(i))
+      rolls.push((near.material, roll_over(tank, her, side, speed, frames_a_second)))
+    }
+  }
+
+  expect rolls.count(((material, degrees)) => material == :leaf and degrees > 135.0) >= 20
+  expect rolls.count(((material, degrees)) => material == :log and degrees > 60.0) >= 20
+}
+
+test "on a phone, she stays in the picture however she hurries and swerves" {
+  seed = each(1, 5, 42, 127)
+  var walk = new_hunt(seed), camera = Camera(walk.gecko), rng = random.new(seed)
+  for _ in 0..240 {
+    camera.follow(walk.world.value, walk.gecko, :behind_her, tick)
+  }
+
+  for _ in 0..100 {
+    asked = Steering { pace: 1.7, turn: rng.float() * 1.2 - 0.6 }
+    for _ in 0..60 {
+      walk.advance(asked, tick)
+      camera.follow(walk.world.value, walk.gecko, :behind_her, tick)
+      expect camera.lens(phone).sees(walk.gecko.spot().position(walk.world.value), 0.0)
+    }
+  }
 }
