@@ -24,10 +24,17 @@ pub fn Frame.spin_to(self, other: Frame) -> Vector {
   axis.unit() * sines.length().atan2(cosines - 1.0)
 }
 
-// The sines vanish at a half turn, but then the axis is midway between each direction and its image.
+// The sines vanish at a half turn, but then the axis is midway between each direction and its
+// image.
 fn Frame.half_turn_axis(self, other: Frame) -> Vector {
   (forward, up) = (@forward + other.forward, @up + other.up)
-  if forward.length() > 1.0 { forward } else if up.length() > 1.0 { up } else { @right() + other.right() }
+  if forward.length() > 1.0 {
+    forward
+  } else if up.length() > 1.0 {
+    up
+  } else {
+    @right() + other.right()
+  }
 }
 
 test "the spin between two frames is the one that made them differ" {

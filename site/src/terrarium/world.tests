@@ -35,3 +35,13 @@ test "a stone in midair gets no hiding place, until a stem joins it to the groun
   _ = tank.add(:stem, :limb(Vector(8.5, 0.0, 8.5), center, 0.4))
   expect World.from_plan(tank, start).hiding_places.map(place => place.shelter) == [:ledge]
 }
+
+// The rules that are proved on the lattice rest on this, to hold of what's drawn.
+test "carving moves each corner by under half a cube along each axis" {
+  for face, facet in World(each(1..=20)).facets {
+    for side in 0..4 {
+      moved = facet.quad.corners[side] - space.place_of(face.corner(side))
+      expect moved.x.abs() < 0.5 and moved.y.abs() < 0.5 and moved.z.abs() < 0.5
+    }
+  }
+}
