@@ -23,26 +23,37 @@ Each star is a hiding place, and she finds it on reaching a face that shares an 
 
 There are 999 terrariums, and the address names the one that you're in, as in `?tank=42`. A walk isn't kept when the page is reloaded. If your device asks for less motion, you start in the whole-tank view, and the strip comes without its animation.
 
-A face that she walks twice is in the strip twice. Where the strip would lie on itself or leave its row, it's cut, and the next piece is marked with the number of its first face.
+A face that she walks twice is in the strip twice. Where the strip would lie on itself or leave its row, it's cut, and the next piece is marked with the number of its first face. If a long walk leaves no room for those numbers, they're written smaller, to be read by zooming in.
 
 ## The rules, and how they're kept
 
-Underneath, the terrarium is a lattice of cubes, and the rules are proved there. Its corners are then moved, by under half a cube along each axis, to make rocks and leaves. The proofs cover calls that return, and say nothing about what's drawn.
+Underneath, the terrarium is a lattice of cubes, and the rules are proved there. Its corners are then moved, by under half a cube along each axis, to make rocks and leaves. The proofs cover calls that return, and stop short of the painting itself.
 
 **She crosses only between faces that share an edge, and never passes through a solid.**
 - Proved, for any arrangement of cubes: each face in her trail shares an edge with the one before, has open air over it inside the tank, and is reached through open air. She can't slip between two solids that touch along an edge, and crossing back always undoes a crossing.
-- Only tested, on a few terrariums: the carved faces still meet at their edges and don't cut through each other, and the tip of her snout stays on her face without jumping.
+- Proved: in every game, her trail is on that terrarium's own cubes and begins at its start, and no move does anything to it but add faces. Each small step of her walk adds exactly the faces that it glided over, and leaves her on the last.
+- Only tested: which edge a glide comes to, and that the page keeps the same game until you ask for another terrarium. On a few terrariums: no corner moves half a cube, the carved faces still meet at their edges and don't cut through each other, and the tip of her snout stays on her face without jumping.
 - Neither: her legs and tail are drawn along her track and over the scenery, so they can overlap it.
 
 **Hiding places are chosen from faces connected to the start.**
-- Proved: each one that's chosen has a route of such crossings from the start.
-- Only tested, on all 999 terrariums: five are chosen, each is on the thing that it's named for, and she can really walk to them all.
+- Proved: each hiding place in a game has a route of such crossings from the face that she starts on, over the cubes that she walks. She finds one only from a face of her trail that's one such crossing away.
+- Checked as each terrarium is made: she starts on a solid, with room to stand.
+- Only tested, on all 999 terrariums: five are chosen, each is on the thing that it's named for, and she can really walk to them all and find them. On a sample, she still can after random play.
 
 **The strip lists exactly the faces that she walked, in order.**
-- Proved: the strip's tiles name the faces of her trail, one for one.
-- Only tested: each tile has its face's true shape, meets the one before at the edge that she crossed unless the strip is cut there, and hides no other. Page tests read back the list, the figures, and the picture's colors and footprints.
+- Proved: the tiles of the picture name the faces of her trail, one for one. Each footprint belongs to one of them, in order.
+- Proved: the list under the picture counts those faces from the first to the last, with none left out or given twice, and names the material of each. Looking up a face's material is only tested.
+- Only tested: each tile has its face's true shape, meets the one before at the edge that she crossed unless the strip is cut there, and hides no other. That the page shows the current walk is left to page tests, which read back the list, the figures, and the picture's colors and footprints.
 
-The camera's smooth roll, the controls and the hints are only tested.
+**Each piece of the strip is marked with the number of its first face.**
+- Proved: each tile that starts a piece gets a caption with its number, and no other tile does. Each hiding place that she found gets one too. The boxes that captions are given never overlap, or run off the page.
+- Only tested: turning a caption into words, and painting them. After a game in which she led, on 42 terrariums and three sizes of screen, each is beside its tile and large enough to read. Page tests look for the ink of each, on a phone, and see that the zoom buttons don't cover it. They measure its width, and can't read it.
+- Neither: a crowded strip's captions may lie on its tiles, and the zoom buttons may cover a corner of it.
+
+**The view rolls smoothly over every edge.**
+- Only tested: from the soil up to the lid, and over every outside edge of 60 degrees or more in four terrariums, walking at 60 frames a second and hurrying at 20. The view never jumps or loses her, and comes to rest with her feet down.
+
+The controls and the hints are only tested.
 
 ## The code
 
@@ -54,7 +65,7 @@ It's all in site/src. The files at the top have the state and the views, and the
 | terrarium | Furnishing a tank from a seed, and carving its cubes |
 | play | The gecko's walk, steering, the scent and the search |
 | strip | Unfolding a trail |
-| picture | The camera, and all the painting |
+| picture | The camera, the strip's captions, and all the painting |
 | geometry | Vectors, frames and flat outlines |
 
 The page uses Stet's look, icons, dialog, toasts, shortcuts and extra/zoomable. The walking keys don't go through shortcuts, which hears presses and not held keys. There are no tooltips, since each of the page's own buttons has its name on it.
