@@ -74,3 +74,12 @@ test "the dish is on her left, and the log is on her right" {
   tab.key_down("up")
   expect becomes_true(4s, () => whereabouts(tab).ends_with("on the {thing}"))
 }
+
+test "V shows the whole tank while she's hurrying" {
+  set_time_limit(120s)
+  tab = start_walking()
+  tab.key_down("shift")
+  tab.key_down("up")
+  tab.press("v")
+  expect tab.attribute("Whole tank", "aria-pressed") == "true"
+}
