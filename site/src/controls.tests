@@ -83,3 +83,22 @@ test "V shows the whole tank while she's hurrying" {
   tab.press("v")
   expect tab.attribute("Whole tank", "aria-pressed") == "true"
 }
+
+test "the tools' keys work, whichever walking key is held" {
+  set_time_limit(120s)
+  tab = start_walking()
+  held = each("up", "left", "down", "shift")
+  tab.key_down(held)
+
+  // A key that steers takes the lead straight back.
+  tab.press("l")
+  wait(500ms)
+  expect tab.attribute("Let her lead", "aria-pressed") == "{held == "down" or held == "shift"}"
+  tab.press("v")
+  expect tab.attribute("Whole tank", "aria-pressed") == "true"
+  tab.press("?")
+  tab.click("Back to the tank")
+  expect tab.is_visible("Unfold")
+  tab.press("u")
+  expect not tab.is_visible("Unfold")
+}
