@@ -37,8 +37,11 @@ pub fn press_key(event: KeyEvent) {
     event.prevent_default()
     controls.hold(event.code, control)
     if control == :about and not event.repeat { game.turn_about() }
-  } else if not event.repeat and @listener.press(event, @commands) is some(command) {
-    run(command)
+  } else if not event.repeat {
+    // Shift is held to hurry, so it's no part of a shortcut.
+    if @listener.press(KeyEvent { ..event, shift: false }, @commands) is some(command) {
+      run(command)
+    }
   }
 }
 
