@@ -164,3 +164,27 @@ test "with less motion, a second terrarium can be finished after a first walk wa
     tab.click("Another terrarium")
   }
 }
+
+test "leaving a finished strip that hasn't been saved asks first" {
+  set_time_limit(240s)
+  tab = start_walking()
+  find_all_five(tab)
+  wait(7s)
+  tab.click("Another terrarium")
+  expect tab.address() == "/?tank=1"
+  tab.click("Stay")
+  expect tab.is_visible("Every hiding place, found")
+}
+
+test "a reload asks first, once there's a walk to lose" {
+  set_time_limit(120s)
+  tab = open_tank()
+  tab.reload()
+  expect tab.browser_messages().is_empty()
+  tab.click("Wake her up")
+  tab.key_down("up")
+  wait(1s)
+  if each(false, true) { tab.click("Unfold") }
+  tab.reload()
+  expect tab.browser_messages() == ["Leave site?"]
+}
