@@ -7,6 +7,11 @@ import ./game
 import ./hud { Hud }
 import ./stage { Stage }
 
+// No button throws a walk away without asking.
+claim before game.new_terrarium() {
+  game.has_walk_to_lose returned false or dialog.confirm returned true
+}
+
 view Page() {
   <main class="dark" on.keydown={hud.press_key(event)} on.keyup={controls.release(event.code)}>
     <Stage/>

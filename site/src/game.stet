@@ -40,6 +40,8 @@ task name_in_address {
   router.replace("?tank={@seed}")
 }
 
+pub fn has_walk_to_lose() -> Bool { @phase != :title }
+
 // It's never the same one twice running.
 pub fn new_terrarium() {
   @seed = 1 + (@seed + Random.below(seed_count - 1)) % seed_count
