@@ -35,7 +35,7 @@ view Title() {
     </p>
     <div class="row">
       <button class="primary" autofocus on.click={game.start_walking()}>"Wake her up"</button>
-      <button class="ghost" on.click={game.new_terrarium()}>"Another terrarium"</button>
+      <button class="ghost" on.click={await game.leave()}>"Another terrarium"</button>
     </div>
   </section>
 }

@@ -1,7 +1,6 @@
 // The last screen: the strip, what it says in words, and what to do next.
 import browser
 import extra/zoomable { Zoomable }
-import widgets/dialog
 import widgets/toasts
 import ./game
 import ./geometry/plane { Point }
@@ -35,29 +34,16 @@ fn repaint(canvas: HTMLCanvasElement) {
 }
 
 fn save_picture() {
+  // The game may go on while the picture is being made.
+  (seed, is_whole) = (game.seed, game.walk.is_over())
   canvas = document.element("canvas#strip")
   picture = await canvas.blob("image/png") else {
     toasts.show("This browser couldn't make the picture.", kind: :error)
     return
   }
 
-  Files.download(File([picture], "gecko-walk-{game.seed}.png"))
-}
-
-fn leave() {
-  if not game.walk.is_over() {
-    detail = "She hasn't found every hiding place, and this walk will be lost."
-    if not await dialog.confirm(
-      "Leave this terrarium?",
-      detail: detail,
-      accept: "Leave",
-      decline: "Stay",
-    ) {
-      return
-    }
-  }
-
-  game.new_terrarium()
+  Files.download(File([picture], "gecko-walk-{seed}.png"))
+  if is_whole { game.note_saved(seed) }
 }
 
 pub view Ending() {
@@ -103,7 +89,7 @@ pub view Ending() {
           "Keep walking"
         </button>
       }
-      <button class.primary={game.walk.is_over()} on.click={await leave()}>
+      <button class.primary={game.walk.is_over()} on.click={await game.leave()}>
         "Another terrarium"
       </button>
       <button on.click={await save_picture()}>"Save the picture"</button>

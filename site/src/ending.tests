@@ -136,6 +136,12 @@ test "finding all five ends the game, and the strip can be saved" {
   expect tab.texts(css(".checklist h2")) == ["0 of 5 hiding places"]
   unfold(tab)
   expect figures(tab) == [1, 0, 0]
+
+  // Neither the last walk's picture nor an unfinished one counts as having saved this walk.
+  tab.click("Save the picture")
+  expect becomes_true(10s, () => tab.downloads().size == 2)
+  tab.click("Another terrarium")
+  expect tab.is_visible("Stay")
 }
 
 test "leaving an unfinished walk asks first" {
@@ -162,6 +168,7 @@ test "with less motion, a second terrarium can be finished after a first walk wa
     find_all_five(tab)
     expect tab.is_visible("Every hiding place, found")
     tab.click("Another terrarium")
+    tab.click("Leave")
   }
 }
 

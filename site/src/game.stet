@@ -1,5 +1,6 @@
 // The state of the game, and what happens to it in each frame.
 import router
+import widgets/dialog
 import widgets/toasts
 import ./controls
 import ./picture/camera { Camera, Vantage }
@@ -18,6 +19,9 @@ pub var walk = Hunt(Frozen.of(World(@seed)))
 pub var patches = Frozen.of(scenery.patches(@walk.world.value))
 pub var viewer = Camera(@walk.gecko)
 pub var is_helping = false
+
+// Whether the picture of this terrarium's finished walk has been saved.
+var is_saved = false
 
 // In seconds.
 pub var unfolding_for = 0.0
@@ -40,15 +44,47 @@ task name_in_address {
   router.replace("?tank={@seed}")
 }
 
-pub fn has_walk_to_lose() -> Bool { @phase != :title }
+pub fn note_saved(tank: Int) {
+  if tank == @seed { @is_saved = true }
+}
+
+fn has_walk_to_lose() -> Bool { @phase != :title and not @is_saved }
+
+task guard_walk {
+  run while has_walk_to_lose()
+
+  await router.ask_before_leaving("Leave this terrarium? This walk will be lost.")
+}
+
+pub fn leave() {
+  if has_walk_to_lose() {
+    reason = if @walk.is_over() {
+      "You haven't saved the picture"
+    } else {
+      "She hasn't found every hiding place"
+    }
+
+    if not await dialog.confirm(
+      "Leave this terrarium?",
+      detail: "{reason}, and this walk will be lost.",
+      accept: "Leave",
+      decline: "Stay",
+    ) {
+      return
+    }
+  }
+
+  new_terrarium()
+}
 
 // It's never the same one twice running.
-pub fn new_terrarium() {
+fn new_terrarium() {
   @seed = 1 + (@seed + Random.below(seed_count - 1)) % seed_count
   @walk = Hunt(Frozen.of(World(@seed)))
   @patches = Frozen.of(scenery.patches(@walk.world.value))
   @viewer = Camera(@walk.gecko)
   @phase = :title
+  @is_saved = false
 }
 
 pub fn start_walking() { @phase = :walking }
