@@ -162,3 +162,12 @@ test "on a phone, she stays in the picture however she hurries and swerves" {
     }
   }
 }
+
+test "in a wide, low window, she's in the picture while she hangs from the lid" {
+  tank = World(1)
+  var her = Gecko(tank), camera = Camera(her)
+  her.turn(180.0.to_radians())
+  her.walk(tank, 19.0)
+  for _ in 0..600 { camera.follow(tank, her, :behind_her, tick) }
+  expect camera.lens(Point(1400.0, 360.0)).sees(her.body_at(gecko.shoulder).position, 0.0)
+}
