@@ -171,3 +171,27 @@ test "in a wide, low window, she's in the picture while she hangs from the lid" 
   for _ in 0..600 { camera.follow(tank, her, :behind_her, tick) }
   expect camera.lens(Point(1400.0, 360.0)).sees(her.body_at(gecko.shoulder).position, 0.0)
 }
+
+test "she stays in the picture, whatever the window's shape" {
+  set_time_limit(120s)
+  seed = each(1..=12)
+  windows = [250.0, 390.0, 800.0, 1280.0, 1650.0, 2000.0, 2900.0].map(width => Point(width, 800.0))
+  var walk = new_hunt(seed), camera = Camera(walk.gecko), rng = random.new(seed)
+  for _ in 0..240 {
+    camera.follow(walk.world.value, walk.gecko, :behind_her, tick)
+  }
+
+  for _ in 0..200 {
+    asked = Steering { pace: 1.7, turn: rng.float() * 1.2 - 0.6 }
+    if rng.chance(0.1) { walk.turn_about() }
+    for _ in 0..60 {
+      walk.advance(asked, tick)
+      camera.follow(walk.world.value, walk.gecko, :behind_her, tick)
+      for size in windows {
+        for behind in [0.0, gecko.shoulder] {
+          expect camera.lens(size).sees(walk.gecko.body_at(behind).position, 0.0)
+        }
+      }
+    }
+  }
+}
