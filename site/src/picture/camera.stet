@@ -76,6 +76,11 @@ pub fn Camera.follow(edit self, tank: World, her: Gecko, vantage: Vantage, secon
   @remoteness = (@remoteness + drift / 1.4).clamp(0.0, 1.0)
 }
 
+// The view grows with the window, but only as far as leaves room for her both across it and down.
+fn following_focal_length(size: Point) -> F64 {
+  min(max(0.3 * size.length(), 0.5 * size.y), min(1.05 * size.x, 0.6 * size.y))
+}
+
 // From outside, the tank is fitted beside `margin`, which is the share of the picture that's
 // covered at the left and at the top.
 pub fn Camera.lens(self, size: Point, margin: Point = Point {}) -> Lens {
@@ -85,7 +90,7 @@ pub fn Camera.lens(self, size: Point, margin: Point = Point {}) -> Lens {
     tank_center,
     (distance - following_distance) / (outside_distance - following_distance),
   )
-  wide = max(0.3 * size.length(), 0.5 * size.y) * (1.0 - 0.22 * @gaze)
+  wide = following_focal_length(size) * (1.0 - 0.22 * @gaze)
   narrow = min(1.2 * size.x * (1.0 - margin.x), 1.75 * size.y * (1.0 - margin.y))
   eye = aim - @frame.tipped_down(@headroom() * (1.0 - far)).forward * distance
 
