@@ -195,3 +195,14 @@ test "she stays in the picture, whatever the window's shape" {
     }
   }
 }
+
+test "in the whole tank, a press to her right doesn't turn her left" {
+  tank = World(1)
+  var her = Gecko(tank)
+  her.turn(70.0.to_radians())
+  her.walk(tank, 1.0)
+  camera = Camera(her)
+  way = her.spot().forward(tank).turned(her.body_at(0.0).normal * (-30.0).to_radians())
+  press = camera.lens(screen).project(her.body_at(gecko.shoulder).position + way * 4.0)
+  expect camera.bearing(camera.lens(screen), her, press).y < 0.0
+}
