@@ -206,3 +206,31 @@ test "in the whole tank, a press to her right doesn't turn her left" {
   press = camera.lens(screen).project(her.body_at(gecko.shoulder).position + way * 4.0)
   expect camera.bearing(camera.lens(screen), her, press).y < 0.0
 }
+
+test "in the whole tank, she goes straight to a press, on the soil, the glass or the lid" {
+  // She walks this many seconds toward the front glass, and then has open ground round this spot.
+  (lead_in, middle) =
+    each((0, Vector(13.0, 1.5, 13.5)), (4, Vector(13.0, 8.0, 18.0)), (8, Vector(18.0, 15.0, 14.5)))
+  var start = new_hunt(1)
+  if lead_in > 0 { start.turn_about() }
+  for _ in 0..lead_in { start.advance(Steering { pace: 1.0 }, 1.0) }
+  material = start.world.value.facet(start.gecko.trail.here()).material
+  goals = start.world.facets.values()
+    .filter(facet => facet.material == material)
+    .map(facet => facet.quad.center())
+    .filter(center => (center - middle).length() < 3.0)
+  expect goals.size > 20
+  for goal in goals {
+    var walk = copy start, camera = Camera(start.gecko)
+
+    // She can't turn on the spot, so she's allowed a little more than the straight line.
+    allowed = (goal - start.gecko.body_at(0.0).position).length() + 2.0
+    while (goal - walk.gecko.body_at(0.0).position).length() > 1.0 {
+      sight = camera.lens(screen)
+      bearing = camera.bearing(sight, walk.gecko, sight.project(goal))
+      walk.advance(steering.from_pointer(bearing), tick)
+      camera.follow(walk.world.value, walk.gecko, :outside(0.0), tick)
+      expect walk.gecko.traveled - start.gecko.traveled < allowed
+    }
+  }
+}
