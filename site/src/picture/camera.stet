@@ -114,12 +114,18 @@ pub fn Camera.lens(self, size: Point, margin: Point = Point {}) -> Lens {
 // Where a point of the picture is from her: x is ahead and y is to her left, in quarters of the
 // picture's height. From behind her, ahead is always up the picture, even in the middle of a roll.
 pub fn Camera.bearing(self, sight: Lens, her: Gecko, point: Point) -> Point {
-  origin = sight.project(@focus)
+  is_behind_her = @remoteness < 0.5
+  from = if is_behind_her { @focus } else { her.body_at(gecko.shoulder).position }
+  origin = sight.project(from)
   offset = (point - origin) / (sight.size.y / 4.0)
-  if @remoteness < 0.5 { return Point(-offset.y, -offset.x) }
+  if is_behind_her { return Point(-offset.y, -offset.x) }
   head = her.body_at(0.0)
   forward = (head.position - her.body_at(0.1).position).unit()
-  ahead = (sight.project(@focus + forward) - origin).unit()
-  left = (sight.project(@focus + head.normal.cross(forward)) - origin).unit()
-  Point(offset.dot(ahead), offset.dot(left))
+  ahead = sight.project(from + forward) - origin
+  left = sight.project(from + head.normal.cross(forward)) - origin
+
+  // Her ground is seen at a slant, so those two aren't at right angles in the picture. This solves
+  // for how much of each makes up the offset.
+  way = Point(offset.cross(left), ahead.cross(offset)) * ahead.cross(left).sign()
+  way.unit() * offset.length()
 }

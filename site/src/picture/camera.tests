@@ -44,7 +44,7 @@ test "a point to her left in the picture is to her left on the ground, from eith
   for _ in 0..240 { camera.follow(tank, her, vantage, tick) }
 
   // She starts out heading north.
-  west = camera.lens(screen).project(camera.focus + Vector { x: -1.0 })
+  west = camera.lens(screen).project(her.body_at(gecko.shoulder).position + Vector { x: -1.0 })
   bearing = camera.bearing(camera.lens(screen), her, west)
   expect bearing.y > 2.0 * bearing.x.abs()
 }
