@@ -49,3 +49,7 @@ test "a seed gives the same terrarium each time, and another seed gives another"
   expect arrange(7).0.parts == arrange(7).0.parts
   expect arrange(7).0.parts != arrange(8).0.parts
 }
+
+test "a terrarium that has little room for a branch still gets one" {
+  expect arrange(992).0.parts.any(part => part.material == :branch)
+}
