@@ -1,5 +1,6 @@
 import ../rules/crossing
 import ../rules/hiding { HidingPlace, Shelter }
+import ../rules/survey { Survey }
 import ./plan { Material }
 import ./world { seed_count }
 
@@ -52,4 +53,11 @@ test "a seed gives the same terrarium each time, and another seed gives another"
 
 test "a terrarium that has little room for a branch still gets one" {
   expect arrange(992).0.parts.any(part => part.material == :branch)
+}
+
+test "in every terrarium she can reach a rock, a branch, a pane and each other kind of thing" {
+  set_time_limit(5m)
+  (tank, start) = arrange(each(1..=seed_count))
+  reached = Survey(Frozen.of(tank.grid), start).faces.map(face => tank.material_of(face))
+  expect Material.all.filter(material => not reached.has(material)) == []
 }
