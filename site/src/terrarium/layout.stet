@@ -42,7 +42,7 @@ fn add_back_row(edit tank: Plan, edit rng: Rng) {
 
 // These land wherever they fit, and so make the unexpected bridges.
 fn add_extras(edit tank: Plan, edit rng: Rng) {
-  tries = 8
+  tries = 20
   for _ in 0..tries {
     if furniture.branch(edit tank, edit rng) { break }
   }
