@@ -1,5 +1,5 @@
 import test_tabs { becomes_true, css, open_blank_tab, wait }
-import ./helpers { open_tank, start_walking, whereabouts }
+import ./helpers { open_tank, start_by_touch, start_walking, whereabouts }
 
 with test_tabs
 
@@ -73,4 +73,12 @@ test "the picture survives a window that suddenly gets narrower than the title w
   tab.resize(120, 520)
   wait(1s)
   expect tab.color_at(css(".scene"), 60.0, 400.0).r > 40
+}
+
+test "on a phone that's held sideways, news of a find doesn't cover the button that leads on" {
+  set_time_limit(120s)
+  tab = start_by_touch(667, 320)
+  tab.click("Let her lead")
+  expect becomes_true(20s, () => tab.is_visible("Found: In the hollow log"))
+  expect not tab.bounding_box(css(".toasts [data-kind]")).overlaps(tab.bounding_box("Let her lead"))
 }

@@ -15,6 +15,17 @@ pub fn start_walking() -> BrowserTab {
   tab
 }
 
+// A touch screen gets larger buttons.
+pub fn start_by_touch(width: Int, height: Int) -> BrowserTab {
+  tab = open_blank_tab()
+  tab.add_touch_screen()
+  tab.resize(width, height)
+  tab.set_frame_rate(4)
+  tab.visit("/?tank=1")
+  tab.click("Wake her up")
+  tab
+}
+
 pub fn whereabouts(tab: BrowserTab) -> Text { tab.texts(css(".whereabouts"))[0] }
 
 pub fn unfold(tab: BrowserTab) {
