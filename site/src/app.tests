@@ -82,3 +82,17 @@ test "on a phone that's held sideways, news of a find doesn't cover the button t
   expect becomes_true(20s, () => tab.is_visible("Found: In the hollow log"))
   expect not tab.bounding_box(css(".toasts [data-kind]")).overlaps(tab.bounding_box("Let her lead"))
 }
+
+test "on any screen, all that's laid over the tank is in the window, and none of it overlaps" {
+  set_time_limit(120s)
+  (width, height) = each((320, 568), (568, 320), (844, 390), (720, 510))
+  tab = start_by_touch(width, height)
+  tab.click("Let her lead")
+  expect becomes_true(20s, () => tab.is_visible("Found: In the hollow log"))
+  boxes = tab.bounding_boxes(css(".checklist, .whereabouts, .tools button, .toasts [data-kind]"))
+  expect boxes.size == 8
+  for i, box in boxes {
+    expect 0.0 <= box.x <= F64(width) - box.width and 0.0 <= box.y <= F64(height) - box.height
+    expect boxes[..i].filter(other => other.overlaps(box)) == []
+  }
+}
