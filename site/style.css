@@ -94,7 +94,12 @@ main :is(h1, h2, p) { margin: 0 }
     li div { position: absolute; clip-path: inset(50%) }
   }
 
-  .whereabouts { top: 0.5rem; right: 0.5rem; max-width: 50%; font-size: 0.95rem }
+  .whereabouts { top: 0.5rem; right: 0.5rem; max-width: calc(100% - 11.5rem); font-size: 0.95rem }
+}
+
+/* In a low window, the tools reach up to where the toasts would be. */
+@media (max-height: 500px) {
+  .toasts { --toasts-inset: 4.75rem auto auto 0 }
 }
 
 @media (max-width: 700px) and (orientation: portrait) {
