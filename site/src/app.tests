@@ -96,3 +96,10 @@ test "on any screen, all that's laid over the tank is in the window, and none of
     expect boxes[..i].filter(other => other.overlaps(box)) == []
   }
 }
+
+test "in a low window, the help opens at its beginning" {
+  set_time_limit(120s)
+  tab = start_by_touch(667, 320)
+  tab.click("Help")
+  expect tab.bounding_box(css("dialog h2")).y > tab.bounding_box(css("dialog")).y
+}
