@@ -94,7 +94,7 @@ view Hideout(shelter: Shelter) {
 view Help() {
   <dialog.Dialog aria-label="How to play" on.close={game.show_help(false)}>
     <div class="stack">
-      <h2>"How to play"</h2>
+      <h2 tabindex="-1" autofocus>"How to play"</h2>
       <p>
         "Each star is a hiding place. She can't jump, but she sticks to anything, so look for where one thing touches another."
       </p>
