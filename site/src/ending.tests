@@ -1,5 +1,5 @@
 import test_tabs { BoundingBox, BrowserTab, becomes_true, css, open_blank_tab, wait }
-import ./helpers { figures, open_tank, start_walking, unfold }
+import ./helpers { figures, open_tank, start_by_touch, start_walking, unfold }
 import ./picture/captions { Area }
 import ./play/helpers as hunts
 import ./play/steering { Steering }
@@ -194,4 +194,20 @@ test "a reload asks first, once there's a walk to lose" {
   if each(false, true) { tab.click("Unfold") }
   tab.reload()
   expect tab.browser_messages() == ["Leave site?"]
+}
+
+test "on a phone that's held sideways, the zoom buttons don't hide the end of a game's strip" {
+  set_time_limit(240s)
+  tab = start_by_touch(568, 320, seed: 5)
+  find_all_five(tab)
+  wait(7s)
+  box = tab.bounding_box(css("#strip"))
+  expected =
+    Plate(hunts.finished_hunt(5, rests: true), Point(box.width.round(), box.height.round()))
+  buttons = tab.bounding_boxes(css(".plate button"))
+  for tile in expected.tiles {
+    at = expected.pixel(tile.outline.center())
+    place = BoundingBox { x: box.x + at.x, y: box.y + at.y, width: 1.0, height: 1.0 }
+    expect not buttons.any(button => button.overlaps(place))
+  }
 }

@@ -16,12 +16,12 @@ pub fn start_walking() -> BrowserTab {
 }
 
 // A touch screen gets larger buttons.
-pub fn start_by_touch(width: Int, height: Int) -> BrowserTab {
+pub fn start_by_touch(width: Int, height: Int, seed: Int = 1) -> BrowserTab {
   tab = open_blank_tab()
   tab.add_touch_screen()
   tab.resize(width, height)
   tab.set_frame_rate(4)
-  tab.visit("/?tank=1")
+  tab.visit("/?tank={seed}")
   tab.click("Wake her up")
   tab
 }
