@@ -211,3 +211,19 @@ test "on a phone that's held sideways, the zoom buttons don't hide the end of a 
     expect not buttons.any(button => button.overlaps(place))
   }
 }
+
+test "on any screen, the whole picture is in its frame, and no button lies on it" {
+  set_time_limit(120s)
+  tab = start_by_touch(390, 800)
+  unfold(tab)
+  for width in [320, 390, 568, 844, 1280] {
+    for height in [390, 510, 800] {
+      tab.resize(width, height)
+      wait(1s)
+      (box, frame) = (tab.bounding_box(css("#strip")), tab.bounding_box(css(".plate")))
+      expect frame.x <= box.x and box.x + box.width <= frame.x + frame.width
+      expect frame.y <= box.y and box.y + box.height <= frame.y + frame.height
+      expect tab.bounding_boxes(css(".ending button")).filter(button => button.overlaps(box)) == []
+    }
+  }
+}
