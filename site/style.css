@@ -133,11 +133,16 @@ main :is(h1, h2, p) { margin: 0 }
   dd { margin: 0; font: min(1.7rem, 5vh) var(--font-heading) }
 }
 
+/* The zoom buttons lie on the picture's margin, which is under it, or beside it in a low window. */
 .plate {
   container-type: size;
 
   .zoomable-frame { background: none; border: 0 }
-  canvas { display: block; width: 100cqw; height: 100cqh }
+  canvas { display: block; width: 100cqw; height: calc(100cqh - 2.75rem); margin: 0 0 2.75rem }
+}
+
+@media (max-height: 500px) and (orientation: landscape) {
+  .plate canvas { width: calc(100cqw - 7.25rem); height: 100cqh; margin: 0 7.25rem 0 0 }
 }
 
 .stretches {

@@ -4,9 +4,6 @@ import ../geometry/plane { Point }
 import ../play/hunt { Find }
 import ../strip/strip { Tile }
 
-// The zoom buttons lie over this many pixels of the page's bottom right corner.
-const zoom_buttons = Point(116.0, 44.0)
-
 // A piece is marked with the number of its first face, counting from 1.
 pub type Label = piece(number: Int) | hiding_place(Find)
 
@@ -121,7 +118,7 @@ fn Backdrop.free_area(self, tile: Int, size: Point, taken: [Caption]) -> Area? {
 
   @areas_around(@centers[tile], size)
     .filter(area => area.is_on(@page) and taken.all(caption => area.misses(caption.area)))
-    .min_by(area => (@is_under_buttons(area), @tiles_under(area)))
+    .min_by(area => @tiles_under(area))
 }
 
 fn Backdrop.areas_around(self, near: Point, size: Point) -> List<Area> {
@@ -144,8 +141,4 @@ fn Backdrop.reach(self, size: Point) -> Point { size / 2.0 + Point(0.75, 0.75) *
 fn Backdrop.tiles_under(self, area: Area) -> Int {
   (middle, reach) = (area.center(), @reach(area.size()))
   @centers.count(at => (at.x - middle.x).abs() < reach.x and (at.y - middle.y).abs() < reach.y)
-}
-
-fn Backdrop.is_under_buttons(self, area: Area) -> Bool {
-  not area.misses(Area { low: @page - zoom_buttons, high: @page })
 }

@@ -1,7 +1,7 @@
 import ../play/helpers { finished_hunt, wandered_hunt }
 
 // These are the plate's sizes in windows of 390 by 800, 800 by 390 and 1280 by 800.
-const pages = [Point(359.0, 520.0), Point(736.0, 233.0), Point(1200.0, 607.0)]
+const pages = [Point(359.0, 476.0), Point(620.0, 233.0), Point(1200.0, 563.0)]
 
 fn are_apart(a: Caption, b: Caption) -> Bool {
   (gap, sizes) = (a.area.center() - b.area.center(), a.area.size() + b.area.size())
@@ -14,7 +14,7 @@ fn pixels_between(caption: Caption, point: Point) -> F64 {
 }
 
 test "a hiding place on the first face of a piece doesn't hide that piece's number" {
-  sheet = Plate(finished_hunt(42, rests: true), pages[0])
+  sheet = Plate(finished_hunt(42, rests: true), Point(359.0, 520.0))
   leaf = sheet.walk.finds[3]
   both = sheet.captions.filter(caption => caption.label.tile() == leaf.step)
   expect both.map(caption => caption.label.words()) == ["{leaf.step + 1}", "Under a leaf"]
