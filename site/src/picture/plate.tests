@@ -51,3 +51,11 @@ test "a long walk's captions all find room, even on a page that has next to none
     expect caption.area.size().y > 0.5 * sheet.scale
   }
 }
+
+test "after the shortest game, on a large screen, no caption is written over a face" {
+  sheet = Plate(finished_hunt(1, rests: true), Point(1200.0, 607.0))
+  for tile in sheet.tiles {
+    middle = sheet.pixel(tile.outline.center())
+    expect sheet.captions.filter(caption => pixels_between(caption, middle) == 0.0) == []
+  }
+}
