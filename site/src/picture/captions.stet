@@ -51,6 +51,14 @@ pub spec fn covers(area: Area, point: Point) -> Bool {
   area.low.x <= point.x <= area.high.x and area.low.y <= point.y <= area.high.y
 }
 
+// Whether the shape that has these corners is wholly to the left, right, top or bottom of an area.
+pub spec fn is_beside(area: Area, corners: [Point]) -> Bool {
+  not corners.any(at => at.x >= area.low.x)
+    or not corners.any(at => at.x <= area.high.x)
+    or not corners.any(at => at.y >= area.low.y)
+    or not corners.any(at => at.y <= area.high.y)
+}
+
 // No point of the page is under two captions, and no caption runs off it.
 pub spec fn are_clear(captions: [Caption], page: Point) -> Bool {
   every point: Point {

@@ -5,7 +5,7 @@ import ../play/hunt { Find, Hunt }
 import ../strip/strip { Tile }
 import ../terrarium/plan { Material }
 import ./brush { Pen }
-import ./captions { Backdrop, Caption, are_clear, number_the_pieces }
+import ./captions { Backdrop, Caption, are_clear, is_beside, number_the_pieces }
 import ./color { Color, color_of, rgb }
 
 pub const paper = rgb(246, 237, 217)
@@ -32,6 +32,12 @@ pub type Plate {
     @captions.map(caption => caption.label).has(:hiding_place(find))
   }
   claim are_clear(@captions, @page)
+  // Nothing is written over any part of a face.
+  claim every caption in @captions {
+    every tile in @tiles {
+      is_beside(caption.area, corners_on_page(tile, @origin, @scale))
+    }
+  }
 
 pub fn Plate.new(walk: Hunt, page: Point) -> Plate {
   claim identical(result.walk, walk)
@@ -49,11 +55,13 @@ fn on_page(point: Point, origin: Point, scale: F64) -> Point {
   origin + Point(point.x, -point.y) * scale
 }
 
+fn corners_on_page(tile: Tile, origin: Point, scale: F64) -> List<Point> {
+  tile.outline.corners.map(corner => on_page(corner, origin, scale))
+}
+
 pub fn Plate.pixel(self, point: Point) -> Point { on_page(point, @origin, @scale) }
 
-pub fn Plate.corners(self, tile: Tile) -> List<Point> {
-  tile.outline.corners.map(corner => @pixel(corner))
-}
+pub fn Plate.corners(self, tile: Tile) -> List<Point> { corners_on_page(tile, @origin, @scale) }
 
 // A material's color, thinned so that the footprints show on it.
 pub fn wash(material: Material) -> Color { color_of(material).mix(paper, 0.3) }

@@ -1,4 +1,4 @@
-import ../play/helpers { finished_hunt, wandered_hunt }
+import ../play/helpers { finished_hunt, lead, wandered_hunt }
 
 // These are the plate's sizes in windows of 390 by 800, 800 by 390 and 1280 by 800.
 const pages = [Point(359.0, 476.0), Point(620.0, 233.0), Point(1200.0, 563.0)]
@@ -57,5 +57,20 @@ test "after the shortest game, on a large screen, no caption is written over a f
   for tile in sheet.tiles {
     middle = sheet.pixel(tile.outline.center())
     expect sheet.captions.filter(caption => pixels_between(caption, middle) == 0.0) == []
+  }
+}
+
+test "however long she walks, no caption is written over a footprint or a hiding place's star" {
+  set_time_limit(120s)
+  var walk = wandered_hunt(each(1..=6), each(0, 60, 300))
+  for _ in 0..5 { lead(edit walk) }
+  for page in pages {
+    sheet = Plate(walk, page)
+    prints = walk.gecko.prints.map(print => sheet.tiles[print.step].placement.move(print.at))
+    stars = walk.finds.map(find => sheet.tiles[find.step].outline.center())
+    for caption in sheet.captions {
+      expect prints.all(at => pixels_between(caption, sheet.pixel(at)) > 0.18 * sheet.scale)
+      expect stars.all(at => pixels_between(caption, sheet.pixel(at)) > 0.44 * sheet.scale)
+    }
   }
 }
