@@ -12,8 +12,9 @@ pub data Area { low: Point, high: Point }
 
 pub data Caption { label: Label, area: Area }
 
-// Where the middle of each tile is on a page, which has `scale` pixels to a cell.
-pub data Backdrop { centers: List<Point>, page: Point, scale: F64 }
+// Where the middle of each tile is on a page, which has `scale` pixels to a cell. `drawn` has a
+// box round each thing that's drawn there.
+pub data Backdrop { centers: List<Point>, drawn: List<Area>, page: Point, scale: F64 }
 
 pub fn Label.words(self) -> Text {
   match self {
@@ -36,12 +37,38 @@ fn Label.size(self) -> Point {
   Point(letter_width * F64(@words().size) + height / 2.0, height)
 }
 
+pub fn Area.around(points: [Point]) -> Area {
+  claim every other: Area {
+    if other.misses(result) { is_beside(other, points) }
+  }
+
+  var low = points[0], high = points[0]
+  for i, point in points {
+    invariant every at in points[..i] {
+      not (at.x < low.x or at.y < low.y or at.x > high.x or at.y > high.y)
+    }
+
+    if point.x < low.x { low.x = point.x }
+    if point.y < low.y { low.y = point.y }
+    if point.x > high.x { high.x = point.x }
+    if point.y > high.y { high.y = point.y }
+  }
+
+  Area { low, high }
+}
+
+pub fn Area.of_disc(center: Point, radius: F64) -> Area {
+  Area { low: center - Point(radius, radius), high: center + Point(radius, radius) }
+}
+
 pub fn Area.center(self) -> Point { @low.mix(@high, 0.5) }
 pub fn Area.size(self) -> Point { @high - @low }
 
 fn Area.misses(self, other: Area) -> Bool {
   @high.x < other.low.x or other.high.x < @low.x or @high.y < other.low.y or other.high.y < @low.y
 }
+
+fn Area.misses_all(self, others: [Area]) -> Bool { others.all(other => @misses(other)) }
 
 fn Area.is_on(self, page: Point) -> Bool {
   @low.x >= 0.0 and @low.y >= 0.0 and @high.x <= page.x and @high.y <= page.y
@@ -91,62 +118,60 @@ pub fn labels_for(tiles: [Tile], finds: [Find]) -> List<Label> {
   labels
 }
 
-// The letters start out large enough to read. If a long walk leaves no room for that, they all
-// shrink, since the plate can be zoomed. That ends, because tiny captions fit between any tiles.
+// Each caption keeps off the drawing, and off the captions before it.
 pub fn place(labels: [Label], behind: Backdrop) -> List<Caption> {
   claim result.map(caption => caption.label) == labels
   claim are_clear(result, behind.page)
-
-  var lettering = behind.scale.clamp(15.0, 32.0)
-  loop {
-    if try_to_place(labels, behind, lettering) is some(captions) { return captions }
-    lettering *= 0.8
-  }
-}
-
-// `lettering` is in pixels to a cell.
-fn try_to_place(labels: [Label], behind: Backdrop, lettering: F64) -> List<Caption>? {
-  claim if result is some(captions) { captions.map(caption => caption.label) == labels }
-  claim if result is some(captions) { are_clear(captions, behind.page) }
+  claim every caption in result { caption.area.misses_all(behind.drawn) }
 
   var captions = List<Caption>()
   for label in labels {
-    area = try behind.free_area(label.tile(), label.size() * lettering, captions)
-    captions.push(Caption { label, area })
+    captions.push(Caption { label, area: behind.free_area(label, captions) })
   }
 
   captions
 }
 
-// The nearest area that no caption has taken, among those that are least in the way.
-fn Backdrop.free_area(self, tile: Int, size: Point, taken: [Caption]) -> Area? {
-  claim if result is some(area) {
-    area.is_on(@page) and every caption in taken { area.misses(caption.area) }
+fn Backdrop.free_area(self, label: Label, earlier: [Caption]) -> Area {
+  claim result.is_on(@page) and result.misses_all(@drawn)
+  claim every caption in earlier { result.misses(caption.area) }
+
+  // In pixels to a cell. It's large enough to read, unless that would dwarf a long walk's tiles.
+  var lettering = min(@scale.clamp(15.0, 32.0), 2.0 * @scale), rings = 9
+
+  // A caption that has no room shrinks, since the plate can be zoomed, and looks a little further.
+  loop {
+    choices = @areas_around(@centers[label.tile()], label.size() * lettering, rings)
+
+    // Most choices are ruled out by what's near, which is much quicker to go through.
+    region = Area.around(choices.flat_map(area => [area.low, area.high]))
+    near = @drawn.filter(area => not area.misses(region))
+    for area in choices {
+      if not area.is_on(@page) or not area.misses_all(near) { continue }
+      if earlier.all(caption => area.misses(caption.area)) and area.misses_all(@drawn) {
+        return area
+      }
+    }
+
+    lettering *= 0.8
+    rings += 2
+  }
+}
+
+// The nearest come first, and of those, the ones straight under, over or beside it.
+fn Backdrop.areas_around(self, near: Point, size: Point, rings: Int) -> List<Area> {
+  half = size / 2.0
+  var areas = List<Area>()
+  for ring in 0..rings {
+    for sixteenth in [12, 4, 8, 0, 10, 14, 6, 2, 11, 13, 5, 3, 9, 15, 7, 1] {
+      way = Point.at_angle(tau * F64(sixteenth) / 16.0)
+      edge = near + way * ((0.9 + 0.2 * F64(ring)) * @scale)
+      wanted = edge + Point(way.x * half.x, way.y * half.y) / max(way.x.abs(), way.y.abs())
+      center =
+        Point(wanted.x.clamp(half.x, @page.x - half.x), wanted.y.clamp(half.y, @page.y - half.y))
+      areas.push(Area { low: center - half, high: center + half })
+    }
   }
 
-  @areas_around(@centers[tile], size)
-    .filter(area => area.is_on(@page) and taken.all(caption => area.misses(caption.area)))
-    .min_by(area => @tiles_under(area))
-}
-
-fn Backdrop.areas_around(self, near: Point, size: Point) -> List<Area> {
-  (reach, half) = (@reach(size), size / 2.0)
-  shifts = [1.1, 1.6].flat_map(
-    far => [6, 2, 4, 0, 5, 7, 3, 1].map(eighth => Point.at_angle(tau * F64(eighth) / 8.0) * far)
-  )
-  shifts.map(shift => {
-    center = Point(
-      (near.x + shift.x * reach.x).clamp(half.x, @page.x - half.x),
-      (near.y + shift.y * reach.y).clamp(half.y, @page.y - half.y),
-    )
-    Area { low: center - half, high: center + half }
-  })
-}
-
-// How near the middle of a caption has to be to the middle of a tile, to lie on it.
-fn Backdrop.reach(self, size: Point) -> Point { size / 2.0 + Point(0.75, 0.75) * @scale }
-
-fn Backdrop.tiles_under(self, area: Area) -> Int {
-  (middle, reach) = (area.center(), @reach(area.size()))
-  @centers.count(at => (at.x - middle.x).abs() < reach.x and (at.y - middle.y).abs() < reach.y)
+  areas
 }

@@ -5,7 +5,7 @@ import ../play/hunt { Find, Hunt }
 import ../strip/strip { Tile }
 import ../terrarium/plan { Material }
 import ./brush { Pen }
-import ./captions { Backdrop, Caption, are_clear, is_beside, number_the_pieces }
+import ./captions { Area, Backdrop, Caption, are_clear, is_beside, number_the_pieces }
 import ./color { Color, color_of, rgb }
 
 pub const paper = rgb(246, 237, 217)
@@ -14,6 +14,10 @@ const ink = "#33261c"
 
 // In pixels to a cell, so that a short walk isn't blown up to fill the page.
 const largest_scale = 90.0
+
+// In cells. A toe's pad reaches a quarter as far again.
+const toe_length = 0.15
+const medal_radius = 0.45
 
 // The strip, fitted to a page. `origin` is where its top left corner goes. It keeps the walk that
 // it was made from, so that it can't be painted with another's footprints or materials.
@@ -46,8 +50,15 @@ pub fn Plate.new(walk: Hunt, page: Point) -> Plate {
   scale = min(largest_scale, min(page.x / laid.size.x, page.y / laid.size.y))
   origin = (page - laid.size * scale) / 2.0
   centers = laid.tiles.map(tile => on_page(tile.outline.center(), origin, scale))
+  faces = laid.tiles.map(tile => Area.around(corners_on_page(tile, origin, scale)))
+  prints = walk.gecko.prints.map(print => {
+    at = laid.tiles[print.step].placement.move(print.at)
+    Area.of_disc(on_page(at, origin, scale), 1.25 * toe_length * scale)
+  })
+
+  medals = walk.finds.map(find => Area.of_disc(centers[find.step], medal_radius * scale))
   labels = captions.labels_for(laid.tiles, walk.finds)
-  placed = captions.place(labels, Backdrop { centers, page, scale })
+  placed = captions.place(labels, Backdrop { centers, drawn: faces + prints + medals, page, scale })
   Plate { walk, tiles: laid.tiles, captions: placed, page, scale, origin }
 }
 
@@ -95,7 +106,7 @@ fn Plate.paint_prints(self, pen: Pen, count: Int) {
     if print.step >= count { return }
     placement = @tiles[print.step].placement
     at = @pixel(placement.move(print.at))
-    ahead = @pixel(placement.move(print.at + print.heading * 0.15)) - at
+    ahead = @pixel(placement.move(print.at + print.heading * toe_length)) - at
     brush.footprint(pen, at, ahead, ahead.left(), ink)
   }
 }
@@ -112,7 +123,7 @@ fn Plate.paint_thread(self, pen: Pen, before: Tile, after: Tile) {
 
 fn Plate.paint_find(self, pen: Pen, find: Find) {
   center = @tiles[find.step].outline.center()
-  brush.disc(pen, @pixel(center), 0.45 * @scale, "#b4441c")
+  brush.disc(pen, @pixel(center), medal_radius * @scale, "#b4441c")
   brush.star(pen, @pixel(center), 0.36 * @scale, "#ffe9a3")
 }
 
