@@ -35,6 +35,11 @@ pub type Gecko {
   claim every method except [walk, inch] {
     identical(@trail, old @trail) and identical(@at, old @at)
   }
+  // No footprint is ever moved or rubbed out.
+  claim every method {
+    @prints.size >= old @prints.size
+      and every i, print in old @prints { identical(@prints[i], print) }
+  }
   // Each footprint is on a face of the trail, and they come in the trail's order.
   claim every print in @prints { 0 <= print.step < @trail.faces.size }
   claim every i in 1..@prints.size { @prints[i - 1].step <= @prints[i].step }

@@ -42,6 +42,13 @@ pub type Hunt {
   // Nothing is found from afar or through a wall, but only from a face of her trail that's one
   // lawful step from it.
   claim every find in @finds { is_fair(find, @world.value, @gecko.trail.faces) }
+  // None counts twice, which would end the game early, and none is forgotten.
+  claim every i, find in @finds {
+    every j in 0..i { @finds[j].shelter != find.shelter }
+  }
+  claim every method {
+    @finds.size >= old @finds.size and every i, find in old @finds { @finds[i] == find }
+  }
 
 spec fn is_fair(find: Find, tank: World, walked: [Face]) -> Bool {
   0 <= find.step < walked.size and is_beside(tank, walked[find.step], find.shelter)
@@ -135,7 +142,8 @@ fn Hunt.follow_scent(edit self, seconds: F64) {
 // exactly.
 fn Hunt.look_around(edit self, step: Int) {
   face = @gecko.trail.faces[step]
-  for place in @unfound() {
+  for place in @world.hiding_places {
+    if @has_found(place.shelter) { continue }
     if crossing.side_between(@world.grid.value, face, place.face) is none { continue }
     @finds.push(Find { shelter: place.shelter, step })
     @scent_seconds = 0.0

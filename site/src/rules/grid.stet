@@ -10,7 +10,11 @@ const cell_count = width * height * depth
 // Each cell holds the number of the part that fills it, such as a rock or a leaf, or none for air.
 pub type Grid { parts: List<Int?> } where parts.size == cell_count
 
-pub fn Grid.new() -> Grid { Grid { parts: List.filled(cell_count, none) } }
+pub fn Grid.new() -> Grid {
+  claim every cell: Cell { result.is_solid(cell) == not is_in_tank(cell) }
+
+  Grid { parts: List.filled(cell_count, none) }
+}
 
 pub fn is_in_tank(cell: Cell) -> Bool {
   0 <= cell.x < width and 0 <= cell.y < height and 0 <= cell.z < depth
@@ -20,6 +24,12 @@ fn index_of(cell: Cell) -> Int { (cell.y * depth + cell.z) * width + cell.x }
 
 pub fn Grid.fill(edit self, cell: Cell, part: Int) {
   require is_in_tank(cell)
+
+  // The other rules speak of solids, and this says that those are just the cells that were filled.
+  claim @is_solid(cell) and @part_at(cell) == part
+  claim every other: Cell {
+    other == cell or @part_at(other) == (old self).part_at(other)
+  }
 
   @parts[index_of(cell)] = part
 }
