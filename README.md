@@ -8,6 +8,16 @@ It's a web page that draws on a 2D canvas, written in Stet. Stet's pages are exp
     stet prove
     stet test           # needs Chromium
 
+## Questions for the owner
+
+The brief doesn't settle these, so each says what the page does today.
+
+- **Should a walk outlast the page?** It isn't stored. The page asks before a reload or Back loses one, but a phone that closes the tab doesn't ask. It could be kept on the device.
+- **Does "never passes through a solid" cover her legs and tail?** The rule is kept for her path. Her tail's tip or a leg dips into the scenery in a few frames in a hundred, and is painted over it. They could be bent to follow the surface.
+- **Must she stand on a hiding place to find it?** A face that shares an edge with it will do. So in a quarter of the terrariums "Under the ledge" can be found from the stone's rim, and in a dozen "Under a leaf" from the bark beside it. She could have to reach the face itself.
+- **Is a face walked if only a foot touches it?** The strip has the faces that her snout crossed. About one footprint in nine lands on some other face, and is drawn just off its tile. Those could be left out, or their faces added.
+- **Should a small screen show the clues?** There the checklist is five stars, and only a screen reader gets their names and clues. They could go in the help.
+
 ## How to play
 
 | To | Use |
@@ -21,9 +31,9 @@ It's a web page that draws on a 2D canvas, written in Stet. Stet's pages are exp
 
 Each star is a hiding place, and she finds it on reaching a face that shares an edge with it. She sticks to anything, and runs across water as house geckos do.
 
-There are 999 terrariums, and the address names the one that you're in, as in `?tank=42`. A walk isn't kept when the page is reloaded. If your device asks for less motion, you start in the whole-tank view, and the strip comes without its animation.
+There are 999 terrariums, and the address names the one that you're in, as in `?tank=42`. A walk isn't kept when you leave or reload, so the page asks first, unless you've saved the picture of the finished walk. If your device asks for less motion, you start in the whole-tank view, and the strip comes without its animation.
 
-A face that she walks twice is in the strip twice. Where the strip would lie on itself or leave its row, it's cut, and the next piece is marked with the number of its first face. If a long walk leaves no room for those numbers, they're written smaller, to be read by zooming in.
+A face that she walks twice is in the strip twice. Where the strip would lie on itself or leave its row, it's cut, and the next piece is marked with the number of its first face. On a long walk, or where there's no room, those numbers are written smaller, to be read by zooming in.
 
 ## The rules, and how they're kept
 
@@ -31,29 +41,35 @@ Underneath, the terrarium is a lattice of cubes, and the rules are proved there.
 
 **She crosses only between faces that share an edge, and never passes through a solid.**
 - Proved, for any arrangement of cubes: each face in her trail shares an edge with the one before, has open air over it inside the tank, and is reached through open air. She can't slip between two solids that touch along an edge, and crossing back always undoes a crossing.
+- Proved: inside the tank, a cube starts empty and is solid once it's filled, and filling one changes no other.
 - Proved: in every game, her trail is on that terrarium's own cubes and begins at its start, and no move does anything to it but add faces. Each small step of her walk adds exactly the faces that it glided over, and leaves her on the last.
 - Only tested: which edge a glide comes to, and that the page keeps the same game until you ask for another terrarium. On a few terrariums: no corner moves half a cube, the carved faces still meet at their edges and don't cut through each other, and the tip of her snout stays on her face without jumping.
 - Neither: her legs and tail are drawn along her track and over the scenery, so they can overlap it.
 
 **Hiding places are chosen from faces connected to the start.**
-- Proved: each hiding place in a game has a route of such crossings from the face that she starts on, over the cubes that she walks. She finds one only from a face of her trail that's one such crossing away.
+- Proved: each hiding place in a game has a route of such crossings from the face that she starts on, over the cubes that she walks. She finds one only from a face of her trail that's one such crossing away. None is found twice, or forgotten.
 - Checked as each terrarium is made: she starts on a solid, with room to stand.
-- Only tested, on all 999 terrariums: five are chosen, each is on the thing that it's named for, and she can really walk to them all and find them. On a sample, she still can after random play.
+- Only tested, on all 999 terrariums: five are chosen, each is on the thing that it's named for, and she can really walk to them all and find them. She can also reach a rock, a branch, a pane and each other kind of thing. On a sample, she still can after random play.
 
 **The strip lists exactly the faces that she walked, in order.**
-- Proved: the tiles of the picture name the faces of her trail, one for one. Each footprint belongs to one of them, in order.
+- Proved: the tiles of the picture name the faces of her trail, one for one. Each footprint belongs to one of them, in order, and walking or turning never moves or removes one. That she leaves them, and where, is only tested.
 - Proved: the list under the picture counts those faces from the first to the last, with none left out or given twice, and names the material of each. Looking up a face's material is only tested.
 - Only tested: each tile has its face's true shape, meets the one before at the edge that she crossed unless the strip is cut there, and hides no other. That the page shows the current walk is left to page tests, which read back the list, the figures, and the picture's colors and footprints.
 
 **Each piece of the strip is marked with the number of its first face.**
-- Proved: each tile that starts a piece gets a caption with its number, and no other tile does. Each hiding place that she found gets one too. The boxes that captions are given never overlap, or run off the page.
-- Only tested: turning a caption into words, and painting them. After a game in which she led, on 42 terrariums and three sizes of screen, each is beside its tile and large enough to read. Page tests look for the ink of each, on a phone, and see that the zoom buttons don't cover it. They measure its width, and can't read it.
-- Neither: a crowded strip's captions may lie on its tiles, and the zoom buttons may cover a corner of it.
+- Proved: each tile that starts a piece gets a caption with its number, and no other tile does. Each hiding place that she found gets one too. The boxes that captions are given never overlap, lie on a tile, or run off the page.
+- Only tested: that a place is found for each, clear of the footprints and stars too, turning a caption into words, and painting them. After a game in which she led, on 42 terrariums and three sizes of screen, each is beside its tile and large enough to read. Page tests look for the ink of each, on a phone, and see that no button lies on the picture until it's zoomed. They measure the ink's width, and can't read it.
+- Neither: on a crowded strip, a number is now and then nearer to another piece's first face than to its own.
 
 **The view rolls smoothly over every edge.**
-- Only tested: from the soil up to the lid, and over every outside edge of 60 degrees or more in four terrariums, walking at 60 frames a second and hurrying at 20. The view never jumps or loses her, and comes to rest with her feet down.
+- Only tested: from the soil up to the lid, and over every outside edge of 60 degrees or more in four terrariums, walking at 60 frames a second and hurrying at 20. The view never jumps or loses her, and comes to rest with her feet down. Through random play in twelve terrariums, her snout and shoulders stay in the picture, in windows from three times as tall as wide to over three times as wide as tall.
 
-The controls and the hints are only tested.
+**A walk isn't lost without a question.**
+- Proved: no button calls for another terrarium unless the page has found nothing to lose, or you've said yes.
+- Only tested: what counts as something to lose, and the browser's question at a reload.
+- Neither: the question at Back, which is left to Stet's router.
+
+The controls, the hints and the layout on small screens are only tested.
 
 ## The code
 
