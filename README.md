@@ -8,16 +8,6 @@ It's a web page that draws on a 2D canvas, written in Stet. Stet's pages are exp
     stet prove
     stet test           # needs Chromium
 
-## Questions for the owner
-
-The brief doesn't settle these, so each says what the page does today.
-
-- **Should a walk outlast the page?** It isn't stored. The page asks before a reload or Back loses one, but a phone that closes the tab doesn't ask. It could be kept on the device.
-- **Does "never passes through a solid" cover her legs and tail?** The rule is kept for her path. Her tail's tip or a leg dips into the scenery in a few frames in a hundred, and is painted over it. They could be bent to follow the surface.
-- **Must she stand on a hiding place to find it?** A face that shares an edge with it will do. So in a quarter of the terrariums "Under the ledge" can be found from the stone's rim, and in a dozen "Under a leaf" from the bark beside it. She could have to reach the face itself.
-- **Is a face walked if only a foot touches it?** The strip has the faces that her snout crossed. About one footprint in nine lands on some other face, and is drawn just off its tile. Those could be left out, or their faces added.
-- **Should a small screen show the clues?** There the checklist is five stars, and only a screen reader gets their names and clues. They could go in the help.
-
 ## How to play
 
 | To | Use |
@@ -29,11 +19,13 @@ The brief doesn't settle these, so each says what the page does today.
 | See the whole tank, which doesn't roll | V |
 | Unfold her walk so far | U |
 
-Each star is a hiding place, and she finds it on reaching a face that shares an edge with it. She sticks to anything, and runs across water as house geckos do.
+Each star is a hiding place. She needn't stand on it: she finds it on reaching its own face, or a face that shares an edge with that and is part of the same thing. So the ledge's rim counts, and the bark beside a leaf doesn't. She sticks to anything, and runs across water as house geckos do.
 
-There are 999 terrariums, and the address names the one that you're in, as in `?tank=42`. A walk isn't kept when you leave or reload, so the page asks first, unless you've saved the picture of the finished walk. If your device asks for less motion, you start in the whole-tank view, and the strip comes without its animation.
+On a small screen, the checklist starts folded to five stars. Pressing it, by pointer or keyboard, opens the five names, each with its clue or "Found", and pressing again folds it. A press on it never steers her.
 
-A face that she walks twice is in the strip twice. Where the strip would lie on itself or leave its row, it's cut, and the next piece is marked with the number of its first face. On a long walk, or where there's no room, those numbers are written smaller, to be read by zooming in.
+There are 999 terrariums, and the address names the one that you're in, as in `?tank=42`. A walk lasts until you leave the terrarium. It isn't stored, so the page asks before you leave or reload, unless you've saved the picture of the finished walk. If your device asks for less motion, you start in the whole-tank view, and the strip comes without its animation.
+
+A face is walked when her snout crosses it, so a footprint that lands on some other face is drawn just off its tile. A face that she walks twice is in the strip twice. Where the strip would lie on itself or leave its row, it's cut, and the next piece is marked with the number of its first face. On a long walk, or where there's no room, those numbers are written smaller, to be read by zooming in.
 
 ## The rules, and how they're kept
 
@@ -44,7 +36,7 @@ Underneath, the terrarium is a lattice of cubes, and the rules are proved there.
 - Proved: inside the tank, a cube starts empty and is solid once it's filled, and filling one changes no other.
 - Proved: in every game, her trail is on that terrarium's own cubes and begins at its start, and no move does anything to it but add faces. Each small step of her walk adds exactly the faces that it glided over, and leaves her on the last.
 - Only tested: which edge a glide comes to, and that the page keeps the same game until you ask for another terrarium. On a few terrariums: no corner moves half a cube, the carved faces still meet at their edges and don't cut through each other, and the tip of her snout stays on her face without jumping.
-- Neither: her legs and tail are drawn along her track and over the scenery, so they can overlap it.
+- The rule is about her path, and not her legs or tail. Those are drawn along her track and over the scenery, so they can overlap it.
 
 **Hiding places are chosen from faces connected to the start.**
 - Proved: each hiding place in a game has a route of such crossings from the face that she starts on, over the cubes that she walks. She finds one only from a face of her trail that's one such crossing away. None is found twice, or forgotten.
