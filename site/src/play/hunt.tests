@@ -14,6 +14,58 @@ test "she can really walk to all five hiding places, in every terrarium" {
   }
 }
 
+fn face_of(walk: Hunt, shelter: Shelter) -> Face {
+  walk.world.hiding_places.first_where(place => place.shelter == shelter)?.face
+    else panic("no such place")
+}
+
+fn faces_beside(walk: Hunt, face: Face) -> List<Face> {
+  [0, 1, 2, 3].map(side => crossing.cross(walk.world.grid.value, face, side).face)
+}
+
+// Lays a scent to any face, and has her follow it until her snout is there.
+fn lure(edit walk: Hunt, goal: Face) {
+  walk.scent = scent.route(walk.world.value, walk.gecko.trail.here(), [goal])
+  while walk.gecko.trail.here() != goal {
+    walk.is_leading = true
+    walk.advance(Steering {}, longest_tick)
+  }
+}
+
+fn on_the_bark_beside_the_leaf(seed: Int) -> Hunt {
+  var walk = new_hunt(seed)
+  leaf = face_of(walk, :leaf)
+  bark = faces_beside(walk, leaf).first_where(face => walk.world.plan.material_of(face) == :bark)
+    else panic("no bark is beside it")
+  lure(edit walk, bark)
+  ground = walk.world.grid.value
+  expect walk.gecko.trail.faces.all(face => ground.part_at(face.cell) != ground.part_at(leaf.cell))
+  walk
+}
+
+test "she doesn't find the leaf from the bark beside it, but does on crossing to its own face" {
+  var walk = on_the_bark_beside_the_leaf(each(74, 79, 924))
+  expect walk.finds == []
+  lure(edit walk, face_of(walk, :leaf))
+  expect walk.finds == [Find { shelter: :leaf, step: walk.gecko.trail.faces.size - 1 }]
+}
+
+test "from the bark beside the leaf, letting her lead ends in a find" {
+  var walk = on_the_bark_beside_the_leaf(each(74, 79, 924))
+  lead(edit walk)
+  expect walk.finds.map(find => walk.gecko.trail.faces[find.step]) == [face_of(walk, :leaf)]
+  expect not walk.is_leading
+}
+
+test "she finds the ledge from the stone's rim" {
+  var walk = new_hunt(13)
+  under = face_of(walk, :ledge)
+  rim = faces_beside(walk, under).first_where(face => face.cell == under.cell)
+    else panic("it isn't at the rim")
+  lure(edit walk, rim)
+  expect walk.finds == [Find { shelter: :ledge, step: walk.gecko.trail.faces.size - 1 }]
+}
+
 test "she stops leading at each hiding place, and finds it only once" {
   var walk = new_hunt(1)
   lead(edit walk)
