@@ -39,8 +39,8 @@ pub type Hunt {
   claim every method {
     identical(@world, old @world) and continues(@gecko.trail, old @gecko.trail)
   }
-  // Nothing is found from afar or through a wall, but only from a face of her trail that's one
-  // lawful step from it.
+  // Nothing is found from afar, through a wall or from another thing, but only from a face of her
+  // trail that's part of the same thing, and at most one lawful step from it.
   claim every find in @finds { is_fair(find, @world.value, @gecko.trail.faces) }
   // None counts twice, which would end the game early, and none is forgotten.
   claim every i, find in @finds {
@@ -51,14 +51,17 @@ pub type Hunt {
   }
 
 spec fn is_fair(find: Find, tank: World, walked: [Face]) -> Bool {
-  0 <= find.step < walked.size and is_beside(tank, walked[find.step], find.shelter)
+  0 <= find.step < walked.size and is_at(tank, walked[find.step], find.shelter)
 }
 
-spec fn is_beside(tank: World, face: Face, shelter: Shelter) -> Bool {
+spec fn is_at(tank: World, face: Face, shelter: Shelter) -> Bool {
   opaque
 
+  ground = tank.grid.value
   any place in tank.hiding_places {
-    place.shelter == shelter and is_step(tank.grid.value, face, place.face)
+    place.shelter == shelter
+      and ground.part_at(face.cell) == ground.part_at(place.face.cell)
+      and (face == place.face or is_step(ground, face, place.face))
   }
 }
 
