@@ -39,7 +39,7 @@ Underneath, the terrarium is a lattice of cubes, and the rules are proved there.
 - The rule is about her path, and not her legs or tail. Those are drawn along her track and over the scenery, so they can overlap it.
 
 **Hiding places are chosen from faces connected to the start.**
-- Proved: each hiding place in a game has a route of such crossings from the face that she starts on, over the cubes that she walks. She finds one only from a face of her trail that's one such crossing away. None is found twice, or forgotten.
+- Proved: each hiding place in a game has a route of such crossings from the face that she starts on, over the cubes that she walks. She finds one only from a face of her trail that's part of the same thing, and is either its own face or one such crossing away. None is found twice, or forgotten.
 - Checked as each terrarium is made: she starts on a solid, with room to stand.
 - Only tested, on all 999 terrariums: five are chosen, each is on the thing that it's named for, and she can really walk to them all and find them. She can also reach a rock, a branch, a pane and each other kind of thing. On a sample, she still can after random play.
 

@@ -141,13 +141,10 @@ fn Hunt.follow_scent(edit self, seconds: F64) {
   @move(fastest / walking_speed, angle.clamp(-turn_rate * seconds, turn_rate * seconds), seconds)
 }
 
-// She finds a hiding place from any face that shares an edge with it, so she needn't hit it
-// exactly.
 fn Hunt.look_around(edit self, step: Int) {
   face = @gecko.trail.faces[step]
   for place in @world.hiding_places {
-    if @has_found(place.shelter) { continue }
-    if crossing.side_between(@world.grid.value, face, place.face) is none { continue }
+    if @has_found(place.shelter) or not place.is_found_from(@world.grid.value, face) { continue }
     @finds.push(Find { shelter: place.shelter, step })
     @scent_seconds = 0.0
     @is_leading = false

@@ -7,10 +7,10 @@ test "she can really walk to all five hiding places, in every terrarium" {
   walk = finished_hunt(each(1..=world.seed_count))
   expect walk.is_over() and Shelter.all.all(shelter => walk.has_found(shelter))
   for find in walk.finds {
-    place = walk.world.hiding_places.first_where(other => other.shelter == find.shelter)
-      else panic("no such place")
-    (there, here) = (place.face, walk.gecko.trail.faces[find.step])
-    expect [0, 1, 2, 3].count(i => [0, 1, 2, 3].any(j => here.corner(i) == there.corner(j))) == 2
+    (there, here) = (face_of(walk, find.shelter), walk.gecko.trail.faces[find.step])
+    corners = [0, 1, 2, 3].count(i => [0, 1, 2, 3].any(j => here.corner(i) == there.corner(j)))
+    expect here == there or corners == 2
+    expect walk.world.plan.part_under(here) == walk.world.plan.part_under(there)
   }
 }
 
@@ -30,6 +30,8 @@ fn lure(edit walk: Hunt, goal: Face) {
     walk.is_leading = true
     walk.advance(Steering {}, longest_tick)
   }
+
+  walk.is_leading = false
 }
 
 fn on_the_bark_beside_the_leaf(seed: Int) -> Hunt {

@@ -1,5 +1,6 @@
 // Chooses the hiding places. The generator only suggests nooks, and needn't know what she can
 // reach.
+import ./crossing
 import ./grid { Grid }
 import ./lattice { Cell, Direction, Face }
 import ./survey { Survey, is_route }
@@ -17,6 +18,12 @@ pub data Nook { shelter: Shelter, part: Int, outward: Direction, near: Cell }
 
 // The route leads here from the start, and so is the evidence that the two are connected.
 pub data HidingPlace { shelter: Shelter, face: Face, route: List<Face> }
+
+// She needn't hit it exactly. A face that shares an edge will do, if it's part of the same thing.
+pub fn HidingPlace.is_found_from(self, ground: Grid, face: Face) -> Bool {
+  if ground.part_at(face.cell) != ground.part_at(@face.cell) { return false }
+  face == @face or crossing.side_between(ground, face, @face) is not none
+}
 
 // A nook that has no connected face is left out.
 pub fn choose(ground: Frozen<Grid>, start: Face, nooks: [Nook]) -> List<HidingPlace> {
