@@ -1,6 +1,6 @@
 import test_tabs { BoundingBox, BrowserTab, becomes_true, css, open_blank_tab, wait }
 import ./helpers { figures, open_tank, start_by_touch, start_walking, unfold }
-import ./picture/captions { Area }
+import ./picture/captions { Area, Caption }
 import ./play/helpers as hunts
 import ./play/steering { Steering }
 
@@ -89,20 +89,49 @@ fn has_ink(tab: BrowserTab, area: Area, x: F64) -> Bool {
   )
 }
 
-test "on a phone, each piece's number and each hiding place's name is painted, and can be seen" {
-  set_time_limit(240s)
-  seed = each(42, 2)
+// Lets her lead to the end. The plate is of the same walk, taken again without the page.
+fn led_game(seed: Int, width: Int, height: Int) -> (BrowserTab, Plate) {
   tab = open_tank(address: "/?tank={seed}")
-  tab.resize(390, 800)
+  tab.resize(width, height)
   tab.click("Wake her up")
   find_all_five(tab)
   wait(7s)
-
-  // The same walk is taken again here, without the page.
   box = tab.bounding_box(css("#strip"))
   expected =
     Plate(hunts.finished_hunt(seed, rests: true), Point(box.width.round(), box.height.round()))
-  expect figures(tab)[0] == expected.tiles.size and expected.captions.size >= 10
+  expect figures(tab)[0] == expected.tiles.size
+  (tab, expected)
+}
+
+// Whether there's blue ink all the way from a caption to the middle of a face, or to its star.
+fn is_joined(tab: BrowserTab, expected: Plate, caption: Caption, face: Int) -> Bool {
+  to = expected.pixel(expected.tiles[face - 1].outline.center())
+  (low, high) = (caption.area.low, caption.area.high)
+  from = Point(to.x.clamp(low.x, high.x), to.y.clamp(low.y, high.y))
+  cell = expected.pixel(Point { x: 1.0 }).x - expected.pixel(Point {}).x
+  List
+    .filled_by(21, i => from.mix(to, F64(i) / 20.0))
+    .filter(at => caption.label is :piece(_) or (at - to).length() > 0.5 * cell)
+    .map(at => tab.color_at(css("#strip"), at.x, at.y))
+    .all(seen => seen.r < 60 and seen.b > 120)
+}
+
+test "on a phone, the captions between two rows are joined to their own faces" {
+  set_time_limit(240s)
+  (tab, expected) = led_game(42, 390, 800)
+  expect figures(tab)[0] == 103
+  for (words, face) in [("78", 78), ("In the coconut", 103), ("In the hollow log", 15)] {
+    caption = expected.captions.first_where(other => other.label.words() == words)
+      else panic("it isn't written")
+    expect is_joined(tab, expected, caption, face)
+  }
+}
+
+test "on a phone, each piece's number and each hiding place's name is painted, and can be seen" {
+  set_time_limit(240s)
+  (tab, expected) = led_game(each(42, 2), 390, 800)
+  expect expected.captions.size >= 10
+  box = tab.bounding_box(css("#strip"))
   buttons = tab.bounding_boxes(css(".plate button"))
   expect buttons.size == 3
   for caption in expected.captions {
