@@ -127,6 +127,15 @@ test "on a phone, the captions between two rows are joined to their own faces" {
   }
 }
 
+test "on any screen, a line is painted from every caption to the face that it names" {
+  set_time_limit(240s)
+  (seed, width, height) = each((2, 390, 800), (74, 800, 390), (3, 1280, 800))
+  (tab, expected) = led_game(seed, width, height)
+  for caption in expected.captions {
+    expect is_joined(tab, expected, caption, caption.label.tile() + 1)
+  }
+}
+
 test "on a phone, each piece's number and each hiding place's name is painted, and can be seen" {
   set_time_limit(240s)
   (tab, expected) = led_game(each(42, 2), 390, 800)

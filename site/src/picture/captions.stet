@@ -10,7 +10,8 @@ pub type Label = piece(number: Int) | hiding_place(Find)
 // In pixels, with y pointing down.
 pub data Area { low: Point, high: Point }
 
-pub data Caption { label: Label, area: Area }
+// A line joins it to `target`, which is the middle of the face that it names.
+pub data Caption { label: Label, area: Area, target: Point }
 
 // Where the middle of each tile is on a page, which has `scale` pixels to a cell. `drawn` has a
 // box round each thing that's drawn there.
@@ -35,6 +36,12 @@ pub fn Label.tile(self) -> Int {
 fn Label.size(self) -> Point {
   (letter_width, height) = if self is :piece(_) { (0.31, 0.72) } else { (0.3, 0.88) }
   Point(letter_width * F64(@words().size) + height / 2.0, height)
+}
+
+// Its two ends. It starts at the caption's nearest point, so it never crosses its own words.
+pub fn Caption.line(self) -> [Point; 2] {
+  (low, high) = (@area.low, @area.high)
+  [Point(@target.x.clamp(low.x, high.x), @target.y.clamp(low.y, high.y)), @target]
 }
 
 pub fn Area.around(points: [Point]) -> Area {
@@ -98,6 +105,13 @@ pub spec fn are_clear(captions: [Caption], page: Point) -> Bool {
   }
 }
 
+// No caption is struck through by another's line.
+pub spec fn are_uncrossed(captions: [Caption]) -> Bool {
+  every i, caption in captions {
+    every j, other in captions { i == j or is_beside(caption.area, other.line()) }
+  }
+}
+
 // Each piece has the number of its first face, and no other face is numbered.
 pub spec fn number_the_pieces(labels: [Label], tiles: [Tile]) -> Bool {
   every number: Int {
@@ -122,11 +136,20 @@ pub fn labels_for(tiles: [Tile], finds: [Find]) -> List<Label> {
 pub fn place(labels: [Label], behind: Backdrop) -> List<Caption> {
   claim result.map(caption => caption.label) == labels
   claim are_clear(result, behind.page)
+  claim are_uncrossed(result)
+  claim every caption in result {
+    identical(caption.target, behind.centers[caption.label.tile()])
+  }
+
   claim every caption in result { caption.area.misses_all(behind.drawn) }
 
   var captions = List<Caption>()
   for label in labels {
-    captions.push(Caption { label, area: behind.free_area(label, captions) })
+    captions.push(Caption {
+      label,
+      area: behind.free_area(label, captions),
+      target: behind.centers[label.tile()],
+    })
   }
 
   captions

@@ -5,7 +5,9 @@ import ../play/hunt { Find, Hunt }
 import ../strip/strip { Tile }
 import ../terrarium/plan { Material }
 import ./brush { Pen }
-import ./captions { Area, Backdrop, Caption, are_clear, is_beside, number_the_pieces }
+import ./captions {
+  Area, Backdrop, Caption, are_clear, are_uncrossed, is_beside, number_the_pieces,
+}
 import ./color { Color, color_of, rgb }
 
 pub const paper = rgb(246, 237, 217)
@@ -36,6 +38,17 @@ pub type Plate {
     @captions.map(caption => caption.label).has(:hiding_place(find))
   }
   claim are_clear(@captions, @page)
+  claim are_uncrossed(@captions)
+  // Each caption's line ends in the middle of the face that it names.
+  claim every caption in @captions {
+    named = match caption.label {
+      :piece(number) => number - 1
+      :hiding_place(find) => find.step
+    }
+
+    0 <= named < @tiles.size
+      and identical(caption.line()[1], middle_on_page(@tiles[named], @origin, @scale))
+  }
   // Nothing is written over any part of a face.
   claim every caption in @captions {
     every tile in @tiles {
@@ -49,7 +62,7 @@ pub fn Plate.new(walk: Hunt, page: Point) -> Plate {
   laid = strip.unfold(walk.world.value, walk.gecko.trail, page)
   scale = min(largest_scale, min(page.x / laid.size.x, page.y / laid.size.y))
   origin = (page - laid.size * scale) / 2.0
-  centers = laid.tiles.map(tile => on_page(tile.outline.center(), origin, scale))
+  centers = laid.tiles.map(tile => middle_on_page(tile, origin, scale))
   faces = laid.tiles.map(tile => Area.around(corners_on_page(tile, origin, scale)))
   prints = walk.gecko.prints.map(print => {
     at = laid.tiles[print.step].placement.move(print.at)
@@ -64,6 +77,10 @@ pub fn Plate.new(walk: Hunt, page: Point) -> Plate {
 
 fn on_page(point: Point, origin: Point, scale: F64) -> Point {
   origin + Point(point.x, -point.y) * scale
+}
+
+fn middle_on_page(tile: Tile, origin: Point, scale: F64) -> Point {
+  on_page(tile.outline.center(), origin, scale)
 }
 
 fn corners_on_page(tile: Tile, origin: Point, scale: F64) -> List<Point> {

@@ -74,3 +74,42 @@ test "however long she walks, no caption is written over a footprint or a hiding
     }
   }
 }
+
+// The faces, counting from 1, that have this point of the page inside them.
+fn faces_at(sheet: Plate, pixel: Point) -> List<Int> {
+  offset = (pixel - sheet.origin) / sheet.scale
+  List.filled_by(sheet.tiles.size, i => i + 1).filter(face => {
+    outline = sheet.tiles[face - 1].outline
+    [0, 1, 2, 3].all(side => outline.clearance(side, Point(offset.x, -offset.y)) > 0.0)
+  })
+}
+
+test "on a crowded strip, lines run from 407 to face 407, and from 518 to face 518" {
+  sheet = Plate(wandered_hunt(3, 300), pages[0])
+  for face in [407, 518] {
+    caption = sheet.captions.first_where(other => other.label.words() == "{face}")
+      else panic("it isn't written")
+    [from, to] = caption.line()
+    expect pixels_between(caption, from) == 0.0 and faces_at(sheet, to) == [face]
+  }
+}
+
+test "however long she walks, a short line joins each caption to its face, and crosses no caption" {
+  set_time_limit(120s)
+  var walk = wandered_hunt(each(1..=6), each(0, 60, 300))
+  for _ in 0..5 { lead(edit walk) }
+  starred = Map.of(walk.finds, find => (Text(find.shelter.title), find.step + 1))
+  for page in pages {
+    sheet = Plate(walk, page)
+    for caption in sheet.captions {
+      (words, [from, to]) = (caption.label.words(), caption.line())
+      face = words.to_int() else (starred.get(words) else panic("she didn't find it"))
+      expect pixels_between(caption, from) == 0.0 and faces_at(sheet, to) == [face]
+      expect (to - from).length() < 4.0 * sheet.scale
+      for i in 1..=20 {
+        at = from.mix(to, F64(i) / 20.0)
+        expect sheet.captions.all(other => pixels_between(other, at) > 0.0)
+      }
+    }
+  }
+}
