@@ -25,7 +25,7 @@ On a small screen, the checklist starts folded to five stars. Pressing it, by po
 
 There are 999 terrariums, and the address names the one that you're in, as in `?tank=42`. A walk lasts until you leave the terrarium. It isn't stored, so the page asks before you leave or reload, unless you've saved the picture of the finished walk. If your device asks for less motion, you start in the whole-tank view, and the strip comes without its animation.
 
-A face is walked when her snout crosses it, so a footprint that lands on some other face is drawn just off its tile. A face that she walks twice is in the strip twice. Where the strip would lie on itself or leave its row, it's cut, and the next piece is marked with the number of its first face. On a long walk, or where there's no room, those numbers are written smaller, to be read by zooming in.
+A face is walked when her snout crosses it, so a footprint that lands on some other face is drawn just off its tile. A face that she walks twice is in the strip twice. Where the strip would lie on itself or leave its row, it's cut, and the next piece is marked with the number of its first face. A fine blue line joins each number to its face, and each hiding place's name to its star. On a long walk, or where there's no room, those numbers are written smaller, to be read by zooming in.
 
 ## The rules, and how they're kept
 
@@ -48,10 +48,11 @@ Underneath, the terrarium is a lattice of cubes, and the rules are proved there.
 - Proved: the list under the picture counts those faces from the first to the last, with none left out or given twice, and names the material of each. Looking up a face's material is only tested.
 - Only tested: each tile has its face's true shape, meets the one before at the edge that she crossed unless the strip is cut there, and hides no other. That the page shows the current walk is left to page tests, which read back the list, the figures, and the picture's colors and footprints.
 
-**Each piece of the strip is marked with the number of its first face.**
+**Each piece of the strip is marked with the number of its first face, and every caption is joined to the face that it names.**
 - Proved: each tile that starts a piece gets a caption with its number, and no other tile does. Each hiding place that she found gets one too. The boxes that captions are given never overlap, lie on a tile, or run off the page.
-- Only tested: that a place is found for each, clear of the footprints and stars too, turning a caption into words, and painting them. After a game in which she led, on 42 terrariums and three sizes of screen, each is beside its tile and large enough to read. Page tests look for the ink of each, on a phone, and see that no button lies on the picture until it's zoomed. They measure the ink's width, and can't read it.
-- Neither: on a crowded strip, a number is now and then nearer to another piece's first face than to its own.
+- Proved: each caption's line ends in the middle of the face that it names, and touches no other caption's box.
+- Only tested: that a place is found for each, clear of the footprints and stars too, that its line starts at its box and is long enough to see, turning a caption into words, and painting them. After a game in which she led, on 42 terrariums and three sizes of screen, each is beside its tile and large enough to read. Page tests look for the ink of each caption and each line, and see that no button lies on the picture until it's zoomed. They measure the ink's width, and can't read it.
+- A line may cross other faces, or another line. A number's ends in a dot, to show which face it means.
 
 **The view rolls smoothly over every edge.**
 - Only tested: from the soil up to the lid, and over every outside edge of 60 degrees or more in four terrariums, walking at 60 frames a second and hurrying at 20. The view never jumps or loses her, and comes to rest with her feet down. Through random play in twelve terrariums, her snout and shoulders stay in the picture, in windows from three times as tall as wide to over three times as wide as tall.

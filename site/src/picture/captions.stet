@@ -4,6 +4,9 @@ import ../geometry/plane { Point }
 import ../play/hunt { Find }
 import ../strip/strip { Tile }
 
+// In cells. It's long enough to show beyond a hiding place's star.
+const shortest_line = 0.8
+
 // A piece is marked with the number of its first face, counting from 1.
 pub type Label = piece(number: Int) | hiding_place(Find)
 
@@ -81,6 +84,13 @@ fn Area.is_on(self, page: Point) -> Bool {
   @low.x >= 0.0 and @low.y >= 0.0 and @high.x <= page.x and @high.y <= page.y
 }
 
+// Their lines may cross, since that hides no words.
+fn Caption.keeps_off(self, other: Caption) -> Bool {
+  @area.misses(other.area)
+    and @area.misses(Area.around(other.line()))
+    and other.area.misses(Area.around(@line()))
+}
+
 pub spec fn covers(area: Area, point: Point) -> Bool {
   area.low.x <= point.x <= area.high.x and area.low.y <= point.y <= area.high.y
 }
@@ -112,6 +122,19 @@ pub spec fn are_uncrossed(captions: [Caption]) -> Bool {
   }
 }
 
+// The position in her trail of the face that a label names.
+pub spec fn named_by(label: Label) -> Int {
+  match label {
+    :piece(number) => number - 1
+    :hiding_place(find) => find.step
+  }
+}
+
+spec fn Backdrop.is_aimed(self, caption: Caption) -> Bool {
+  tile = named_by(caption.label)
+  0 <= tile < @centers.size and identical(caption.target, @centers[tile])
+}
+
 // Each piece has the number of its first face, and no other face is numbered.
 pub spec fn number_the_pieces(labels: [Label], tiles: [Tile]) -> Bool {
   every number: Int {
@@ -132,47 +155,43 @@ pub fn labels_for(tiles: [Tile], finds: [Find]) -> List<Label> {
   labels
 }
 
-// Each caption keeps off the drawing, and off the captions before it.
+// Each caption keeps off the drawing, and off the captions before it and their lines.
 pub fn place(labels: [Label], behind: Backdrop) -> List<Caption> {
   claim result.map(caption => caption.label) == labels
   claim are_clear(result, behind.page)
   claim are_uncrossed(result)
-  claim every caption in result {
-    identical(caption.target, behind.centers[caption.label.tile()])
-  }
+  claim every caption in result { behind.is_aimed(caption) }
 
   claim every caption in result { caption.area.misses_all(behind.drawn) }
 
   var captions = List<Caption>()
-  for label in labels {
-    captions.push(Caption {
-      label,
-      area: behind.free_area(label, captions),
-      target: behind.centers[label.tile()],
-    })
-  }
-
+  for label in labels { captions.push(behind.fit(label, captions)) }
   captions
 }
 
-fn Backdrop.free_area(self, label: Label, earlier: [Caption]) -> Area {
-  claim result.is_on(@page) and result.misses_all(@drawn)
-  claim every caption in earlier { result.misses(caption.area) }
+fn Backdrop.fit(self, label: Label, earlier: [Caption]) -> Caption {
+  claim result.label == label and @is_aimed(result)
+  claim result.area.is_on(@page) and result.area.misses_all(@drawn)
+  claim every other in earlier { result.keeps_off(other) }
+
+  target = @centers[label.tile()]
 
   // In pixels to a cell. It's large enough to read, unless that would dwarf a long walk's tiles.
   var lettering = min(@scale.clamp(15.0, 32.0), 2.0 * @scale), rings = 9
 
   // A caption that has no room shrinks, since the plate can be zoomed, and looks a little further.
   loop {
-    choices = @areas_around(@centers[label.tile()], label.size() * lettering, rings)
+    choices = @areas_around(target, label.size() * lettering, rings)
 
     // Most choices are ruled out by what's near, which is much quicker to go through.
     region = Area.around(choices.flat_map(area => [area.low, area.high]))
     near = @drawn.filter(area => not area.misses(region))
     for area in choices {
       if not area.is_on(@page) or not area.misses_all(near) { continue }
-      if earlier.all(caption => area.misses(caption.area)) and area.misses_all(@drawn) {
-        return area
+      caption = Caption { label, area, target }
+      if (caption.line()[0] - target).length() < shortest_line * @scale { continue }
+      if earlier.all(other => caption.keeps_off(other)) and area.misses_all(@drawn) {
+        return caption
       }
     }
 

@@ -13,6 +13,7 @@ import ./color { Color, color_of, rgb }
 pub const paper = rgb(246, 237, 217)
 const backing = "#e4d5b4"
 const ink = "#33261c"
+const blue_ink = "#14459c"
 
 // In pixels to a cell, so that a short walk isn't blown up to fill the page.
 const largest_scale = 90.0
@@ -41,11 +42,7 @@ pub type Plate {
   claim are_uncrossed(@captions)
   // Each caption's line ends in the middle of the face that it names.
   claim every caption in @captions {
-    named = match caption.label {
-      :piece(number) => number - 1
-      :hiding_place(find) => find.step
-    }
-
+    named = captions.named_by(caption.label)
     0 <= named < @tiles.size
       and identical(caption.line()[1], middle_on_page(@tiles[named], @origin, @scale))
   }
@@ -108,14 +105,17 @@ pub fn Plate.paint(self, pen: Pen, count: Int) {
   }
 
   @paint_prints(pen, count)
-  for find in @walk.finds {
-    if find.step < count { @paint_find(pen, find) }
+  shown = @captions.filter(caption => caption.label.tile() < count)
+  for name in shown.filter(caption => caption.label is :hiding_place(_)) {
+    @paint_line(pen, name)
+    @paint_medal(pen, name.target)
   }
 
+  // A star can cover a narrow face beside its own, so a number's line goes over the stars.
+  for number in shown.filter(caption => caption.label is :piece(_)) { @paint_line(pen, number) }
+
   // These come last, so that nothing is painted over them.
-  for caption in @captions {
-    if caption.label.tile() < count { write(pen, caption) }
-  }
+  for caption in shown { write(pen, caption) }
 }
 
 fn Plate.paint_prints(self, pen: Pen, count: Int) {
@@ -138,18 +138,30 @@ fn Plate.paint_thread(self, pen: Pen, before: Tile, after: Tile) {
   }
 }
 
-fn Plate.paint_find(self, pen: Pen, find: Find) {
-  center = @tiles[find.step].outline.center()
-  brush.disc(pen, @pixel(center), medal_radius * @scale, "#b4441c")
-  brush.star(pen, @pixel(center), 0.36 * @scale, "#ffe9a3")
+// It's blue and unbroken, so that it isn't taken for a footprint or for the dots across a cut.
+fn Plate.paint_line(self, pen: Pen, caption: Caption) {
+  // It's a pixel wide, unless that would be coarse beside a long walk's tiles.
+  width = min(1.0, 0.14 * @scale)
+  brush.line(pen, caption.line(), width, blue_ink)
+  brush.disc(pen, caption.target, max(1.4 * width, 0.07 * @scale), blue_ink)
+}
+
+fn Plate.paint_medal(self, pen: Pen, center: Point) {
+  brush.disc(pen, center, medal_radius * @scale, "#b4441c")
+  brush.star(pen, center, 0.36 * @scale, "#ffe9a3")
 }
 
 // The words, and the rim of paper round them, stay inside the caption's area.
 fn write(pen: Pen, caption: Caption) {
-  (words, at, size) = (caption.label.words(), caption.area.center(), caption.area.size())
+  (words, size) = (caption.label.words(), caption.area.size())
   height = size.y / 1.3
   rim = height * 0.3
   pen.font = "italic {height.to_fixed(2)}px Palatino, Georgia, serif"
+
+  // Words that are narrower than their area slide along it, to meet their line.
+  spare = max(1.0 - (pen.measure_text(words).width + rim) / size.x, 0.0)
+  middle = caption.area.center()
+  at = Point(middle.mix(caption.line()[0], spare).x, middle.y)
   pen.text_align = :center
   pen.text_baseline = :middle
   pen.line_width = rim

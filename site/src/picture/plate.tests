@@ -105,7 +105,7 @@ test "however long she walks, a short line joins each caption to its face, and c
       (words, [from, to]) = (caption.label.words(), caption.line())
       face = words.to_int() else (starred.get(words) else panic("she didn't find it"))
       expect pixels_between(caption, from) == 0.0 and faces_at(sheet, to) == [face]
-      expect (to - from).length() < 4.0 * sheet.scale
+      expect 0.75 < (to - from).length() / sheet.scale < 4.0
       for i in 1..=20 {
         at = from.mix(to, F64(i) / 20.0)
         expect sheet.captions.all(other => pixels_between(other, at) > 0.0)
