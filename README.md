@@ -49,9 +49,10 @@ Underneath, the terrarium is a lattice of cubes, and the rules are proved there.
 - Only tested: each tile has its face's true shape, meets the one before at the edge that she crossed unless the strip is cut there, and hides no other. That the page shows the current walk is left to page tests, which read back the list, the figures, and the picture's colors and footprints.
 
 **Each piece of the strip is marked with the number of its first face, and every caption is joined to the face that it names.**
-- Proved: each tile that starts a piece gets a caption with its number, and no other tile does. Each hiding place that she found gets one too. The boxes that captions are given never overlap, lie on a tile, or run off the page.
+- Proved: each tile that starts a piece gets a caption with its number, and no other tile does. Each hiding place that she found gets one too, and no other does. The boxes that captions are given never overlap, lie on a tile, or run off the page.
 - Proved: each caption's line ends in the middle of the face that it names, and touches no other caption's box.
-- Only tested: that a place is found for each, clear of the footprints and stars too, that its line starts at its box and is long enough to see, turning a caption into words, and painting them. After a game in which she led, on 42 terrariums and three sizes of screen, each is beside its tile and large enough to read. Page tests look for the ink of each caption and each line, and see that no button lies on the picture until it's zoomed. They measure the ink's width, and can't read it.
+- Proved: when a caption is written, the words that are handed on to be painted are its number or its hiding place's name.
+- Only tested: that a place is found for each, clear of the footprints and stars too, that its line starts at its box and is long enough to see, and the painting itself. After a game in which she led, on 42 terrariums and three sizes of screen, each is beside its tile and large enough to read. Page tests look for the ink of each caption and each line, and see that no button lies on the picture until it's zoomed. One reads every word that's sent to the canvas in a whole game, and where it goes.
 - A line may cross other faces, or another line. A number's ends in a dot, to show which face it means.
 
 **The view rolls smoothly over every edge.**

@@ -5,7 +5,14 @@ import ./controls
 import ./ending { Ending }
 import ./game
 import ./hud { Hud }
+import ./picture/brush { CanvasLettering, Lettering }
+import ./picture/plate
 import ./stage { Stage }
+
+with Lettering = CanvasLettering {}
+
+// The only words that are painted are the captions'.
+claim never uses Lettering.write except [plate.write]
 
 // No button throws a walk away without asking.
 claim before game.new_terrarium() {

@@ -1,5 +1,6 @@
 import test_tabs { BoundingBox, BrowserTab, becomes_true, css, open_blank_tab, wait }
 import ./helpers { figures, open_tank, start_by_touch, start_walking, unfold }
+import ./picture/brush { Lettering, Pen }
 import ./picture/captions { Area, Caption }
 import ./play/helpers as hunts
 import ./play/steering { Steering }
@@ -155,6 +156,43 @@ test "on a phone, each piece's number and each hiding place's name is painted, a
     place = BoundingBox { x: box.x + low.x, y: box.y + low.y, width: size.x, height: size.y }
     expect not buttons.any(button => button.overlaps(place))
   }
+}
+
+// It paints nothing, and the test reads its calls.
+type FakeLettering {}
+
+FakeLettering is Lettering {
+  fn write(self, _pen: Pen, _words: Str, _at: Point, _width: F64) {}
+}
+
+test "the words on the picture are the five names and each piece's number, and no others"
+    with Lettering = FakeLettering {} {
+  set_time_limit(240s)
+  (_, expected) = led_game(42, 390, 800)
+  var faces = Map<Text, Int>()
+  for call in Lettering.write.calls {
+    at = call.args.at
+    caption = expected.captions.first_where(
+      other => other.area.low.x < at.x < other.area.high.x
+        and other.area.low.y < at.y < other.area.high.y
+    ) else panic("words were painted outside the captions")
+    faces[call.args.words] = caption.label.tile() + 1
+  }
+
+  expect faces.map((words, face) => "{words} at {face}").sorted() == [
+    "1 at 1",
+    "28 at 28",
+    "43 at 43",
+    "55 at 55",
+    "71 at 71",
+    "78 at 78",
+    "98 at 98",
+    "Behind the bark at 58",
+    "In the coconut at 103",
+    "In the hollow log at 15",
+    "Under a leaf at 70",
+    "Under the ledge at 35",
+  ]
 }
 
 test "finding all five ends the game, and the strip can be saved" {

@@ -84,3 +84,19 @@ pub fn star(pen: Pen, center: Point, radius: F64, color: Str) {
   )
   polygon(pen, points, color)
 }
+
+// Words go to the canvas through a port, so that a claim can say what they are, and a test can read
+// them.
+pub port Lettering {
+  // Outlines and fills them, squeezed to this width if they're wider.
+  write(pen: Pen, words: Str, at: Point, width: F64)
+}
+
+pub data CanvasLettering {}
+
+pub CanvasLettering is Lettering {
+  fn write(self, pen: Pen, words: Str, at: Point, width: F64) {
+    pen.stroke_text(words, at.x, at.y, max_width: width)
+    pen.fill_text(words, at.x, at.y, max_width: width)
+  }
+}

@@ -144,7 +144,7 @@ pub spec fn number_the_pieces(labels: [Label], tiles: [Tile]) -> Bool {
 
 pub fn labels_for(tiles: [Tile], finds: [Find]) -> List<Label> {
   claim number_the_pieces(result, tiles)
-  claim every find in finds { result.has(:hiding_place(find)) }
+  claim every find: Find { result.has(:hiding_place(find)) == finds.has(find) }
 
   var labels = List<Label>()
   for i, tile in tiles {

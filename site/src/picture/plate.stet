@@ -4,7 +4,7 @@ import ../geometry/plane { Point }
 import ../play/hunt { Find, Hunt }
 import ../strip/strip { Tile }
 import ../terrarium/plan { Material }
-import ./brush { Pen }
+import ./brush { Lettering, Pen }
 import ./captions {
   Area, Backdrop, Caption, are_clear, are_uncrossed, is_beside, number_the_pieces,
 }
@@ -35,8 +35,8 @@ pub type Plate {
   // The brief's rule: the strip lists exactly the faces that she walked, in order.
   claim @tiles.map(tile => tile.face) == @walk.gecko.trail.faces
   claim number_the_pieces(@captions.map(caption => caption.label), @tiles)
-  claim every find in @walk.finds {
-    @captions.map(caption => caption.label).has(:hiding_place(find))
+  claim every find: Find {
+    @captions.map(caption => caption.label).has(:hiding_place(find)) == @walk.finds.has(find)
   }
   claim are_clear(@captions, @page)
   claim are_uncrossed(@captions)
@@ -153,6 +153,14 @@ fn Plate.paint_medal(self, pen: Pen, center: Point) {
 
 // The words, and the rim of paper round them, stay inside the caption's area.
 fn write(pen: Pen, caption: Caption) {
+  claim Lettering.write.calls.size == 1
+  claim before Lettering.write(_, painted) {
+    match caption.label {
+      :piece(number) => painted.to_int() == number
+      :hiding_place(find) => painted == find.shelter.title
+    }
+  }
+
   (words, size) = (caption.label.words(), caption.area.size())
   height = size.y / 1.3
   rim = height * 0.3
@@ -166,7 +174,6 @@ fn write(pen: Pen, caption: Caption) {
   pen.text_baseline = :middle
   pen.line_width = rim
   pen.stroke_style = paper.css()
-  pen.stroke_text(words, at.x, at.y, max_width: size.x - rim)
   pen.fill_style = ink
-  pen.fill_text(words, at.x, at.y, max_width: size.x - rim)
+  Lettering.write(pen, words, at, size.x - rim)
 }
