@@ -35,7 +35,7 @@ Underneath, the terrarium is a lattice of cubes, and the rules are proved there.
 - Proved, for any arrangement of cubes: each face in her trail shares an edge with the one before, has open air over it inside the tank, and is reached through open air. She can't slip between two solids that touch along an edge, and crossing back always undoes a crossing.
 - Proved: inside the tank, a cube starts empty and is solid once it's filled, and filling one changes no other.
 - Proved: in every game, her trail is on that terrarium's own cubes and begins at its start, and no move does anything to it but add faces. Each small step of her walk adds exactly the faces that it glided over, and leaves her on the last.
-- Only tested: which edge a glide comes to, and that the page keeps the same game until you ask for another terrarium. On a few terrariums: no corner moves half a cube, the carved faces still meet at their edges and don't cut through each other, and the tip of her snout stays on her face without jumping.
+- Only tested: which edge a glide comes to. On a few terrariums: no corner moves half a cube, the carved faces still meet at their edges and don't cut through each other, and the tip of her snout stays on her face without jumping.
 - The rule is about her path, and not her legs or tail. Those are drawn along her track and over the scenery, so they can overlap it.
 
 **Hiding places are chosen from faces connected to the start.**
@@ -58,8 +58,10 @@ Underneath, the terrarium is a lattice of cubes, and the rules are proved there.
 **The view rolls smoothly over every edge.**
 - Only tested: from the soil up to the lid, and over every outside edge of 60 degrees or more in four terrariums, walking at 60 frames a second and hurrying at 20. The view never jumps or loses her, and comes to rest with her feet down. Through random play in twelve terrariums, her snout and shoulders stay in the picture, in windows from three times as tall as wide to over three times as wide as tall.
 
-**A walk isn't lost without a question.**
+**A walk lasts until you leave the terrarium, and isn't lost without a question.**
 - Proved: no button calls for another terrarium unless the page has found nothing to lose, or you've said yes.
+- Checked by the compiler: only two functions begin a walk, the one for the page's first and the one for another terrarium.
+- Only tested: that nothing goes back to the first walk or to an earlier copy. After a find, tests press every button but Leave, and every key on each of four screens, and read back her walk.
 - Only tested: what counts as something to lose, and the browser's question at a reload.
 - Neither: the question at Back, which is left to Stet's router.
 

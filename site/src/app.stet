@@ -7,6 +7,7 @@ import ./game
 import ./hud { Hud }
 import ./picture/brush { CanvasLettering, Lettering }
 import ./picture/plate
+import ./play/hunt { Hunt }
 import ./stage { Stage }
 
 with Lettering = CanvasLettering {}
@@ -18,6 +19,9 @@ claim never uses Lettering.write except [plate.write]
 claim before game.new_terrarium() {
   game.has_walk_to_lose returned false or dialog.confirm returned true
 }
+
+// A walk lasts until the player leaves the terrarium, since nothing else can begin another.
+claim never uses Hunt.new except [game.first_walk, game.new_terrarium]
 
 view Page() {
   <main class="dark" on.keydown={hud.press_key(event)} on.keyup={controls.release(event.code)}>

@@ -1,13 +1,11 @@
 import test_tabs { BoundingBox, BrowserTab, becomes_true, css, open_blank_tab, wait }
-import ./helpers { figures, open_tank, start_by_touch, start_walking, unfold }
+import ./helpers { figures, listed, open_tank, start_by_touch, start_walking, unfold }
 import ./picture/brush { Lettering, Pen }
 import ./picture/captions { Area, Caption }
 import ./play/helpers as hunts
 import ./play/steering { Steering }
 
 with test_tabs
-
-fn listed(tab: BrowserTab) -> List<Text> { tab.texts(css(".stretches li")) }
 
 fn find_all_five(tab: BrowserTab) {
   for found in 0..5 {

@@ -15,7 +15,7 @@ pub type Phase = title | walking | ending
 
 pub var phase = Phase.title
 pub var seed = first_seed()
-pub var walk = Hunt(Frozen.of(World(@seed)))
+pub var walk = first_walk()
 pub var patches = Frozen.of(scenery.patches(@walk.world.value))
 pub var viewer = Camera(@walk.gecko)
 pub var is_helping = false
@@ -36,6 +36,8 @@ fn first_seed() -> Int {
   asked = router.query("tank")?.to_int() else 0
   Seed.of(asked) else (1 + Random.below(seed_count))
 }
+
+fn first_walk() -> Hunt { Hunt(Frozen.of(World(@seed))) }
 
 // The address always names the terrarium, so that it can be sent to a friend.
 task name_in_address {

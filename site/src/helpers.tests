@@ -37,3 +37,5 @@ pub fn unfold(tab: BrowserTab) {
 pub fn figures(tab: BrowserTab) -> List<Int> {
   tab.texts(css(".ending dd")).filter_map(text => text.to_int())
 }
+
+pub fn listed(tab: BrowserTab) -> List<Text> { tab.texts(css(".stretches li")) }
