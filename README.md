@@ -21,7 +21,7 @@ It's a web page that draws on a 2D canvas, written in Stet. Stet's pages are exp
 
 Each star is a hiding place. She needn't stand on it: she finds it on reaching its own face, or a face that shares an edge with that and is part of the same thing. So the ledge's rim counts, and the bark beside a leaf doesn't. She sticks to anything, and runs across water as house geckos do.
 
-On a small screen, the checklist starts folded to five stars. Pressing it, by pointer or keyboard, opens the five names, each with its clue or "Found", and pressing again folds it. A press on it never steers her.
+On a small screen, the checklist starts folded to five stars. Pressing it, by pointer or keyboard, opens the five names, each with its clue or "Found", and pressing again folds it. A press on it never steers her. While it's open, the first prompt is hidden, and on the narrowest screens so are her whereabouts.
 
 There are 999 terrariums, and the address names the one that you're in, as in `?tank=42`. A walk lasts until you leave the terrarium. It isn't stored, so the page asks before you leave or reload, unless you've saved the picture of the finished walk. If your device asks for less motion, you start in the whole-tank view, and the strip comes without its animation.
 

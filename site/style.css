@@ -63,6 +63,7 @@ main :is(h1, h2, p) { margin: 0 }
   left: 1rem;
 
   h2 { font-size: 1.15rem; font-weight: 500 }
+  button { display: none }
   ul { display: grid; gap: 0.35rem; margin: 0.4rem 0 0.2rem; padding: 0 }
   li { display: flex; gap: 0.55rem; line-height: 1.25 }
   svg { margin-top: 0.1rem; color: var(--gold) }
@@ -88,18 +89,55 @@ main :is(h1, h2, p) { margin: 0 }
   .checklist {
     top: 0.5rem;
     left: 0.5rem;
+    pointer-events: auto;
 
     h2 { font-size: 0.95rem }
-    ul { display: flex; justify-content: space-between }
-    li div { position: absolute; clip-path: inset(50%) }
+    small { font-size: 0.8rem }
+
+    button {
+      position: absolute;
+      inset: 0;
+      z-index: 1;
+      display: flex;
+      align-items: end;
+      justify-content: end;
+      gap: 0;
+      padding: 0.7rem 0.4rem;
+      border: 1px solid var(--gold);
+      border-radius: inherit;
+      background: none;
+      color: var(--gold);
+      font-size: 0.75rem;
+      line-height: 1rem;
+    }
+
+    &:not(.open) ul { display: flex; gap: 0.1rem; margin-right: 2.9rem }
+    &:not(.open) li div { position: absolute; clip-path: inset(50%) }
+    &.open { width: 15rem; max-height: calc(100% - 1rem); overflow-y: auto }
+    &.open button { align-items: start; outline-offset: -3px }
   }
 
-  .whereabouts { top: 0.5rem; right: 0.5rem; max-width: calc(100% - 11.5rem); font-size: 0.95rem }
+  .whereabouts { top: 0.5rem; right: 0.5rem; max-width: calc(100% - 12rem); font-size: 0.95rem }
+
+  /* The rest makes way for the open checklist. */
+  main:has(.checklist.open) {
+    .prompt { display: none }
+    .whereabouts { max-width: calc(100% - 16.5rem) }
+    .toasts { --toasts-inset: auto auto 4.5rem 1rem }
+  }
+}
+
+@media (max-width: 380px) {
+  main:has(.checklist.open) .whereabouts { display: none }
 }
 
 /* In a low window, the tools reach up to where the toasts would be. */
 @media (max-height: 500px) {
   .toasts { --toasts-inset: 4.75rem auto auto 0 }
+}
+
+@media (max-height: 500px) and (orientation: landscape) {
+  main:has(.checklist.open) .toasts { --toasts-inset: 4.75rem auto auto 16rem; max-width: max(9rem, 100% - 26rem) }
 }
 
 @media (max-width: 700px) and (orientation: portrait) {

@@ -1,5 +1,5 @@
-import test_tabs { becomes_true, css, open_blank_tab, wait }
-import ./helpers { open_tank, start_by_touch, start_walking, whereabouts }
+import test_tabs { BoundingBox, BrowserTab, becomes_true, css, open_blank_tab, wait }
+import ./helpers { figures, open_tank, start_by_touch, start_walking, unfold, whereabouts }
 
 with test_tabs
 
@@ -83,18 +83,100 @@ test "on a phone that's held sideways, news of a find doesn't cover the button t
   expect not tab.bounding_box(css(".toasts [data-kind]")).overlaps(tab.bounding_box("Let her lead"))
 }
 
+fn overlays() -> Text {
+  css(".checklist, .whereabouts, .tools button, .toasts [data-kind]")
+}
+
+fn is_inside(inner: BoundingBox, outer: BoundingBox) -> Bool {
+  outer.x <= inner.x <= outer.x + outer.width - inner.width
+    and outer.y <= inner.y <= outer.y + outer.height - inner.height
+}
+
+fn expect_apart_in_window(boxes: [BoundingBox], width: Int, height: Int) {
+  for i, box in boxes {
+    expect is_inside(box, BoundingBox { x: 0.0, y: 0.0, width: F64(width), height: F64(height) })
+    expect boxes[..i].filter(other => other.overlaps(box)) == []
+  }
+}
+
 test "on any screen, all that's laid over the tank is in the window, and none of it overlaps" {
   set_time_limit(120s)
   (width, height) = each((320, 568), (568, 320), (844, 390), (720, 510))
   tab = start_by_touch(width, height)
   tab.click("Let her lead")
   expect becomes_true(20s, () => tab.is_visible("Found: In the hollow log"))
-  boxes = tab.bounding_boxes(css(".checklist, .whereabouts, .tools button, .toasts [data-kind]"))
+  boxes = tab.bounding_boxes(overlays())
   expect boxes.size == 8
-  for i, box in boxes {
-    expect 0.0 <= box.x <= F64(width) - box.width and 0.0 <= box.y <= F64(height) - box.height
-    expect boxes[..i].filter(other => other.overlaps(box)) == []
+  expect_apart_in_window(boxes, width, height)
+}
+
+// Folded entries are still there for a screen reader, so this asks which lie inside their rows.
+fn readable_entries(tab: BrowserTab) -> List<Text> {
+  (rows, texts) = (tab.bounding_boxes(css(".checklist li")), tab.texts(css(".checklist li")))
+  var readable = List<Text>()
+  for i, words in tab.bounding_boxes(css(".checklist li div")) {
+    if is_inside(words, rows[i]) and is_inside(words, tab.bounding_box(css(".checklist"))) {
+      readable.push(texts[i])
+    }
   }
+
+  readable
+}
+
+test "on a small screen, a press opens the clues, and another brings back the stars" {
+  set_time_limit(120s)
+  (width, height) = each((390, 800), (568, 320), (320, 568), (600, 510))
+  tab = start_by_touch(width, height, seed: 42)
+  tab.click("Let her lead")
+  expect becomes_true(20s, () => tab.is_visible("Found: In the hollow log"))
+  wait(1s)
+  expect readable_entries(tab) == [] and tab.attribute("Clues", "aria-expanded") == "false"
+  tab.tap("Clues")
+  expect readable_entries(tab) == [
+    "In the hollow log Found",
+    "In the coconut Its vine hangs from the lid.",
+    "Under the ledge The flat stone has another side.",
+    "Behind the bark It curls against the back glass.",
+    "Under a leaf A top leaf touches the glass.",
+  ]
+  expect tab.is_visible("Found: In the hollow log")
+  expect_apart_in_window(tab.bounding_boxes(overlays()), width, height)
+  tab.tap("Clues")
+  expect readable_entries(tab) == [] and tab.bounding_boxes(css(".checklist li svg")).size == 5
+}
+
+test "the clues open and fold by keyboard, and the first prompt doesn't cover them" {
+  set_time_limit(120s)
+  tab = start_by_touch(568, 320)
+  key = each("enter", "space")
+  tab.press("tab")
+  expect tab.is_focused("Clues")
+  tab.press(key)
+  expect readable_entries(tab).size == 5 and not tab.is_visible(css(".prompt"))
+  tab.press(key)
+  expect readable_entries(tab) == [] and tab.is_visible(css(".prompt"))
+}
+
+test "a press that's held on the checklist never steers her, whether it's folded or open" {
+  set_time_limit(120s)
+  tab = start_by_touch(390, 800)
+  for i, share in [0.1, 0.1, 0.5, 0.5, 0.9, 0.9] {
+    box = tab.bounding_box(css(".checklist"))
+    tab.point_at(css(".checklist"), box.width * share, box.height * share)
+    tab.pointer_down()
+    wait(1s)
+    tab.pointer_up()
+    expect tab.attribute("Clues", "aria-expanded") == "{i % 2 == 0}"
+  }
+
+  unfold(tab)
+  expect figures(tab) == [1, 0, 0]
+}
+
+test "a large screen shows the clues, and has no button to fold them" {
+  set_time_limit(120s)
+  tab = start_walking()
+  expect readable_entries(tab).size == 5 and not tab.is_visible("Clues")
 }
 
 test "in a low window, the help opens at its beginning" {

@@ -56,6 +56,8 @@ test "no button but Leave shortens her walk or forgets a find" {
   set_time_limit(120s)
   tour: List<Text> = [
     "Dismiss",
+    "Clues",
+    "Clues",
     "Taste the air",
     "Let her lead",
     "Let her lead",

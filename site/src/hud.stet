@@ -46,14 +46,7 @@ pub fn press_key(event: KeyEvent) {
 }
 
 pub view Hud() {
-  <section class="checklist" aria-label="Hiding places">
-    <h2>"{game.walk.finds.size} of {game.walk.world.hiding_places.size} hiding places"</h2>
-    <ul>
-      for place in game.walk.world.hiding_places key place.shelter {
-        <Hideout shelter={place.shelter}/>
-      }
-    </ul>
-  </section>
+  <Checklist/>
   <p class="whereabouts">{game.walk.whereabouts()}</p>
   if game.walk.gecko.traveled < 3.0 {
     <p class="prompt">
@@ -75,6 +68,23 @@ pub view Hud() {
     <button on.click={run(:help)}><Icon name={icons.info}/>"Help"</button>
   </div>
   if game.is_helping { <Help/> }
+}
+
+// Only a small screen folds it to stars, and has the button, which covers it all.
+view Checklist() {
+  var is_open = false
+
+  <section class="checklist" class.open={@is_open} aria-label="Hiding places">
+    <h2>"{game.walk.finds.size} of {game.walk.world.hiding_places.size} hiding places"</h2>
+    <button class="plain" aria-expanded={@is_open} on.click={@is_open = not @is_open}>
+      "Clues"<Icon name={if @is_open { icons.chevron_up } else { icons.chevron_down }}/>
+    </button>
+    <ul>
+      for place in game.walk.world.hiding_places key place.shelter {
+        <Hideout shelter={place.shelter}/>
+      }
+    </ul>
+  </section>
 }
 
 view Hideout(shelter: Shelter) {
