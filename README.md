@@ -27,6 +27,8 @@ There are 999 terrariums, and the address names the one that you're in, as in `?
 
 A face is walked when her snout crosses it, so a footprint that lands on some other face is drawn just off its tile. A face that she walks twice is in the strip twice. Where the strip would lie on itself or leave its row, it's cut, and the next piece is marked with the number of its first face. A fine blue line joins each number to its face, and each hiding place's name to its star. On a long walk, or where there's no room, those numbers are written smaller, to be read by zooming in.
 
+Each entry of the list under the strip has the color of its tiles. Soil, log, bark, branch and coconut are all brown in the tank, but there they're brown, amber, rose, yellow and mauve.
+
 ## The rules, and how they're kept
 
 Underneath, the terrarium is a lattice of cubes, and the rules are proved there. Its corners are then moved, by under half a cube along each axis, to make rocks and leaves. The proofs cover calls that return, and stop short of the painting itself.

@@ -78,7 +78,7 @@ pub view Ending() {
     <ol class="stretches" aria-label="The faces, in order" tabindex="0">
       for stretch in stretches.along(game.walk.world.value, game.walk.gecko.trail) {
         tint = wash(stretch.material)
-        <li style.background-color="rgb({tint.red} {tint.green} {tint.blue})">
+        <li style.background-color="rgb({tint.red.floor()} {tint.green.floor()} {tint.blue.floor()})">
           "{stretch.numbers()} {stretch.material.name}"
         </li>
       }

@@ -60,18 +60,32 @@ test "the picture has a footprint wherever she left one, and each tile has its m
   }
 
   for i, face in walk.gecko.trail.faces {
-    outline = expected.tiles[i].outline
-    inside = outline.corners.map(end => end.mix(outline.center(), 0.4)) + [outline.center()]
-    bare = inside.first_where(
-      at => (at - medal).length() > 0.5 and prints.all(print => (print - at).length() > 0.22)
-    ) else continue
-    seen = tab.color_at(css("#strip"), expected.pixel(bare).x, expected.pixel(bare).y)
+    seen = color_of_tile(tab, expected, i) else continue
     match walk.world.plan.material_of(face) {
-      :soil => expect 170 <= seen.r <= 183
-      :log => expect 187 <= seen.r <= 200
+      :soil => expect seen == "rgb(158, 126, 98)"
+      :log => expect seen == "rgb(234, 164, 52)"
       else => panic("this walk has only soil and the log")
     }
   }
+}
+
+// It's none if footprints, a star or a caption's line leave no bare spot to look at.
+fn color_of_tile(tab: BrowserTab, expected: Plate, position: Int) -> Text? {
+  (walk, outline) = (expected.walk, expected.tiles[position].outline)
+  prints = walk.gecko.prints.map(print => expected.tiles[print.step].placement.move(print.at))
+  medals = walk.finds.map(find => expected.tiles[find.step].outline.center())
+  lines = expected.captions.flat_map(
+    caption => List.filled_by(41, i => caption.line()[0].mix(caption.target, F64(i) / 40.0))
+  )
+  inside = outline.corners.map(end => end.mix(outline.center(), 0.4)) + [outline.center()]
+  bare = try inside.first_where(
+    at => medals.all(medal => (at - medal).length() > 0.5)
+      and prints.all(print => (print - at).length() > 0.22)
+      and lines.all(pixel => (pixel - expected.pixel(at)).length() > 3.0)
+      and [0, 1, 2, 3].all(side => outline.clearance(side, at) > 0.05)
+  )
+  seen = tab.color_at(css("#strip"), expected.pixel(bare).x, expected.pixel(bare).y)
+  "rgb({seen.r}, {seen.g}, {seen.b})"
 }
 
 // The share of a caption's width that lies between its first ink and its last.
@@ -100,6 +114,23 @@ fn led_game(seed: Int, width: Int, height: Int) -> (BrowserTab, Plate) {
     Plate(hunts.finished_hunt(seed, rests: true), Point(box.width.round(), box.height.round()))
   expect figures(tab)[0] == expected.tiles.size
   (tab, expected)
+}
+
+test "each entry of the list has its tiles' color, and no other material's" {
+  set_time_limit(240s)
+  (tab, expected) = led_game(42, 1280, 800)
+  var colors = Map<Text, Text>()
+  for i, stretch in stretches.along(expected.walk.world.value, expected.walk.gecko.trail) {
+    style = tab.attribute(css(".stretches li:nth-child({i + 1})"), "style") else panic("no color")
+    seen = List
+      .filled_by(stretch.last - stretch.first + 1, k => stretch.first - 1 + k)
+      .filter_map(position => color_of_tile(tab, expected, position))
+    expect Set.of(seen.map(tint => "background-color: {tint};")) == Set.of([style])
+    colors[listed(tab)[i]] = style
+  }
+
+  browns = ["1–7 soil", "8–21 log", "50–67 bark", "96–103 coconut"]
+  expect Set.of(browns.filter_map(entry => colors.get(entry))).size == 4
 }
 
 // Whether there's blue ink all the way from a caption to the middle of a face, or to its star.

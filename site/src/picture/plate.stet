@@ -88,8 +88,16 @@ pub fn Plate.pixel(self, point: Point) -> Point { on_page(point, @origin, @scale
 
 pub fn Plate.corners(self, tile: Tile) -> List<Point> { corners_on_page(tile, @origin, @scale) }
 
-// A material's color, thinned so that the footprints show on it.
-pub fn wash(material: Material) -> Color { color_of(material).mix(paper, 0.3) }
+// A material's color on paper, thinned so that the footprints show on it. The tank's five browns
+// look alike without their grain, so here each has a color of its own.
+pub table wash(material: Material) -> Color {
+  :soil    => rgb(158, 126, 98)
+  :log     => rgb(234, 164, 52)
+  :bark    => rgb(222, 102, 118)
+  :branch  => rgb(236, 224, 108)
+  :coconut => rgb(186, 130, 210)
+  else     => color_of(material).mix(paper, 0.3)
+}
 
 // Paints the first `count` tiles, with all that belongs to them.
 pub fn Plate.paint(self, pen: Pen, count: Int) {
@@ -98,10 +106,9 @@ pub fn Plate.paint(self, pen: Pen, count: Int) {
   }
 
   for tile in @tiles[..count] { brush.ring(pen, @corners(tile), 0.8 * @scale, backing) }
-  for i, tile in @tiles[..count] {
-    tint = wash(@walk.world.value.facet(tile.face).material) * (if i % 2 == 0 { 1.0 } else { 1.06 })
-    brush.polygon(pen, @corners(tile), tint.css())
-    brush.ring(pen, @corners(tile), 0.03 * @scale, paper.css())
+  for tile in @tiles[..count] {
+    brush.polygon(pen, @corners(tile), wash(@walk.world.value.facet(tile.face).material).css())
+    brush.ring(pen, @corners(tile), 0.05 * @scale, paper.css())
   }
 
   @paint_prints(pen, count)

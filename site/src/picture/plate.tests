@@ -113,3 +113,14 @@ test "however long she walks, a short line joins each caption to its face, and c
     }
   }
 }
+
+fn difference(a: Color, b: Color) -> F64 {
+  gap = a - b
+  (gap.red * gap.red + gap.green * gap.green + gap.blue * gap.blue).sqrt()
+}
+
+test "on paper, each of the five browns is unlike every other material, and unlike the paper" {
+  brown = each(Material.soil, Material.log, Material.bark, Material.branch, Material.coconut)
+  expect Material.all.filter(other => difference(wash(brown), wash(other)) < 60.0) == [brown]
+  expect difference(wash(brown), paper) > 100.0
+}
