@@ -60,6 +60,11 @@ Underneath, the terrarium is a lattice of cubes, and the rules are proved there.
 **The view rolls smoothly over every edge.**
 - Only tested: from the soil up to the lid, and over every outside edge of 60 degrees or more in four terrariums, walking at 60 frames a second and hurrying at 20. The view never jumps or loses her, and comes to rest with her feet down. Through random play in twelve terrariums, her snout and shoulders stay in the picture, in windows from three times as tall as wide to over three times as wide as tall.
 
+**In the log and behind the bark, the view goes in with her.**
+- It comes nearer and steps aside, as far as it must to stay between the walls. No moss grows inside the log, and the glass behind the bark is misted. If there's no room behind her there, she's seen through that glass.
+- Only tested: where the view comes to rest at those two finds in 60 terrariums, that it doesn't jump or lose her as she swerves on from them in 20, and the picture's colors at three finds.
+- Neither: while she turns sharply in there, the view lags, and a wall can fade for a moment. The coconut is too small for the view, so its near side still fades.
+
 **A walk lasts until you leave the terrarium, and isn't lost without a question.**
 - Proved: no button calls for another terrarium unless the page has found nothing to lose, or you've said yes.
 - Checked by the compiler: only two functions begin a walk, the one for the page's first and the one for another terrarium.

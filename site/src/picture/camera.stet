@@ -8,6 +8,7 @@ import ../play/gecko { Gecko }
 import ../rules/grid
 import ../terrarium/shape { highest_soil }
 import ../terrarium/world { World }
+import ./hollow { Hollow, nearest_to_her }
 import ./lens { Lens }
 
 // From outside, the camera stands this many radians round from the front of the tank.
@@ -17,15 +18,22 @@ const tank_center = Vector(F64(grid.width), F64(grid.height) - 2.0, F64(grid.dep
 const outside_distance = 46.0
 const following_distance = 3.3
 
+// How far the eye is behind her, and to her right.
+data Leash { behind: F64 = following_distance, aside: F64 = 0.0 }
+Leash is vector
+
 // In radians a second.
 const fastest_roll = 2.6
 
 // `remoteness` runs from 0 behind her to 1 outside the tank. `gaze` rises to 1 while she hangs
 // upside down up high, where the view lifts and widens to take in the ground over her head.
+// `den` is the hollow that she was last in.
 pub type Camera {
   frame: Frame,
   spin: Vector = Vector {},
   gaze: F64 = 0.0,
+  leash: Leash = Leash {},
+  pub readonly den: Hollow? = none,
   pub readonly focus: Vector,
   pub readonly remoteness: F64 = 1.0,
 }
@@ -61,10 +69,21 @@ fn Camera.following_frame(self, tank: World, her: Gecko) -> Frame {
   Frame(forward, up).tipped_down((elevation else lowest) - @headroom())
 }
 
+// In a hollow, the camera tips, comes nearer and steps aside, as far as it must to stay inside.
+fn Camera.following(self, tank: World, her: Gecko) -> (Frame, Leash) {
+  frame = @following_frame(tank, her)
+  around = hollow.walled_by(tank, her.trail.here()) else return (frame, Leash {})
+  (focus, at_her) = (focus_on(her), frame.tipped_down(@headroom()))
+  inside = around.viewpoint(focus - at_her.forward * following_distance, focus) - focus
+  back = Point(-inside.dot(at_her.forward), inside.dot(at_her.up))
+  leash = Leash { behind: max(back.length(), nearest_to_her), aside: inside.dot(at_her.right()) }
+  (frame.tipped_down(back.y.atan2(back.x)), leash)
+}
+
 pub fn Camera.follow(edit self, tank: World, her: Gecko, vantage: Vantage, seconds: F64) {
-  (goal, drift) = match vantage {
-    :behind_her => (@following_frame(tank, her), -seconds)
-    :outside(angle) => (outside_frame(angle), seconds)
+  ((goal, leash), drift) = match vantage {
+    :behind_her => (@following(tank, her), -seconds)
+    :outside(angle) => ((outside_frame(angle), Leash {}), seconds)
   }
 
   pull = @frame.spin_to(goal) * 3.2
@@ -74,6 +93,8 @@ pub fn Camera.follow(edit self, tank: World, her: Gecko, vantage: Vantage, secon
   is_hanging = her.body_at(0.0).normal.y < -0.7 and @focus.y > 7.0
   @gaze += ((if is_hanging { 1.0 } else { 0.0 }) - @gaze) * easing(1.6, seconds)
   @remoteness = (@remoteness + drift / 1.4).clamp(0.0, 1.0)
+  @leash += (leash - @leash) * easing(3.2, seconds)
+  if hollow.walled_by(tank, her.trail.here()) is some(around) { @den = around }
 }
 
 // The view grows with the window, but only as far as leaves room for her both across it and down.
@@ -85,23 +106,24 @@ fn following_focal_length(size: Point) -> F64 {
 // covered at the left and at the top.
 pub fn Camera.lens(self, size: Point, margin: Point = Point {}) -> Lens {
   far = smoothly(@remoteness)
-  distance = following_distance * (outside_distance / following_distance).pow(far)
-  aim = @focus.mix(
-    tank_center,
-    (distance - following_distance) / (outside_distance - following_distance),
-  )
-  wide = following_focal_length(size) * (1.0 - 0.22 * @gaze)
+  distance = @leash.behind * (outside_distance / @leash.behind).pow(far)
+  aim = @focus.mix(tank_center, (distance - @leash.behind) / (outside_distance - @leash.behind))
+
+  // On a short leash the view widens, which makes up for half of how much nearer she is.
+  closeness = (@leash.behind / following_distance).sqrt()
+  wide = following_focal_length(size) * (1.0 - 0.22 * @gaze) * closeness
   narrow = min(1.2 * size.x * (1.0 - margin.x), 1.75 * size.y * (1.0 - margin.y))
   eye = aim - @frame.tipped_down(@headroom() * (1.0 - far)).forward * distance
 
   // The eye is lifted out of the soil, but never so far that it would crowd her or lose her.
-  lift = (highest_soil(eye.z) + 0.6 - eye.y).clamp(0.0, 1.2)
+  lift = (highest_soil(eye.z) + 0.6 - eye.y).clamp(0.0, max(@leash.behind - nearest_to_her, 0.0))
+  shift = skyward * lift + @frame.right() * @leash.aside
 
   // The picture slides to make up for that, or she could be pushed off its edge.
   focal_length = wide + (narrow - wide) * far
-  slide = Point(@frame.right().y, -@frame.up.y) * (lift * focal_length / distance)
+  slide = Point(shift.dot(@frame.right()), -shift.dot(@frame.up)) * (focal_length / distance)
   Lens {
-    eye: eye + skyward * lift,
+    eye: eye + shift,
     right: @frame.right(),
     up: @frame.up,
     forward: @frame.forward,

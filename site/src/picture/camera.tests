@@ -1,7 +1,9 @@
 import random
-import ../play/helpers { new_hunt }
+import ../play/helpers { lead, new_hunt }
+import ../play/hunt { Hunt }
 import ../play/steering { Steering }
 import ../rules/crossing
+import ../rules/hiding { Shelter }
 import ../rules/lattice { Face, Side }
 import ../rules/survey { Survey }
 import ../terrarium/plan { Material }
@@ -99,14 +101,7 @@ fn roll_over(tank: World, take her: Gecko, side: Side, speed: F64, frames_a_seco
     to_go -= speed * seconds
     camera.follow(tank, her, :behind_her, seconds)
     sight = camera.lens(screen)
-
-    // It takes over a second to turn right over, gathers speed gradually, and doesn't jump.
-    spin = spin_between(before, sight) / seconds
-    expect spin.length() < 180.0.to_radians()
-    expect (spin - last_spin).length() / seconds < 60.0
-    expect (sight.eye - before.eye).length() / seconds < 15.0
-    last_spin = spin
-
+    last_spin = expect_no_jump(before, sight, last_spin, seconds)
     expect sight.sees(her.spot().position(tank), 0.0)
     expect camera.lens(phone).sees(her.spot().position(tank), 0.0)
   }
@@ -121,6 +116,15 @@ fn roll_over(tank: World, take her: Gecko, side: Side, speed: F64, frames_a_seco
   }
 
   spin_between(at_rest, sight).length().to_degrees()
+}
+
+// The view takes over a second to turn right over, and gathers speed gradually. Returns its spin.
+fn expect_no_jump(before: Lens, after: Lens, last_spin: Vector, seconds: F64) -> Vector {
+  spin = spin_between(before, after) / seconds
+  expect spin.length() < 180.0.to_radians()
+  expect (spin - last_spin).length() / seconds < 60.0
+  expect (after.eye - before.eye).length() / seconds < 15.0
+  spin
 }
 
 fn spin_between(before: Lens, after: Lens) -> Vector {
@@ -231,6 +235,62 @@ test "in the whole tank, she goes straight to a press, on the soil, the glass or
       walk.advance(steering.from_pointer(bearing), tick)
       camera.follow(walk.world.value, walk.gecko, :outside(0.0), tick)
       expect walk.gecko.traveled - start.gecko.traveled < allowed
+    }
+  }
+}
+
+// She has led to this hiding place, and both she and the view have come to rest.
+fn resting_at(seed: Int, shelter: Shelter) -> (Hunt, Camera) {
+  var walk = new_hunt(seed), camera = Camera(walk.gecko)
+  while not walk.has_found(shelter) {
+    lead(edit walk)
+    walk.advance(Steering {}, 2.0)
+  }
+
+  for _ in 0..240 {
+    camera.follow(walk.world.value, walk.gecko, :behind_her, tick)
+  }
+
+  (walk, camera)
+}
+
+test "in the log or behind the bark, the eye is in line with the hollow, with no wall between it and her" {
+  set_time_limit(120s)
+  (shelter, material) = each((Shelter.log, Material.log), (Shelter.bark, Material.bark))
+  (walk, camera) = resting_at(each(1..=60), shelter)
+  eye = camera.lens(screen).eye
+  some(:tube(from, to, _, inner)) = walk.world.plan.parts.first_where(
+    part => part.material == material
+  )?.shape else panic("it isn't a tube")
+  expect (eye - from).without((to - from).unit()).length() < inner - 0.2
+
+  // The back glass is where z is 0, and can't be seen edge on.
+  expect eye.z.abs() > 0.3
+  walls = walk.world.facets.values().filter(facet => facet.material == material)
+  expect not walls.any(wall => wall.quad.blocks(eye, camera.focus))
+}
+
+test "however she swerves in and out of a hollow, the view doesn't jump or lose her" {
+  set_time_limit(120s)
+  seed = each(1..=20)
+  var (walk, camera) = resting_at(seed, each(Shelter.log, Shelter.bark))
+  var rng = random.new(seed), last_spin = Vector {}
+  for _ in 0..20 {
+    asked = Steering {
+      pace: if rng.chance(0.5) { 1.7 } else { 0.35 },
+      turn: rng.float() * 2.0 - 1.0,
+    }
+
+    for _ in 0..40 {
+      before = camera.lens(screen)
+      walk.advance(asked, tick)
+      camera.follow(walk.world.value, walk.gecko, :behind_her, tick)
+      last_spin = expect_no_jump(before, camera.lens(screen), last_spin, tick)
+      for size in [phone, Point(250.0, 800.0), Point(2900.0, 800.0)] {
+        for behind in [0.0, gecko.shoulder] {
+          expect camera.lens(size).sees(walk.gecko.body_at(behind).position, 0.0)
+        }
+      }
     }
   }
 }

@@ -2,6 +2,7 @@
 import browser
 import ../geometry/space { Vector }
 import ./brush { Pen }
+import ./camera { Camera }
 import ./color { rgb }
 import ./lens { Lens }
 import ./scenery { Patch }
@@ -11,14 +12,14 @@ import ./texture { Marks }
 // A patch or a sprite, by its position in its list.
 data Layer { distance: F64, index: Int, is_sprite: Bool = false }
 
-// Whatever would hide `focus` is painted faintly. At a `quality` under 1, only the nearer patches
+// Whatever would hide her is painted faintly. At a `quality` under 1, only the nearer patches
 // get their marks.
 pub fn paint(
   pen: Pen,
   sight: Lens,
   patches: [Patch],
   extras: [Sprite],
-  focus: Vector,
+  viewer: Camera,
   quality: F64,
 ) {
   for layer in back_to_front(sight, patches, extras) {
@@ -28,7 +29,7 @@ pub fn paint(
     }
 
     patch = patches[layer.index]
-    strength = presence(patch, sight.eye, focus)
+    strength = presence(patch, sight.eye, viewer)
     pen.global_alpha = patch.opacity * strength
     fill_patch(pen, sight, patch)
 
@@ -66,11 +67,21 @@ fn back_to_front(sight: Lens, patches: [Patch], extras: [Sprite]) -> List<Layer>
   layers
 }
 
-// It's 1 for most patches, and falls for one that's in the way of `focus` or right against the eye.
-fn presence(patch: Patch, eye: Vector, focus: Vector) -> F64 {
-  hiding = ((patch.center - focus).dot(patch.normal) / 0.2).clamp(0.0, 1.0)
+// It's 1 for most patches, and falls for one that's in the way of her or right against the eye.
+fn presence(patch: Patch, eye: Vector, viewer: Camera) -> F64 {
+  focus = viewer.focus
+  var hiding = ((patch.center - focus).dot(patch.normal) / 0.2).clamp(0.0, 1.0)
+
+  // A hollow's walls can't hide her from an eye that's in there with her, or looks in at its end.
+  if viewer.den is some(den) and patch.material == den.material {
+    hiding *= 1.0 - den.holds(eye) * den.holds(focus)
+  }
+
   clear_of_eye = ((patch.center - eye).length() * 2.5 - 1.0).clamp(0.0, 1.0)
   if hiding == 0.0 { return clear_of_eye }
+
+  // She can be seen through glass, so that fades only as the eye goes through it.
+  if patch.material == :glass { return ((eye - patch.center).dot(patch.normal) * 2.0).clamp(0.0, 1.0) }
   in_line = (2.0 - patch.center.distance_to_segment(eye, focus)).clamp(0.0, 1.0)
   (1.0 - 0.85 * hiding * in_line) * clear_of_eye
 }

@@ -8,6 +8,7 @@ import ../rules/lattice { Corner, Direction, Face }
 import ../terrarium/plan { Material }
 import ../terrarium/world { Facet, World }
 import ./color { Color, color_of, rgb }
+import ./hollow
 import ./light
 import ./texture { Marks }
 
@@ -17,6 +18,7 @@ pub data Patch {
   center: Vector,
   normal: Vector,
   color: Text,
+  material: Material? = none,
   opacity: F64 = 1.0,
   marks: List<Marks> = [],
 }
@@ -29,7 +31,12 @@ pub fn patches(tank: World) -> List<Patch> {
   for _, facet in tank.facets {
     lit = lit_color(tank, facet)
     marks = texture.marks_on(tank, facet, lit, edit rng)
-    all.push(Patch { ..plain(facet.quad, lit), opacity: opacity_of(facet), marks })
+    opacity = opacity_of(tank, facet)
+    patch = Patch { ..plain(facet.quad, lit), material: facet.material, opacity, marks }
+    all.push(patch)
+
+    // Mist shows from beyond the glass too.
+    if hollow.is_misted(tank, facet) { all.push(Patch { ..patch, normal: -patch.normal }) }
   }
 
   all
@@ -39,10 +46,11 @@ fn plain(shape: Quad, tint: Color) -> Patch {
   Patch { quad: shape, center: shape.center(), normal: shape.normal(), color: tint.css() }
 }
 
-fn opacity_of(facet: Facet) -> F64 {
+fn opacity_of(tank: World, facet: Facet) -> F64 {
   // Diagonal bands of sheen are what make glass look like glass.
   sheen = facet.quad.center().dot(Vector(0.45, 0.45, 0.45)).sin()
   match facet.material {
+    :glass if hollow.is_misted(tank, facet) => 0.3 + 0.1 * sheen
     :glass => 0.11 + 0.05 * sheen
     :pane => 0.34 + 0.08 * sheen
     :lid => 0.16
@@ -51,20 +59,23 @@ fn opacity_of(facet: Facet) -> F64 {
 }
 
 // A face's color before any light falls on it.
-pub fn own_color(facet: Facet) -> Color {
+pub fn own_color(tank: World, facet: Facet) -> Color {
   center = facet.quad.center()
-  color_of(facet.material).mix(moss, mossiness(facet)) * (1.0 + 0.07 * noise(center * 5.0))
+  color_of(facet.material).mix(moss, mossiness(tank, facet)) * (1.0 + 0.07 * noise(center * 5.0))
 }
 
-fn mossiness(facet: Facet) -> F64 {
+fn mossiness(tank: World, facet: Facet) -> F64 {
   if facet.material is not (:soil | :rock | :log) { return 0.0 }
+
+  // Moss inside the log would look like the ground showing through it.
+  if hollow.walled_by(tank, facet.face) is not none { return 0.0 }
   (noise(facet.quad.center() * 0.55) * 4.0 + facet.normal.y * 3.0 - 3.2).clamp(0.0, 0.9)
 }
 
 fn lit_color(tank: World, facet: Facet) -> Color {
   if facet.material is :glass | :pane | :lid { return color_of(facet.material) }
   center = facet.quad.center()
-  var lit = own_color(facet).lit_by(light.falling_on(tank, center, facet.normal))
+  var lit = own_color(tank, facet).lit_by(light.falling_on(tank, center, facet.normal))
 
   // The lamp shines through a leaf, and the air is misty toward the back.
   if facet.material == :leaf { lit += rgb(44, 46, 0) * (0.5 - 0.5 * facet.normal.y) }

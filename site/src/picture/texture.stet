@@ -4,6 +4,7 @@ import ../geometry/quad { Quad }
 import ../geometry/space { Vector, noise, skyward }
 import ../terrarium/world { Facet, World }
 import ./color { Color, rgb }
+import ./hollow
 
 // A stroke that goes nowhere is a dot.
 pub type Stroke = (Vector, Vector)
@@ -22,6 +23,7 @@ pub fn marks_on(tank: World, facet: Facet, base: Color, edit rng: Rng) -> List<M
       Marks(dots(shape, 6, edit rng), base * 0.72, 0.05),
       Marks(dots(shape, rng.below(3), edit rng), base * 1.3, 0.08),
     ]
+    :glass if hollow.is_misted(tank, facet) => dew(shape, edit rng, fewest: 3)
     :glass | :pane => dew(shape, edit rng)
     :lid => [Marks(wire(shape), base, 0.014, opacity: 0.3)]
     :leaf | :water => [Marks(grain(tank, facet), base * 1.2 + rgb(24, 14, 14), 0.05)]
@@ -65,8 +67,8 @@ fn grass(shape: Quad, edit rng: Rng) -> List<Stroke> {
 }
 
 // Dew gathers in patches, and runs toward the room's floor, whichever way up she is.
-fn dew(shape: Quad, edit rng: Rng) -> List<Marks> {
-  count = (noise(shape.center() * 0.5) * 5.0 + rng.float() * 1.5).to_int_clamped(0, 4)
+fn dew(shape: Quad, edit rng: Rng, fewest: Int = 0) -> List<Marks> {
+  count = (noise(shape.center() * 0.5) * 5.0 + rng.float() * 1.5).to_int_clamped(fewest, 4)
   drops = dots(shape, count, edit rng)
   uphill = skyward.without(shape.normal())
   runs = drops.filter(_ => rng.chance(0.3)).map(drop => (drop.0, drop.0 + uphill * 0.7))
