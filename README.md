@@ -67,12 +67,12 @@ Underneath, the terrarium is a lattice of cubes, and the rules are proved there.
 
 **A walk lasts until you leave the terrarium, and isn't lost without a question.**
 - Proved: no button calls for another terrarium unless the page has found nothing to lose, or you've said yes.
-- Checked by the compiler: only two functions begin a walk, the one for the page's first and the one for another terrarium.
+- Checked by the compiler: only two functions call `Hunt.new` to begin a walk, the one for the page's first and the one for another terrarium.
 - Only tested: that nothing goes back to the first walk or to an earlier copy. After a find, tests press every button but Leave, and every key on each of four screens, and read back her walk.
 - Only tested: what counts as something to lose, and the browser's question at a reload.
 - Neither: the question at Back, which is left to Stet's router.
 
-The controls, the hints and the layout on small screens are only tested.
+The controls, the hints, the checklist, the strip's colors and the layout on small screens are only tested.
 
 ## The code
 
@@ -84,7 +84,7 @@ It's all in site/src. The files at the top have the state and the views, and the
 | terrarium | Furnishing a tank from a seed, and carving its cubes |
 | play | The gecko's walk, steering, the scent and the search |
 | strip | Unfolding a trail |
-| picture | The camera, the strip's captions, and all the painting |
+| picture | The camera, the hollows that it goes into, the strip's captions, and all the painting |
 | geometry | Vectors, frames and flat outlines |
 
 The page uses Stet's look, icons, dialog, toasts, shortcuts and extra/zoomable. The walking keys don't go through shortcuts, which hears presses and not held keys. There are no tooltips, since each of the page's own buttons has its name on it.

@@ -50,9 +50,9 @@ pub fn Hollow.viewpoint(self, eye: Vector, focus: Vector) -> Vector {
 
 // The glass that the bark curls against is damp, which helps it to show.
 pub fn is_misted(tank: World, facet: Facet) -> Bool {
-  facet.material == :glass and tank.plan.parts.filter_map(inside_of).any(
-    curl => curl.material == :bark and curl.holds(facet.quad.center()) > 0.0
-  )
+  facet.material == :glass
+    and tank.plan.parts.filter_map(inside_of)
+      .any(curl => curl.material == :bark and curl.holds(facet.quad.center()) > 0.0)
 }
 
 // It's 1 for a point in the hollow or in line with it, and falls to 0 at the wall.

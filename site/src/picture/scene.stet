@@ -67,7 +67,7 @@ fn back_to_front(sight: Lens, patches: [Patch], extras: [Sprite]) -> List<Layer>
   layers
 }
 
-// It's 1 for most patches, and falls for one that's in the way of her or right against the eye.
+// It's 1 for most patches, and falls for one that hides her or is right against the eye.
 fn presence(patch: Patch, eye: Vector, viewer: Camera) -> F64 {
   focus = viewer.focus
   var hiding = ((patch.center - focus).dot(patch.normal) / 0.2).clamp(0.0, 1.0)
@@ -81,7 +81,10 @@ fn presence(patch: Patch, eye: Vector, viewer: Camera) -> F64 {
   if hiding == 0.0 { return clear_of_eye }
 
   // She can be seen through glass, so that fades only as the eye goes through it.
-  if patch.material == :glass { return ((eye - patch.center).dot(patch.normal) * 2.0).clamp(0.0, 1.0) }
+  if patch.material == :glass {
+    return ((eye - patch.center).dot(patch.normal) * 2.0).clamp(0.0, 1.0)
+  }
+
   in_line = (2.0 - patch.center.distance_to_segment(eye, focus)).clamp(0.0, 1.0)
   (1.0 - 0.85 * hiding * in_line) * clear_of_eye
 }
