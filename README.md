@@ -63,12 +63,12 @@ Underneath, the terrarium is a lattice of cubes, and the rules are proved there.
 **In the log and behind the bark, the view goes in with her.**
 - It comes nearer and steps aside, as far as it must to stay between the walls. No moss grows inside the log, and the glass behind the bark is misted. If there's no room behind her there, she's seen through that glass.
 - Only tested: where the view comes to rest at those two finds in 60 terrariums, that it doesn't jump or lose her as she swerves on from them in 20, and the picture's colors at three finds.
-- Neither: while she turns sharply in there, the view lags, and a wall can fade for a moment. The coconut is too small for the view, so its near side still fades.
+- Neither: while she turns sharply in there, the view lags, and a wall can fade for a moment. The view doesn't go into the coconut, so its near side fades.
 
 **A walk lasts until you leave the terrarium, and isn't lost without a question.**
 - Proved: no button calls for another terrarium unless the page has found nothing to lose, or you've said yes.
 - Checked by the compiler: only two functions call `Hunt.new` to begin a walk, the one for the page's first and the one for another terrarium.
-- Only tested: that nothing goes back to the first walk or to an earlier copy. After a find, tests press every button but Leave, and every key on each of four screens, and read back her walk.
+- Only tested: that nothing goes back to the first walk or to an earlier copy. After a find, tests press every button but Leave, and every letter, digit, sign, arrow and editing key on each of four screens, and read back her walk.
 - Only tested: what counts as something to lose, and the browser's question at a reload.
 - Neither: the question at Back, which is left to Stet's router.
 
