@@ -1,6 +1,6 @@
 # Every Wall a Floor
 
-Explore a terrarium as a gecko. Down is wherever her feet are, so the view rolls over every edge, until the water dish hangs overhead. Find her five hiding places, and the faces that she crossed peel off the tank and unfold into a flat strip with her footprints on it, which you can zoom and save.
+Explore a terrarium as a gecko. Down is wherever her feet are, so the view rolls over every edge, until the water dish hangs overhead. Find her five hiding places and stalk six crickets, and the faces that she crossed peel off the tank and unfold into a flat strip with her footprints on it, which you can zoom and save.
 
 It's a web page that draws on a 2D canvas, written in Stet. Stet's pages are experimental, and this one has been tried only in Chromium.
 
@@ -14,20 +14,37 @@ It's a web page that draws on a 2D canvas, written in Stet. Stet's pages are exp
 |-|-|
 | Walk, turn, or turn about | The arrow keys, or W, A, S and D. Shift hurries |
 | Steer with a mouse or a finger | A held press, where she should go |
-| Taste the air, which shows the way to the nearest hiding place | T |
-| Let her lead, as far as the next one | L |
+| Taste the air, which shows the way to the nearest hiding place, or after the fifth to the nearest cricket | T |
+| Let her lead, as far as the next hiding place | L |
 | See the whole tank, which doesn't roll | V |
 | Unfold her walk so far | U |
 
 Each star is a hiding place. She needn't stand on it: she finds it on reaching its own face, or a face that shares an edge with that and is part of the same thing. So the ledge's rim counts, and the bark beside a leaf doesn't. She sticks to anything, and runs across water as house geckos do.
 
-On a small screen, the checklist starts folded to five stars. Pressing it, by pointer or keyboard, opens the five names, each with its clue or "Found", and pressing again folds it. A press on it never steers her. While it's open, the first prompt is hidden, and on the narrowest screens so are her whereabouts.
+On a small screen, the checklist starts folded to five stars and its two counts. Pressing it, by pointer or keyboard, opens the five names, each with its clue or "Found", and pressing again folds it. A press on it never steers her. While it's open, the first prompt is hidden, and on the narrowest screens so are her whereabouts.
 
-There are 999 terrariums, and the address names the one that you're in, as in `?tank=42`. A walk lasts until you leave the terrarium. It isn't stored, so the page asks before you leave or reload, unless you've saved the picture of the finished walk. If your device asks for less motion, you start in the whole-tank view, and the strip comes without its animation.
+There are 999 terrariums, and the address names the one that you're in, as in `?tank=42`. A walk lasts until you leave the terrarium. It isn't stored, so the page asks before you leave or reload, unless you've saved the picture after the fifth find, and she hasn't walked another face or caught another cricket since. If your device asks for less motion, you start in the whole-tank view, and the strip comes without its animation.
 
-A face is walked when her snout crosses it, so a footprint that lands on some other face is drawn just off its tile. A face that she walks twice is in the strip twice. Where the strip would lie on itself or leave its row, it's cut, and the next piece is marked with the number of its first face. A fine blue line joins each number to its face, and each hiding place's name to its star. On a long walk, or where there's no room, those numbers are written smaller, to be read by zooming in.
+A face is walked when her snout crosses it, so a footprint that lands on some other face is drawn just off its tile. A face that she walks twice is in the strip twice. Where the strip would lie on itself or leave its row, it's cut, and the next piece is marked with the number of its first face. A fine blue line joins each number to its face, each hiding place's name to its star, and "Cricket 1" and the rest to their marks. A mark is on the tile of the very visit that caught it. Marks and stars that share a tile, or would touch, are drawn smaller and side by side. On a long walk, or where there's no room, those numbers are written smaller, to be read by zooming in.
 
 Each entry of the list under the strip has the color of its tiles. Soil, log, bark, branch and coconut are all brown in the tank, but there they're brown, amber, rose, yellow and mauve.
+
+### The crickets
+
+A distance here is the fewest crossings that she'd need, so a cricket through a wall is far away.
+
+- **Their ground** is every face but glass, a pane, the lid, water, and where she'd be upside down. One starts on each of soil, rock, branch, log, bark and leaf, at least ten crossings from her, and always on the same faces of a terrarium.
+- **Their habits.** Each feeds for a second and a half, and is about to look up for the last half second of that. Then it watches for two. It potters as it feeds, within two crossings of where it last settled. Their time stops on the title, in Help and behind the strip.
+- **Fright.** A watching cricket bolts if she's within six crossings, on cricket ground, and being steered, turned about or led. It outruns her, never over her face, until it's nine crossings from her or as far as its ground allows. There it settles and feeds. With nowhere farther to go, it stays put.
+- **Catching.** She catches one when her snout is on its face, unless it's running or she's leading.
+- **The page says** what the settled crickets within eight crossings are doing: watching, about to look up or feeding, the first that's true.
+- **The end.** The fifth hiding place unfolds the strip, and she can keep walking while a cricket is left, but can't lead. With all five places and six crickets, in any order, it unfolds for good.
+
+The ticket left these open, and they were decided so:
+- A pottering cricket doesn't step onto her face either, so waiting doesn't bring one to her.
+- A cricket that's cornered will run past her, if that's the way to get farther off.
+- One that would settle in step with another scuffles for a moment first.
+- The scent stays with the cricket that was nearest when she tasted the air, and ends when that one is caught.
 
 ## The rules, and how they're kept
 
@@ -44,6 +61,12 @@ Underneath, the terrarium is a lattice of cubes, and the rules are proved there.
 - Proved: each hiding place in a game has a route of such crossings from the face that she starts on, over the cubes that she walks. She finds one only from a face of her trail that's part of the same thing, and is either its own face or one such crossing away. None is found twice, or forgotten.
 - Checked as each terrarium is made: she starts on a solid, with room to stand.
 - Only tested, on all 999 terrariums: five are chosen, each is on the thing that it's named for, and she can really walk to them all and find them. She can also reach a rock, a branch, a pane and each other kind of thing. On a sample, she still can after random play.
+
+**A cricket stays on cricket ground, crosses only between faces that share an edge, and never passes through a solid.**
+
+**She catches a cricket only on its own face. Those caught and those loose always make six, and the strip marks exactly those caught.**
+
+**Patient stalking can catch all six in every terrarium.**
 
 **The strip lists exactly the faces that she walked, in order.**
 - Proved: the tiles of the picture name the faces of her trail, one for one. Each footprint belongs to one of them, in order, and walking or turning never moves or removes one. That she leaves them, and where, is only tested.
