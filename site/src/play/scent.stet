@@ -7,7 +7,7 @@ import ./spot { Spot }
 
 // The route to the nearest goal, which is empty if there's none to reach.
 pub fn route(tank: World, from: Face, goals: [Face]) -> List<Face> {
-  around = Survey(tank.grid, from)
+  around = Survey.until(tank.grid, from, (face, _) => goals.has(face))
   nearest = around.faces.find_where(face => goals.has(face)) else return []
   around.route_to(nearest)
 }

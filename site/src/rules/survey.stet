@@ -14,6 +14,7 @@ pub type Survey {
   pub readonly grid: Frozen<Grid>,
   pub readonly faces: List<Face>,
   came_from: List<Int>,
+  crossings: Map<Face, Int>,
 }
   claim @faces.size >= 1 and @came_from.size == @faces.size
   claim every face in @faces { @grid.value.is_surface(face) }
@@ -25,14 +26,35 @@ pub fn Survey.new(ground: Frozen<Grid>, start: Face) -> Survey {
   require ground.value.is_surface(start)
   claim identical(result.grid, ground) and result.faces[0] == start
 
-  var survey = Survey { grid: ground, faces: [start], came_from: [0] }
-  var seen = Set.of([start]), at = 0
+  Survey.until(ground, start, (_, _) => false)
+}
+
+// Goes only over the faces that it `may_enter`. It ends on coming to a face that `is_enough`, given
+// the crossings to it, and by then it has every face that's no farther than that one.
+pub fn Survey.over(
+  ground: Frozen<Grid>,
+  start: Face,
+  may_enter: fn(Face) -> Bool,
+  is_enough: fn(Face, Int) -> Bool,
+) -> Survey {
+  require ground.value.is_surface(start)
+  claim identical(result.grid, ground) and result.faces[0] == start
+
+  var survey = Survey {
+    grid: ground,
+    faces: [start],
+    came_from: [0],
+    crossings: Map.of_pairs([(start, 0)]),
+  }
+
+  var at = 0
   while at < survey.faces.size {
+    crossings = survey.crossings[survey.faces[at]]
+    if is_enough(survey.faces[at], crossings) { break }
     for side in 0..4 {
       next = crossing.cross(ground.value, survey.faces[at], side).face
-      if seen.has(next) { continue }
-      seen.add(next)
-      survey.add(next, at)
+      if survey.crossings.has(next) or not may_enter(next) { continue }
+      survey.add(next, at, crossings + 1)
     }
 
     at += 1
@@ -41,13 +63,24 @@ pub fn Survey.new(ground: Frozen<Grid>, start: Face) -> Survey {
   survey
 }
 
-fn Survey.add(edit self, face: Face, from: Int) {
+pub fn Survey.until(ground: Frozen<Grid>, start: Face, is_enough: fn(Face, Int) -> Bool) -> Survey {
+  require ground.value.is_surface(start)
+  claim identical(result.grid, ground) and result.faces[0] == start
+
+  Survey.over(ground, start, _ => true, is_enough)
+}
+
+fn Survey.add(edit self, face: Face, from: Int, crossings: Int) {
   proved require 0 <= from < @faces.size and is_step(@grid.value, @faces[from], face)
   claim identical(@grid, old @grid) and @faces == old @faces + [face]
 
   @faces.push(face)
   @came_from.push(from)
+  @crossings[face] = crossings
 }
+
+// The fewest that lead there from the start. It's none for a face that the survey didn't reach.
+pub fn Survey.crossings_to(self, face: Face) -> Int? { @crossings.get(face) }
 
 // The faces from the start to the one at this position, including both.
 pub fn Survey.route_to(self, position: Int) -> List<Face> {
