@@ -1,4 +1,6 @@
 import random
+import ../rules/crossing
+import ../rules/lattice { Face }
 import ../terrarium/world { World }
 import ./hunt { Hunt }
 import ./steering { Steering }
@@ -33,4 +35,31 @@ pub fn wandered_hunt(seed: Int, seconds: Int) -> Hunt {
   }
 
   walk
+}
+
+// The fewest that she'd need. It's counted here, so that no slip in the game's own count is shared.
+pub fn crossings_between(tank: World, from: Face, to: Face) -> Int {
+  var reached = Set.of([from]), rim: List<Face> = [from], crossings = 0
+  while not reached.has(to) {
+    expect not rim.is_empty()
+    var next = List<Face>()
+    for face in rim {
+      for side in 0..4 {
+        beyond = crossing.cross(tank.grid.value, face, side).face
+        if not reached.has(beyond) { next.push(beyond) }
+        reached.add(beyond)
+      }
+    }
+
+    rim = next
+    crossings += 1
+  }
+
+  crossings
+}
+
+// It's from the ticket's words, and not from the game's own rule.
+pub fn expect_cricket_ground(tank: World, face: Face) {
+  expect not ["glass", "pane", "lid", "water"].has(tank.plan.material_of(face).name)
+  expect tank.facet(face).posture().title != "Upside down"
 }

@@ -1,4 +1,4 @@
-// One game: the gecko's search for the hiding places of one terrarium.
+// One game: the gecko's search for the hiding places and the crickets of one terrarium.
 import math { pi }
 import ../geometry/ease { easing }
 import ../rules/crossing { is_step }
@@ -6,7 +6,9 @@ import ../rules/hiding { HidingPlace, Shelter }
 import ../rules/lattice { Face }
 import ../rules/trail { continues }
 import ../terrarium/world { World }
+import ./cricket { Cricket }
 import ./gecko { Gecko }
+import ./release
 import ./scent
 import ./steering { Steering }
 
@@ -26,6 +28,7 @@ pub type Hunt {
   pub readonly world: Frozen<World>,
   pub readonly gecko: Gecko,
   pub readonly finds: List<Find> = [],
+  pub readonly loose: List<Cricket>,
   pub readonly scent: List<Face> = [],
   pub readonly scent_seconds: F64 = 0.0,
   // While she leads, she walks to the next hiding place by herself.
@@ -68,7 +71,7 @@ spec fn is_at(tank: World, face: Face, shelter: Shelter) -> Bool {
 pub fn Hunt.new(tank: Frozen<World>) -> Hunt {
   claim identical(result.world, tank) and result.gecko.trail.faces == [tank.start]
 
-  Hunt { world: tank, gecko: Gecko(tank.value) }
+  Hunt { world: tank, gecko: Gecko(tank.value), loose: release.crickets(tank) }
 }
 
 pub fn Hunt.has_found(self, shelter: Shelter) -> Bool {
@@ -105,6 +108,7 @@ pub fn Hunt.advance(edit self, asked: Steering, seconds: F64) {
     walked = @gecko.trail.faces.size
     @tick(asked, seconds / F64(ticks))
     for step in walked..@gecko.trail.faces.size { @look_around(step) }
+    @move_crickets(seconds / F64(ticks))
   }
 }
 
@@ -149,6 +153,10 @@ fn Hunt.look_around(edit self, step: Int) {
     @scent_seconds = 0.0
     @is_leading = false
   }
+}
+
+fn Hunt.move_crickets(edit self, seconds: F64) {
+  for edit insect in @loose { insect.advance(@gecko.trail.here(), seconds) }
 }
 
 // Such as "Upside down on the lid".

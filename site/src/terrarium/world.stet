@@ -28,8 +28,13 @@ pub fn Facet.posture(self) -> Posture {
   if @normal.y > 0.5 { :upright } else if @normal.y < -0.5 { :upside_down } else { :sideways }
 }
 
+pub fn Facet.is_cricket_ground(self) -> Bool {
+  @material is not (:glass | :pane | :lid | :water) and @posture() != :upside_down
+}
+
 // No other file can build or change one, so these claims cover every world that's played in.
 pub type World {
+  pub readonly seed: Int,
   pub readonly plan: Plan,
   pub readonly grid: Frozen<Grid>,
   pub readonly facets: Map<Face, Facet>,
@@ -49,15 +54,15 @@ pub type World {
 
 pub fn World.new(seed: Int) -> World {
   (tank, start) = layout.arrange(seed)
-  World.from_plan(tank, start)
+  World.from_plan(tank, start, seed: seed)
 }
 
-fn World.from_plan(take tank: Plan, start: Face) -> World {
+fn World.from_plan(take tank: Plan, start: Face, seed: Int = 0) -> World {
   require tank.grid.is_surface(start)
 
   solids = Frozen.of(tank.grid)
   hiding_places = hiding.choose(solids, start, tank.nooks)
-  World { facets: carved_facets(tank), plan: tank, grid: solids, start, hiding_places }
+  World { seed, facets: carved_facets(tank), plan: tank, grid: solids, start, hiding_places }
 }
 
 fn carved_facets(tank: Plan) -> Map<Face, Facet> {

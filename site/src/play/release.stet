@@ -1,0 +1,30 @@
+// Where the crickets start. They have their own random numbers, so the furniture owes nothing to
+// them.
+import random
+import ../rules/survey { Survey }
+import ../terrarium/plan { Material }
+import ../terrarium/world { World }
+import ./cricket { Cricket, round_lasts }
+
+pub const origins: List<Material> = [:soil, :rock, :branch, :log, :bark, :leaf]
+
+// In crossings from her start.
+const nearest = 10
+
+// Their clocks are spread evenly over a round, so that they're out of step.
+pub fn crickets(tank: Frozen<World>) -> List<Cricket> {
+  connected = Survey(tank.grid, tank.start)
+  allowed = connected.faces.filter(
+    face => tank.value.facet(face).is_cricket_ground()
+      and connected.crossings_to(face) is some(crossings)
+      and crossings >= nearest
+  )
+  var rng = random.stream(tank.seed, Material.all.size), released = List<Cricket>()
+  for i, origin in origins {
+    face = rng.choice(allowed.filter(other => tank.plan.material_of(other) == origin))
+      else panic("there's nowhere on the {origin.name} for a cricket")
+    released.push(Cricket(tank, face, round_lasts * F64(i) / F64(origins.size)))
+  }
+
+  released
+}
