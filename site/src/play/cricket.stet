@@ -1,4 +1,4 @@
-// One cricket, which feeds, looks up and potters about.
+// One cricket, which feeds, looks up, potters about and bolts.
 import math { tau }
 import random { Rng }
 import ../geometry/ease { easing }
@@ -10,16 +10,21 @@ import ../rules/lattice { Face, Side }
 import ../terrarium/plan { Material }
 import ../terrarium/world { World }
 import ./spot { Spot }
+import ./threat { Threat }
 
 // In seconds. It feeds, and then watches for the rest of its round.
 pub const round_lasts = 3.5
 const feeding_lasts = 1.5
 const warning_lasts = 0.5
 
-// In cells a second.
-const pottering_speed = 1.4
+// Two crickets whose clocks are closer than this are in step.
+const least_lag = 0.1
 
-pub type Mood = watching | about_to_look_up | feeding
+// In cells a second. She hurries at 4.6.
+const pottering_speed = 1.4
+const running_speed = 8.0
+
+pub type Mood = watching | about_to_look_up | feeding | running
 
 pub type Cricket {
   pub readonly world: Frozen<World>,
@@ -30,8 +35,11 @@ pub type Cricket {
   at: Point,
   aim: Point,
   exit: Side? = none,
+  // It turns from the one toward the other as it goes.
   pub readonly frame: Frame,
+  bearing: Frame,
   pub readonly traveled: F64 = 0.0,
+  is_running: Bool = false,
   // Where it last settled.
   home: Face,
   // The seconds since it began to feed.
@@ -45,22 +53,72 @@ pub fn Cricket.new(tank: Frozen<World>, face: Face, clock: F64) -> Cricket {
   facet = tank.value.facet(face)
   var rng = random.stream(tank.seed, Int(facet.material))
   at = facet.outline.center()
-  forward = Spot { face, at, heading: Point.at_angle(tau * rng.float()) }.forward(tank.value)
-  frame = Frame(forward.without(facet.normal), facet.normal)
-  Cricket { world: tank, origin: facet.material, face, at, aim: at, frame, home: face, clock, rng }
+  frame = frame_at(tank.value, Spot { face, at, heading: Point.at_angle(tau * rng.float()) })
+  Cricket {
+    world: tank,
+    origin: facet.material,
+    face,
+    at,
+    aim: at,
+    frame,
+    bearing: frame,
+    home: face,
+    clock,
+    rng,
+  }
+}
+
+fn frame_at(tank: World, place: Spot) -> Frame {
+  normal = tank.facet(place.face).normal
+  Frame(place.forward(tank).without(normal), normal)
 }
 
 pub fn Cricket.position(self) -> Vector { @world.value.facet(@face).quad.lift(@at) }
 
 pub fn Cricket.mood(self) -> Mood {
+  if @is_running { return :running }
   if @clock >= feeding_lasts { return :watching }
   if @clock >= feeding_lasts - warning_lasts { :about_to_look_up } else { :feeding }
 }
 
-// `hers` is the face that the gecko is on.
-pub fn Cricket.advance(edit self, hers: Face, seconds: F64) {
-  if @mood() == :feeding and @go(pottering_speed, seconds) and @exit is some(side) {
-    @cross(side, hers)
+// Whether a cricket that settled now would be in step with this one.
+pub fn Cricket.is_starting_round(self) -> Bool {
+  not @is_running and (@clock < least_lag or @clock > round_lasts - least_lag)
+}
+
+// She has just been steered, turned about or led.
+pub fn Cricket.notice(edit self, her: Threat) {
+  if @mood() != :watching or not her.shows_from(@face) { return }
+  side = her.escape_from(@world.value, @face) else return
+  @is_running = true
+  @head_for(side)
+}
+
+// It crosses one edge at most, so a tick has to be short.
+pub fn Cricket.advance(edit self, her: Threat, seconds: F64, may_settle: Bool = true) {
+  turn_rate = if @is_running { 40.0 } else { 14.0 }
+  @frame = @frame.turned(@frame.spin_to(@bearing) * easing(turn_rate, seconds))
+  if @is_running { @run(her, seconds, may_settle) } else { @potter(her, seconds) }
+}
+
+// She may have moved, so it thinks again at each edge, and before it settles.
+fn Cricket.run(edit self, her: Threat, seconds: F64, may_settle: Bool) {
+  if not @go(running_speed * seconds) { return }
+  if @exit is some(side) {
+    @cross(side, her.face())
+    @head_for(her.escape_from(@world.value, @face))
+  } else if her.escape_from(@world.value, @face) is some(side) {
+    @head_for(side)
+  } else if may_settle {
+    @is_running = false
+    @home = @face
+    @clock = 0.0
+  }
+}
+
+fn Cricket.potter(edit self, her: Threat, seconds: F64) {
+  if @mood() == :feeding and @go(pottering_speed * seconds) and @exit is some(side) {
+    @cross(side, her.face())
     @head_for(none)
   }
 
@@ -79,19 +137,18 @@ fn Cricket.head_for(edit self, exit: Side?) {
     some(side) => outline.edge(side).0.mix(outline.edge(side).1, 0.5)
     none => outline.center().mix(outline.corners[@rng.below(4)], 0.35 * @rng.float())
   }
+
+  if @aim == @at { return }
+  @bearing = frame_at(@world.value, Spot { face: @face, at: @at, heading: (@aim - @at).unit() })
 }
 
 // Returns whether it has come to its aim. A face is convex, so it stays on that all the way.
-fn Cricket.go(edit self, speed: F64, seconds: F64) -> Bool {
-  (way, normal) = (@aim - @at, @world.value.facet(@face).normal)
-  if way.length() < 1e-9 { return true }
-  forward = Spot { face: @face, at: @at, heading: way.unit() }.forward(@world.value)
-  spin = @frame.spin_to(Frame(forward.without(normal), normal))
-  @frame = @frame.turned(spin * easing(8.0 * speed, seconds))
-  distance = min(speed * seconds, way.length())
-  @at += way.unit() * distance
-  @traveled += distance
-  distance == way.length()
+fn Cricket.go(edit self, distance: F64) -> Bool {
+  way = @aim - @at
+  has_come = way.length() <= distance
+  @at = if has_come { @aim } else { @at + way.unit() * distance }
+  @traveled += min(distance, way.length())
+  has_come
 }
 
 // It stays at the edge if it may not go beyond.
@@ -99,7 +156,7 @@ fn Cricket.cross(edit self, side: Side, hers: Face) {
   arrival = crossing.cross(@world.grid.value, @face, side)
   beyond = @world.value.facet(arrival.face)
   if arrival.face == hers or not beyond.is_cricket_ground() { return }
-  if not @is_near_home(arrival.face) { return }
+  if not @is_running and not @is_near_home(arrival.face) { return }
   (from, to) = beyond.outline.edge(arrival.side)
   @face = arrival.face
   @at = from.mix(to, 0.5)

@@ -11,6 +11,7 @@ import ./gecko { Gecko }
 import ./release
 import ./scent
 import ./steering { Steering }
+import ./threat { Threat }
 
 // In cells a second, and radians a second.
 const walking_speed = 2.7
@@ -36,6 +37,7 @@ pub type Hunt {
   speed: F64 = 0.0,
   // The radians that are left of an about-turn.
   turning_about: F64 = 0.0,
+  threat: Threat,
 }
   claim @gecko.lives_in(@world.value)
   // Whatever the player does, the world stays the same and her trail is only added to.
@@ -71,7 +73,12 @@ spec fn is_at(tank: World, face: Face, shelter: Shelter) -> Bool {
 pub fn Hunt.new(tank: Frozen<World>) -> Hunt {
   claim identical(result.world, tank) and result.gecko.trail.faces == [tank.start]
 
-  Hunt { world: tank, gecko: Gecko(tank.value), loose: release.crickets(tank) }
+  Hunt {
+    world: tank,
+    gecko: Gecko(tank.value),
+    loose: release.crickets(tank),
+    threat: Threat(tank.value, tank.start),
+  }
 }
 
 pub fn Hunt.has_found(self, shelter: Shelter) -> Bool {
@@ -106,9 +113,10 @@ pub fn Hunt.advance(edit self, asked: Steering, seconds: F64) {
   for _ in 0..ticks {
     if @is_over() { return }
     walked = @gecko.trail.faces.size
+    is_stirring = asked != Steering {} or @turning_about > 0.0 or @is_leading
     @tick(asked, seconds / F64(ticks))
     for step in walked..@gecko.trail.faces.size { @look_around(step) }
-    @move_crickets(seconds / F64(ticks))
+    @move_crickets(is_stirring, seconds / F64(ticks))
   }
 }
 
@@ -128,6 +136,7 @@ fn Hunt.move(edit self, pace: F64, angle: F64, seconds: F64) {
   @speed += (pace * walking_speed - @speed) * easing(12.0, seconds)
   @gecko.turn(angle)
   if @speed > 0.05 { @gecko.walk(@world.value, @speed * seconds) }
+  if @threat.face() != @gecko.trail.here() { @threat = Threat(@world.value, @gecko.trail.here()) }
 }
 
 fn Hunt.follow_scent(edit self, seconds: F64) {
@@ -155,8 +164,13 @@ fn Hunt.look_around(edit self, step: Int) {
   }
 }
 
-fn Hunt.move_crickets(edit self, seconds: F64) {
-  for edit insect in @loose { insect.advance(@gecko.trail.here(), seconds) }
+// She glides on a little when the controls are let go, but that counts as keeping still.
+fn Hunt.move_crickets(edit self, is_stirring: Bool, seconds: F64) {
+  for i in 0..@loose.size {
+    if is_stirring { @loose[i].notice(@threat) }
+    may_settle = not @loose.any(other => other.is_starting_round())
+    @loose[i].advance(@threat, seconds, may_settle: may_settle)
+  }
 }
 
 // Such as "Upside down on the lid".

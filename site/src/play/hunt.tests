@@ -1,5 +1,7 @@
+import ../rules/survey { Survey }
+import ../terrarium/plan { Material }
 import ../terrarium/world { Seed }
-import ./helpers { finished_hunt, lead, new_hunt }
+import ./helpers { crossings_between, finished_hunt, lead, new_hunt }
 import ./steering { Control }
 
 test "she can really walk to all five hiding places, in every terrarium" {
@@ -117,4 +119,95 @@ test "whatever the player has done, she can still lead to all five" (seed: Seed,
   if walk.is_leading { walk.toggle_lead() }
   for _ in 0..5 { lead(edit walk) }
   expect walk.is_over() and Shelter.all.all(shelter => walk.has_found(shelter))
+}
+
+// She's at rest on this face of tank 42, and the crickets are gone.
+fn alone_on(face: Face) -> Hunt {
+  var walk = new_hunt(42)
+  walk.loose = []
+  lure(edit walk, face)
+  walk.speed = 0.0
+  walk
+}
+
+fn start_of_42() -> Face { World(42).start }
+
+fn distance_to(walk: Hunt, face: Face) -> Int {
+  crossings_between(walk.world.value, walk.gecko.trail.here(), face)
+}
+
+// The first face of this material that's so many crossings from her.
+fn face_at(walk: Hunt, material: Material, crossings: Int) -> Face {
+  Survey(walk.world.grid, walk.gecko.trail.here()).faces.first_where(
+    face => walk.world.plan.material_of(face) == material and distance_to(walk, face) == crossings
+  ) else panic("there's no such face")
+}
+
+// It has just begun to watch.
+fn add_watcher(edit walk: Hunt, face: Face) { walk.loose.push(Cricket(walk.world, face, 1.5)) }
+
+const creep = Steering { pace: 0.35 }
+
+test "a watching cricket bolts if she's steered at six crossings, and settles nine from her" {
+  var walk = alone_on(start_of_42())
+  add_watcher(edit walk, face_at(walk, :soil, 6))
+  walk.advance(creep, 0.02)
+  expect walk.loose[0].mood() == :running
+  while walk.loose[0].mood() == :running { walk.advance(Steering {}, 0.02) }
+  expect distance_to(walk, walk.loose[0].face) == 9 and walk.loose[0].mood() == :feeding
+}
+
+test "it bolts if she's turned about or led, too" {
+  var walk = alone_on(start_of_42())
+  add_watcher(edit walk, face_at(walk, :soil, 6))
+  if each(true, false) { walk.turn_about() } else { walk.toggle_lead() }
+  walk.advance(Steering {}, 0.02)
+  expect walk.loose[0].mood() == :running
+}
+
+test "it doesn't bolt if she's steered at seven" {
+  var walk = alone_on(start_of_42())
+  face = face_at(walk, :soil, 7)
+  add_watcher(edit walk, face)
+  walk.advance(creep, 0.2)
+  expect distance_to(walk, face) == 7 and walk.loose[0].mood() == :watching
+}
+
+test "it doesn't bolt at two with the controls let go, even while she glides to a stop" {
+  var walk = alone_on(start_of_42())
+  walk.advance(Steering { pace: 1.7 }, 0.4)
+  add_watcher(edit walk, face_at(walk, :soil, 2))
+  traveled = walk.gecko.traveled
+  walk.advance(Steering {}, 1.9)
+  expect walk.gecko.traveled > traveled + 0.2 and walk.loose[0].mood() == :watching
+}
+
+test "it doesn't bolt if she's steered at two along the glass" {
+  var walk = alone_on(face_at(new_hunt(42), :glass, 5))
+  face = face_at(walk, :soil, 2)
+  add_watcher(edit walk, face)
+  walk.advance(creep, 0.2)
+  expect walk.whereabouts() == "Sideways on the glass" and distance_to(walk, face) == 2
+  expect walk.loose[0].mood() == :watching
+}
+
+test "a cricket that's feeding, or about to look up, doesn't bolt until it watches" {
+  var walk = alone_on(start_of_42())
+  walk.loose.push(Cricket(walk.world, face_at(walk, :soil, 4), 0.0))
+  for _ in 0..14 {
+    walk.advance(Steering { pace: 0.35, turn: 1.0 }, 0.1)
+    expect walk.loose[0].mood() is :feeding | :about_to_look_up
+  }
+
+  walk.advance(Steering { pace: 0.35, turn: 1.0 }, 0.15)
+  expect walk.loose[0].mood() == :running
+}
+
+test "two that bolt together settle out of step" {
+  var walk = alone_on(start_of_42())
+  for _ in 0..2 { add_watcher(edit walk, face_at(walk, :soil, 6)) }
+  walk.advance(creep, 0.02)
+  walk.advance(Steering {}, 1.0)
+  expect walk.loose.all(insect => insect.mood() == :feeding)
+  expect (walk.loose[0].clock - walk.loose[1].clock).abs() > 0.075
 }
