@@ -25,11 +25,16 @@ const longest_tick = 0.02
 // `step` is the position in her trail of the face that she found it from.
 pub data Find { shelter: Shelter, step: Int }
 
+// `prey` is the cricket as it was then, and `step` is the position in her trail of that visit.
+pub data Catch { prey: Cricket, step: Int }
+
 pub type Hunt {
   pub readonly world: Frozen<World>,
   pub readonly gecko: Gecko,
   pub readonly finds: List<Find> = [],
   pub readonly loose: List<Cricket>,
+  // In the order caught.
+  pub readonly catches: List<Catch> = [],
   pub readonly scent: List<Face> = [],
   pub readonly scent_seconds: F64 = 0.0,
   // While she leads, she walks to the next hiding place by herself.
@@ -115,6 +120,9 @@ pub fn Hunt.advance(edit self, asked: Steering, seconds: F64) {
     walked = @gecko.trail.faces.size
     is_stirring = asked != Steering {} or @turning_about > 0.0 or @is_leading
     @tick(asked, seconds / F64(ticks))
+
+    // A cricket may have settled on the face that she began the tick on.
+    for step in walked - 1..@gecko.trail.faces.size { @snap(step) }
     for step in walked..@gecko.trail.faces.size { @look_around(step) }
     @move_crickets(is_stirring, seconds / F64(ticks))
   }
@@ -161,6 +169,14 @@ fn Hunt.look_around(edit self, step: Int) {
     @finds.push(Find { shelter: place.shelter, step })
     @scent_seconds = 0.0
     @is_leading = false
+  }
+}
+
+fn Hunt.snap(edit self, step: Int) {
+  if @is_leading { return }
+  face = @gecko.trail.faces[step]
+  while @loose.find_where(insect => insect.face == face and insect.mood() != :running) is some(i) {
+    @catches.push(Catch { prey: @loose.remove(i), step })
   }
 }
 

@@ -1,3 +1,5 @@
+import random
+import ../rules/lattice
 import ../rules/survey { Survey }
 import ../terrarium/plan { Material }
 import ../terrarium/world { Seed }
@@ -210,4 +212,93 @@ test "two that bolt together settle out of step" {
   walk.advance(Steering {}, 1.0)
   expect walk.loose.all(insect => insect.mood() == :feeding)
   expect (walk.loose[0].clock - walk.loose[1].clock).abs() > 0.075
+}
+
+// The next face that she'd come to if she walked straight on.
+fn face_ahead(walk: Hunt) -> Face {
+  var her = copy walk.gecko
+  while her.trail.here() == walk.gecko.trail.here() { her.walk(walk.world.value, 0.04) }
+  her.trail.here()
+}
+
+fn steer_to_next_face(edit walk: Hunt) {
+  here = walk.gecko.trail.here()
+  while walk.gecko.trail.here() == here { walk.advance(Steering { pace: 1.0 }, 0.02) }
+}
+
+test "she catches a feeding cricket as her snout comes to its face, and not before" {
+  var walk = alone_on(start_of_42())
+  face = face_ahead(walk)
+  walk.loose = [Cricket(walk.world, face, each(0.0, 1.0))]
+  walk.advance(Steering {}, 0.1)
+  expect walk.catches.is_empty()
+  steer_to_next_face(edit walk)
+  expect walk.loose.is_empty()
+  expect walk.catches.map(caught => (caught.step, caught.prey.face)) == [(1, face)]
+}
+
+test "she catches both of two that share a face" {
+  var walk = alone_on(start_of_42())
+  walk.loose = List.filled(2, Cricket(walk.world, face_ahead(walk), 0.0))
+  steer_to_next_face(edit walk)
+  expect walk.loose.is_empty() and walk.catches.map(caught => caught.step) == [1, 1]
+}
+
+test "she catches a watching cricket by stepping off the glass onto its face" {
+  var walk = alone_on(face_at(new_hunt(42), :glass, 6))
+  walk.turn_about()
+  walk.advance(Steering {}, 2.0)
+  while walk.world.plan.material_of(face_ahead(walk)) == :glass { steer_to_next_face(edit walk) }
+  add_watcher(edit walk, face_ahead(walk))
+  steer_to_next_face(edit walk)
+  expect walk.catches.map(caught => caught.prey.mood()) == [:watching]
+}
+
+test "she doesn't catch a cricket that's running, even on her own face" {
+  var walk = alone_on(start_of_42())
+  add_watcher(edit walk, walk.gecko.trail.here())
+  walk.loose[0].notice(walk.threat)
+  walk.advance(creep, 0.02)
+  expect walk.loose[0].face == walk.gecko.trail.here()
+  walk.advance(Steering {}, 2.0)
+  expect walk.catches.is_empty()
+}
+
+test "she catches nothing while she leads, but does once she's steered on that face" {
+  var walk = alone_on(start_of_42())
+  walk.toggle_lead()
+  walk.loose = [Cricket(walk.world, walk.scent[1], 0.0)]
+  while walk.gecko.trail.faces.size == 1 { walk.advance(Steering {}, 0.02) }
+  walk.advance(Steering {}, 0.04)
+  expect walk.loose.map(insect => insect.face) == [walk.gecko.trail.here()]
+  walk.advance(creep, 0.02)
+  expect walk.catches.map(caught => caught.step) == [1]
+}
+
+test "a cricket on the other side of the bark is eight crossings away, so nothing happens" {
+  var walk = alone_on(face_of(new_hunt(42), :bark))
+  inside = walk.gecko.trail.here()
+  outside = Face { ..inside, outward: lattice.opposite(inside.outward) }
+  add_watcher(edit walk, outside)
+  walk.advance(creep, 0.2)
+  expect walk.gecko.trail.here() == inside and distance_to(walk, outside) == 8
+  expect walk.catches.is_empty() and walk.loose[0].mood() == :watching
+}
+
+test "crickets never block her or change her route" {
+  seed = each(1..=6)
+  var walk = new_hunt(seed), alone = new_hunt(seed), rng = random.new(seed)
+  alone.loose = []
+  for i in 0..300 {
+    asked = if i % 20 < 5 { Steering {} } else { Steering { pace: 1.7, turn: rng.float() - 0.5 } }
+    if i % 20 == 0 {
+      walk.toggle_lead()
+      alone.toggle_lead()
+    }
+
+    walk.advance(asked, 0.5)
+    alone.advance(asked, 0.5)
+    if alone.is_over() { break }
+    expect walk.gecko == alone.gecko
+  }
 }
