@@ -83,6 +83,7 @@ main :is(h1, h2, p) { margin: 0 }
   button { justify-content: start; border: 0; background: var(--smoke); color: var(--cream) }
   button:hover { background: #1d3a4a }
   button[aria-pressed="true"] { background: var(--gold); color: var(--ink) }
+  button:disabled { background: var(--smoke); color: rgb(246 237 217 / 0.4); opacity: 1 }
 }
 
 @media (max-width: 700px), (max-height: 500px) {
@@ -165,10 +166,25 @@ main :is(h1, h2, p) { margin: 0 }
   &.shown { visibility: visible }
   header { display: flex; flex-wrap: wrap; gap: 0.5rem 2rem; justify-content: space-between; align-items: end }
   h1 { font-size: clamp(1.5rem, min(3.2vw, 6vh), 2.6rem); font-weight: 500 }
-  dl { display: flex; gap: 1.75rem; margin: 0 }
+  dl { display: flex; gap: min(1.75rem, 3.5vw); margin: 0 }
   dl div { display: block }
   dt { font-size: 0.8rem; color: #6b5844 }
   dd { margin: 0; font: min(1.7rem, 5vh) var(--font-heading) }
+}
+
+/* A second row of buttons would take room from the picture. */
+@media (max-width: 480px) {
+  .ending footer { gap: 0.35rem }
+  .ending footer button { padding-inline: 0.5rem; font-size: 0.82rem }
+}
+
+/* So would a second row of the header. */
+@media (max-width: 760px) and (orientation: landscape) {
+  .ending {
+    header { flex-wrap: nowrap; gap: 1rem }
+    h1 { font-size: 1.2rem; line-height: 1.1 }
+    dl { flex: none; gap: 0.75rem }
+  }
 }
 
 /* The zoom buttons lie on the picture's margin, which is under it, or beside it in a low window. */

@@ -170,7 +170,7 @@ test "a press that's held on the checklist never steers her, whether it's folded
   }
 
   unfold(tab)
-  expect figures(tab) == [1, 0, 0]
+  expect figures(tab) == [1, 0, 0, 0]
 }
 
 test "a large screen shows the clues, and has no button to fold them" {

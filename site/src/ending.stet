@@ -35,15 +35,15 @@ fn repaint(canvas: HTMLCanvasElement) {
 
 fn save_picture() {
   // The game may go on while the picture is being made.
-  (seed, is_whole) = (game.seed, game.walk.is_over())
+  (shown, is_whole) = (game.progress(), game.walk.has_found_all())
   canvas = document.element("canvas#strip")
   picture = await canvas.blob("image/png") else {
     toasts.show("This browser couldn't make the picture.", kind: :error)
     return
   }
 
-  Files.download(File([picture], "gecko-walk-{seed}.png"))
-  if is_whole { game.note_saved(seed) }
+  Files.download(File([picture], "gecko-walk-{shown.seed}.png"))
+  if is_whole { game.note_saved(shown) }
 }
 
 pub view Ending() {
@@ -54,7 +54,13 @@ pub view Ending() {
       <div>
         <p class="eyebrow">"Terrarium no. {game.seed}"</p>
         <h1>
-          if game.walk.is_over() { "Every hiding place, found" } else { "Her walk so far" }
+          if game.walk.is_over() {
+            "Every hiding place, and every cricket"
+          } else if game.walk.has_found_all() {
+            "Every hiding place, found"
+          } else {
+            "Her walk so far"
+          }
         </h1>
       </div>
       <dl>
@@ -63,6 +69,7 @@ pub view Ending() {
           <dt>"Upside down"</dt><dd>{@facets.count(facet => facet.posture() == :upside_down)}</dd>
         </div>
         <div><dt>"Footprints"</dt><dd>{game.walk.gecko.prints.size}</dd></div>
+        <div><dt>"Crickets"</dt><dd>{game.walk.catches.size}</dd></div>
       </dl>
     </header>
     <div class="plate">

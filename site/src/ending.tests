@@ -21,7 +21,7 @@ test "a walk that's unfolded can be taken up again, and the strip then grows" {
   tab = start_walking()
   unfold(tab)
   expect tab.is_visible("Her walk so far") and tab.is_focused("Keep walking")
-  expect figures(tab) == [1, 0, 0] and listed(tab) == ["1 soil"]
+  expect figures(tab) == [1, 0, 0, 0] and listed(tab) == ["1 soil"]
 
   tab.click("Keep walking")
   tab.press("down")
@@ -35,7 +35,7 @@ test "a walk that's unfolded can be taken up again, and the strip then grows" {
   expect listed(tab) == ["1–5 soil", "6–19 glass", "20–22 lid"]
 
   // She has gone about 20.4 cells, and leaves a print every 0.32.
-  expect figures(tab) == [22, 3, 63]
+  expect figures(tab) == [22, 3, 63, 0]
 }
 
 test "the picture has a footprint wherever she left one, and each tile has its material's color" {
@@ -224,12 +224,12 @@ test "the words on the picture are the five names and each piece's number, and n
   ]
 }
 
-test "finding all five ends the game, and the strip can be saved" {
+test "finding all five unfolds the strip, and the strip can be saved" {
   set_time_limit(240s)
   tab = start_walking()
   find_all_five(tab)
   wait(7s)
-  expect tab.is_visible("Every hiding place, found") and not tab.is_visible("Keep walking")
+  expect tab.is_visible("Every hiding place, found") and tab.is_visible("Keep walking")
   expect listed(tab).last()?.contains("–{figures(tab)[0]} ") == true
   tab.click("Save the picture")
   expect becomes_true(10s, () => tab.downloads().size == 1)
@@ -240,13 +240,60 @@ test "finding all five ends the game, and the strip can be saved" {
   tab.click("Wake her up")
   expect tab.texts(css(".checklist h2")) == ["0 of 5 hiding places"]
   unfold(tab)
-  expect figures(tab) == [1, 0, 0]
+  expect figures(tab) == [1, 0, 0, 0]
 
   // Neither the last walk's picture nor an unfinished one counts as having saved this walk.
   tab.click("Save the picture")
   expect becomes_true(10s, () => tab.downloads().size == 2)
   tab.click("Another terrarium")
   expect tab.is_visible("Stay")
+}
+
+test "after the fifth find she can keep walking, but can't lead" {
+  set_time_limit(240s)
+  (tab, _) = led_game(42, 800, 520)
+  expect tab.texts(css(".ending h1")) == ["Every hiding place, found"]
+  expect figures(tab)[0] == 103 and listed(tab)[0] == "1–7 soil"
+  expect tab.texts(css(".ending dl div"))[3] == "Crickets 0"
+  tab.click("Keep walking")
+  expect tab.is_disabled("Let her lead")
+  tab.press("l")
+  wait(3s)
+  unfold(tab)
+  expect figures(tab)[0] == 103
+
+  tab.click("Keep walking")
+  tab.key_down("up")
+  wait(2s)
+  tab.key_up("up")
+  unfold(tab)
+  expect figures(tab)[0] > 103 and tab.is_visible("Every hiding place, found")
+}
+
+test "a picture that's saved after the fifth find spares the question, until she walks on" {
+  set_time_limit(240s)
+  (tab, _) = led_game(42, 800, 520)
+  tab.click("Save the picture")
+  expect becomes_true(10s, () => tab.downloads().size == 1)
+  tab.click("Keep walking")
+
+  // The first of these leaves her on the same face, and the second takes her to the next.
+  walks_on = each(false, true)
+  for key in (if walks_on { "up right" } else { "up" }).words() {
+    tab.key_down(key)
+    wait(250ms)
+    tab.key_up(key)
+    wait(1s)
+  }
+
+  unfold(tab)
+  (earlier, stretches_before) = (figures(tab), listed(tab))
+  expect earlier[0] == if walks_on { 104 } else { 103 }
+  tab.click("Another terrarium")
+  expect tab.is_visible("Stay") == walks_on and tab.is_visible("Wake her up") != walks_on
+  if not walks_on { return }
+  tab.click("Stay")
+  expect figures(tab) == earlier and listed(tab) == stretches_before
 }
 
 test "leaving an unfinished walk asks first" {

@@ -20,8 +20,11 @@ pub var patches = Frozen.of(scenery.patches(@walk.world.value))
 pub var viewer = Camera(@walk.gecko)
 pub var is_helping = false
 
-// Whether the picture of this terrarium's finished walk has been saved.
-var is_saved = false
+// How far a walk has got. Both counts only grow, so they tell whether a picture is out of date.
+pub data Progress { seed: Int, faces: Int, catches: Int }
+
+// What the picture showed, when it was last saved with every hiding place found.
+var saved: Progress? = none
 
 // In seconds.
 pub var unfolding_for = 0.0
@@ -46,11 +49,15 @@ task name_in_address {
   router.replace("?tank={@seed}")
 }
 
-pub fn note_saved(tank: Int) {
-  if tank == @seed { @is_saved = true }
+pub fn progress() -> Progress {
+  Progress { seed: @seed, faces: @walk.gecko.trail.faces.size, catches: @walk.catches.size }
 }
 
-fn has_walk_to_lose() -> Bool { @phase != :title and not @is_saved }
+pub fn note_saved(shown: Progress) {
+  if shown == progress() { @saved = shown }
+}
+
+fn has_walk_to_lose() -> Bool { @phase != :title and @saved != progress() }
 
 task guard_walk {
   run while has_walk_to_lose()
@@ -60,7 +67,9 @@ task guard_walk {
 
 pub fn leave() {
   if has_walk_to_lose() {
-    reason = if @walk.is_over() {
+    reason = if @saved is not none {
+      "She has done more since you saved the picture"
+    } else if @walk.has_found_all() {
       "You haven't saved the picture"
     } else {
       "She hasn't found every hiding place"
@@ -86,7 +95,7 @@ fn new_terrarium() {
   @patches = Frozen.of(scenery.patches(@walk.world.value))
   @viewer = Camera(@walk.gecko)
   @phase = :title
-  @is_saved = false
+  @saved = none
 }
 
 pub fn start_walking() { @phase = :walking }
@@ -100,7 +109,7 @@ pub fn show_help(is_shown: Bool) {
   controls.release_all()
 }
 
-// She can go on walking afterward, unless she has found every hiding place.
+// She can go on walking afterward, unless every hiding place and every cricket is hers.
 pub fn unfold() {
   @phase = :ending
   @unfolding_for = if @wants_stillness { unfolding.duration } else { 0.0 }
@@ -124,7 +133,7 @@ fn walk_on(sight: Lens, seconds: F64) {
     toasts.show("Found: {find.shelter.title}", kind: :success, duration: 3s)
   }
 
-  if @walk.is_over() { unfold() }
+  if @walk.is_over() or (@walk.has_found_all() and @walk.finds.size > found_before) { unfold() }
 }
 
 fn vantage(time: F64) -> Vantage {

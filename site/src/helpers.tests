@@ -33,7 +33,7 @@ pub fn unfold(tab: BrowserTab) {
   wait(7s)
 }
 
-// The faces walked, how many were upside down, and the footprints.
+// The faces walked, how many were upside down, the footprints and the crickets.
 pub fn figures(tab: BrowserTab) -> List<Int> {
   tab.texts(css(".ending dd")).filter_map(text => text.to_int())
 }

@@ -9,13 +9,15 @@ import ./rules/hiding { Shelter }
 
 type Action = taste | lead | switch_view | unfold | help
 
+live sought = if game.walk.has_found_all() { "a cricket" } else { "a hiding place" }
+
 live commands = [
-  Command { id: Action.taste, label: "Taste the air, to see the way to a hiding place", keys: "t" },
+  Command { id: Action.taste, label: "Taste the air, to see the way to {@sought}", keys: "t" },
   Command { id: Action.lead, label: "Let her lead, as far as the next one", keys: "l" },
   Command { id: Action.switch_view, label: "See the whole tank, which doesn't roll", keys: "v" },
   Command { id: Action.unfold, label: "Unfold her walk so far", keys: "u" },
   Command { id: Action.help, label: "Show this help", keys: "?" },
-]
+].filter(command => command.id != :lead or not game.walk.has_found_all())
 
 var listener = shortcuts.Listener()
 
@@ -58,7 +60,7 @@ pub view Hud() {
   }
   <div class="tools">
     <button on.click={run(:taste)}><Icon name={icons.sparkles}/>"Taste the air"</button>
-    <button aria-pressed={game.walk.is_leading} on.click={run(:lead)}>
+    <button aria-pressed={game.walk.is_leading} disabled={game.walk.has_found_all()} on.click={run(:lead)}>
       <Icon name={icons.route}/>"Let her lead"
     </button>
     <button aria-pressed={game.is_outside} on.click={run(:switch_view)}>

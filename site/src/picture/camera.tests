@@ -62,7 +62,7 @@ test "through a whole game, she stays in the picture and the camera keeps its di
     expect sight.sees(camera.focus, 0.0) and (sight.eye - camera.focus).length() > 2.0
   }
 
-  expect walk.is_over()
+  expect walk.has_found_all()
 }
 
 // A gecko who has walked from the start to the middle of the last of these faces.

@@ -5,6 +5,7 @@ import ../rules/crossing { is_step }
 import ../rules/hiding { HidingPlace, Shelter }
 import ../rules/lattice { Face }
 import ../rules/trail { continues }
+import ../terrarium/plan { Material }
 import ../terrarium/world { World }
 import ./cricket { Cricket }
 import ./gecko { Gecko }
@@ -37,6 +38,8 @@ pub type Hunt {
   pub readonly catches: List<Catch> = [],
   pub readonly scent: List<Face> = [],
   pub readonly scent_seconds: F64 = 0.0,
+  // The origin of the cricket that the scent leads to.
+  quarry: Material? = none,
   // While she leads, she walks to the next hiding place by herself.
   pub readonly is_leading: Bool = false,
   speed: F64 = 0.0,
@@ -94,7 +97,9 @@ pub fn Hunt.unfound(self) -> List<HidingPlace> {
   @world.hiding_places.filter(place => not @has_found(place.shelter))
 }
 
-pub fn Hunt.is_over(self) -> Bool { @finds.size == @world.hiding_places.size }
+pub fn Hunt.has_found_all(self) -> Bool { @finds.size == @world.hiding_places.size }
+
+pub fn Hunt.is_over(self) -> Bool { @has_found_all() and @loose.is_empty() }
 
 pub fn Hunt.turn_about(edit self) {
   @is_leading = false
@@ -102,12 +107,33 @@ pub fn Hunt.turn_about(edit self) {
 }
 
 pub fn Hunt.taste_air(edit self) {
-  @scent = scent.route(@world.value, @gecko.trail.here(), @unfound().map(place => place.face))
+  if @has_found_all() {
+    @lay_scent(@loose.map(insect => insect.face))
+    @quarry = @loose.first_where(insect => insect.face == @scent.last())?.origin
+  } else {
+    @lay_scent(@unfound().map(place => place.face))
+  }
+
   @scent_seconds = scent_lasts
 }
 
+fn Hunt.lay_scent(edit self, goals: [Face]) {
+  @scent = scent.route(@world.value, @gecko.trail.here(), goals)
+}
+
+// The scent follows its cricket, until that's caught.
+fn Hunt.track_quarry(edit self) {
+  if @quarry is none or @scent_seconds == 0.0 { return }
+  face = @loose.first_where(insect => insect.origin == @quarry)?.face else {
+    @scent_seconds = 0.0
+    return
+  }
+
+  if @scent.last() != face { @lay_scent([face]) }
+}
+
 pub fn Hunt.toggle_lead(edit self) {
-  @is_leading = not @is_leading and not @is_over()
+  @is_leading = not @is_leading and not @has_found_all()
   if @is_leading { @taste_air() }
 }
 
@@ -117,7 +143,7 @@ pub fn Hunt.advance(edit self, asked: Steering, seconds: F64) {
   ticks = (seconds / longest_tick).ceil().to_int_clamped(1, 100)
   for _ in 0..ticks {
     if @is_over() { return }
-    walked = @gecko.trail.faces.size
+    (walked, had_found_all) = (@gecko.trail.faces.size, @has_found_all())
     is_stirring = asked != Steering {} or @turning_about > 0.0 or @is_leading
     @tick(asked, seconds / F64(ticks))
 
@@ -125,6 +151,14 @@ pub fn Hunt.advance(edit self, asked: Steering, seconds: F64) {
     for step in walked - 1..@gecko.trail.faces.size { @snap(step) }
     for step in walked..@gecko.trail.faces.size { @look_around(step) }
     @move_crickets(is_stirring, seconds / F64(ticks))
+    @track_quarry()
+
+    // The strip unfolds here. She stops dead, so that she doesn't glide on when it's put away.
+    if @has_found_all() and not had_found_all {
+      @speed = 0.0
+      @turning_about = 0.0
+      return
+    }
   }
 }
 

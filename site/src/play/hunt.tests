@@ -9,7 +9,7 @@ import ./steering { Control }
 test "she can really walk to all five hiding places, in every terrarium" {
   set_time_limit(10m)
   walk = finished_hunt(each(1..=world.seed_count))
-  expect walk.is_over() and Shelter.all.all(shelter => walk.has_found(shelter))
+  expect walk.has_found_all() and Shelter.all.all(shelter => walk.has_found(shelter))
   for find in walk.finds {
     (there, here) = (face_of(walk, find.shelter), walk.gecko.trail.faces[find.step])
     corners = [0, 1, 2, 3].count(i => [0, 1, 2, 3].any(j => here.corner(i) == there.corner(j)))
@@ -87,12 +87,35 @@ test "steering takes the lead back" {
   expect not walk.is_leading
 }
 
-test "once she has found them all, her trail is finished" {
+test "once she has found them all and no cricket is left, her trail is finished" {
   var walk = finished_hunt(1)
+  walk.loose = []
   faces = copy walk.gecko.trail.faces
   walk.toggle_lead()
   walk.advance(Steering { pace: 1.0 }, 2.0)
-  expect walk.gecko.trail.faces == faces
+  expect walk.is_over() and walk.gecko.trail.faces == faces
+}
+
+test "at the fifth find she stops dead, and then can be steered, but won't lead" {
+  var walk = finished_hunt(42, rests: true)
+  traveled = walk.gecko.traveled
+  expect walk.gecko.trail.faces.size == 103 and walk.finds[4].step == 102 and not walk.is_over()
+  walk.toggle_lead()
+  walk.advance(Steering {}, 2.0)
+  expect not walk.is_leading and walk.gecko.traveled == traveled
+  walk.advance(Steering { pace: 1.0 }, 2.0)
+  expect walk.gecko.trail.faces.size > 103
+}
+
+test "however long she rests at each find, being led through tank 42 catches nothing" {
+  var walk = new_hunt(42)
+  quarters = each(0..30)
+  for _ in 0..5 {
+    for _ in 0..quarters { walk.advance(Steering {}, 0.25) }
+    lead(edit walk)
+  }
+
+  expect walk.has_found_all() and walk.catches.is_empty()
 }
 
 type Play = walk | hurry | left | right | rest | about | taste | lead
@@ -120,7 +143,7 @@ test "whatever the player has done, she can still lead to all five" (seed: Seed,
 
   if walk.is_leading { walk.toggle_lead() }
   for _ in 0..5 { lead(edit walk) }
-  expect walk.is_over() and Shelter.all.all(shelter => walk.has_found(shelter))
+  expect walk.has_found_all() and Shelter.all.all(shelter => walk.has_found(shelter))
 }
 
 // She's at rest on this face of tank 42, and the crickets are gone.
@@ -298,7 +321,38 @@ test "crickets never block her or change her route" {
 
     walk.advance(asked, 0.5)
     alone.advance(asked, 0.5)
-    if alone.is_over() { break }
+    if alone.has_found_all() { break }
     expect walk.gecko == alone.gecko
   }
+}
+
+test "after the fifth find, the scent leads to the nearest cricket, and follows it as it moves" {
+  var walk = finished_hunt(each(42, 1, 2, 3))
+  walk.taste_air()
+  nearest = walk.loose.map(insect => distance_to(walk, insect.face)).min()
+  expect walk.scent[0] == walk.gecko.trail.here() and walk.scent.size - 1 == nearest
+  i = walk.loose.find_where(insect => insect.face == walk.scent.last()) else panic("no cricket")
+  var ends = Set<Face>()
+  for _ in 0..59 {
+    walk.advance(Steering {}, 0.25)
+    expect walk.scent_seconds > 0.0 and walk.scent.last() == walk.loose[i].face
+    ends.add(walk.loose[i].face)
+  }
+
+  expect ends.size > 1
+}
+
+test "the scent follows a cricket that bolts, and ends when its cricket is caught" {
+  var walk = finished_hunt(42)
+  lure(edit walk, start_of_42())
+  walk.speed = 0.0
+  walk.loose = [walk.loose[1], Cricket(walk.world, face_ahead(walk), 1.5)]
+  walk.taste_air()
+  walk.advance(creep, 0.02)
+  walk.advance(Steering {}, 2.0)
+  expect walk.scent.size == 10 and walk.scent.last() == walk.loose[1].face
+
+  walk.loose[1] = Cricket(walk.world, face_ahead(walk), 0.0)
+  steer_to_next_face(edit walk)
+  expect walk.catches.size == 1 and walk.scent_seconds == 0.0
 }

@@ -1,4 +1,4 @@
-// The shortest way to a hiding place, and how to follow it.
+// The shortest way to a hiding place or a cricket, and how to follow it.
 import ../rules/crossing
 import ../rules/lattice { Face }
 import ../rules/survey { Survey }
