@@ -48,7 +48,7 @@ main :is(h1, h2, p) { margin: 0 }
 }
 
 /* What's laid over the walk. Only the buttons take presses, so that the rest can be steered through. */
-.checklist, .whereabouts, .prompt {
+.checklist, .whereabouts, .prompt, .cricket-news {
   position: absolute;
   padding: 0.55rem 0.9rem;
   border-radius: 14px;
@@ -62,7 +62,7 @@ main :is(h1, h2, p) { margin: 0 }
   top: 1rem;
   left: 1rem;
 
-  h2 { font-size: 1.15rem; font-weight: 500 }
+  h2, p { font-size: 1.15rem; font-weight: 500; line-height: 1.25 }
   button { display: none }
   ul { display: grid; gap: 0.35rem; margin: 0.4rem 0 0.2rem; padding: 0 }
   li { display: flex; gap: 0.55rem; line-height: 1.25 }
@@ -73,6 +73,20 @@ main :is(h1, h2, p) { margin: 0 }
 
 .whereabouts { top: 1rem; right: 1rem; font: italic 1.15rem var(--font-heading) }
 .prompt { top: 44%; left: 50%; translate: -50%; width: max-content; max-width: 92%; font-size: 1rem }
+
+/* Its dot has the color that picture/insect.stet gives a cricket's rim. */
+.cricket-news {
+  bottom: 1rem;
+  left: 50%;
+  translate: -50%;
+  width: max-content;
+  font-size: 1rem;
+
+  &::before { content: ""; display: inline-block; width: 0.7em; height: 0.7em; margin-right: 0.5em; border-radius: 50%; background: var(--mood) }
+  &.feeding { --mood: #d8f7b8 }
+  &.about_to_look_up { --mood: #ffc531 }
+  &.watching { --mood: #ff5d4a }
+}
 
 .tools {
   position: absolute;
@@ -92,7 +106,7 @@ main :is(h1, h2, p) { margin: 0 }
     left: 0.5rem;
     pointer-events: auto;
 
-    h2 { font-size: 0.95rem }
+    h2, p { font-size: 0.95rem }
     small { font-size: 0.8rem }
 
     button {
@@ -124,7 +138,7 @@ main :is(h1, h2, p) { margin: 0 }
   main:has(.checklist.open) {
     .prompt { display: none }
     .whereabouts { max-width: calc(100% - 16.5rem) }
-    .toasts { --toasts-inset: auto auto 4.5rem 1rem }
+    .toasts { --toasts-inset: auto auto 7.75rem 1rem }
   }
 }
 
@@ -134,14 +148,23 @@ main :is(h1, h2, p) { margin: 0 }
 
 /* In a low window, the tools reach up to where the toasts would be. */
 @media (max-height: 500px) {
-  .toasts { --toasts-inset: 4.75rem auto auto 0 }
+  .toasts { --toasts-inset: 6rem auto auto 0 }
 }
 
 @media (max-height: 500px) and (orientation: landscape) {
   main:has(.checklist.open) .toasts { --toasts-inset: 4.75rem auto auto 16rem; max-width: max(9rem, 100% - 26rem) }
+  main:has(.checklist.open) .cricket-news { left: 16rem; translate: none; max-width: max(9rem, 100% - 26rem) }
 }
 
 @media (max-width: 700px) and (orientation: portrait) {
+  /* The hand that steers would cover it at the bottom. */
+  main:not(:has(.checklist.open)) {
+    .cricket-news { top: 6.25rem; bottom: auto }
+    .toasts { --toasts-inset: 9rem 1rem auto auto }
+  }
+
+  .cricket-news { bottom: 4.75rem }
+
   .tools {
     inset: auto 0.5rem 0.5rem;
     grid-auto-flow: column;

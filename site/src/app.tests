@@ -84,7 +84,7 @@ test "on a phone that's held sideways, news of a find doesn't cover the button t
 }
 
 fn overlays() -> Text {
-  css(".checklist, .whereabouts, .tools button, .toasts [data-kind]")
+  css(".checklist, .whereabouts, .cricket-news, .tools button, .toasts [data-kind]")
 }
 
 fn is_inside(inner: BoundingBox, outer: BoundingBox) -> Bool {
@@ -101,12 +101,12 @@ fn expect_apart_in_window(boxes: [BoundingBox], width: Int, height: Int) {
 
 test "on any screen, all that's laid over the tank is in the window, and none of it overlaps" {
   set_time_limit(120s)
-  (width, height) = each((320, 568), (568, 320), (844, 390), (720, 510))
+  (width, height) = each((320, 568), (568, 320), (844, 390), (720, 510), (390, 800))
   tab = start_by_touch(width, height)
   tab.click("Let her lead")
   expect becomes_true(20s, () => tab.is_visible("Found: In the hollow log"))
   boxes = tab.bounding_boxes(overlays())
-  expect boxes.size == 8
+  expect boxes.size == 9
   expect_apart_in_window(boxes, width, height)
 }
 
@@ -184,4 +184,19 @@ test "in a low window, the help opens at its beginning" {
   tab = start_by_touch(667, 320)
   tab.click("Help")
   expect tab.bounding_box(css("dialog h2")).y > tab.bounding_box(css("dialog")).y
+}
+
+test "the title mentions the crickets, the checklist counts them, and Help explains stalking" {
+  set_time_limit(120s)
+  (width, height) = each((1280, 800), (390, 800))
+  tab = open_tank(address: "/?tank=42")
+  tab.resize(width, height)
+  expect tab.has_text(css(".title"), "six crickets")
+  tab.click("Wake her up")
+  expect tab.texts(css(".checklist p")) == ["0 of 6 crickets"]
+  expect readable_entries(tab).is_empty() == (width == 390)
+  count = tab.bounding_box(css(".checklist p"))
+  expect count.height > 14.0 and is_inside(count, tab.bounding_box(css(".checklist")))
+  tab.click("Help")
+  expect tab.has_text(css("dialog"), "To stalk a cricket")
 }

@@ -127,10 +127,14 @@ pub fn advance(sight: Lens, time: F64, seconds: F64) {
 }
 
 fn walk_on(sight: Lens, seconds: F64) {
-  found_before = @walk.finds.size
+  (found_before, caught_before) = (@walk.finds.size, @walk.catches.size)
   @walk.advance(asked_of_her(sight), seconds)
   for find in @walk.finds[found_before..] {
     toasts.show("Found: {find.shelter.title}", kind: :success, duration: 3s)
+  }
+
+  for _ in caught_before..@walk.catches.size {
+    toasts.show("Caught a cricket", kind: :success, duration: 3s)
   }
 
   if @walk.is_over() or (@walk.has_found_all() and @walk.finds.size > found_before) { unfold() }

@@ -4,6 +4,7 @@ import widgets/dialog
 import widgets/shortcuts { Command }
 import ./controls
 import ./game
+import ./play/release
 import ./play/steering
 import ./rules/hiding { Shelter }
 
@@ -50,6 +51,11 @@ pub fn press_key(event: KeyEvent) {
 pub view Hud() {
   <Checklist/>
   <p class="whereabouts">{game.walk.whereabouts()}</p>
+  <div role="status">
+    if game.walk.mood_nearby() is some(mood) {
+      <p class="cricket-news {mood.name}">"A cricket is {mood.title}"</p>
+    }
+  </div>
   if game.walk.gecko.traveled < 3.0 {
     <p class="prompt">
       <span class="wide-only">
@@ -60,7 +66,11 @@ pub view Hud() {
   }
   <div class="tools">
     <button on.click={run(:taste)}><Icon name={icons.sparkles}/>"Taste the air"</button>
-    <button aria-pressed={game.walk.is_leading} disabled={game.walk.has_found_all()} on.click={run(:lead)}>
+    <button
+      aria-pressed={game.walk.is_leading}
+      disabled={game.walk.has_found_all()}
+      on.click={run(:lead)}
+    >
       <Icon name={icons.route}/>"Let her lead"
     </button>
     <button aria-pressed={game.is_outside} on.click={run(:switch_view)}>
@@ -76,8 +86,9 @@ pub view Hud() {
 view Checklist() {
   var is_open = false
 
-  <section class="checklist" class.open={@is_open} aria-label="Hiding places">
+  <section class="checklist" class.open={@is_open} aria-label="Hiding places and crickets">
     <h2>"{game.walk.finds.size} of {game.walk.world.hiding_places.size} hiding places"</h2>
+    <p>"{game.walk.catches.size} of {release.origins.size} crickets"</p>
     <button class="plain" aria-expanded={@is_open} on.click={@is_open = not @is_open}>
       "Clues"<Icon name={if @is_open { icons.chevron_up } else { icons.chevron_down }}/>
     </button>
@@ -109,6 +120,11 @@ view Help() {
       <h2 tabindex="-1" autofocus>"How to play"</h2>
       <p>
         "Each star is a hiding place. She can't jump, but she sticks to anything, so look for where one thing touches another."
+      </p>
+      <p>
+        "To stalk a cricket, creep up while it feeds, and let go of the controls before it looks up. "
+        "If it's watching and she moves nearby, it bolts, but it never notices her on glass or upside down. "
+        "Steer her snout onto it to catch it. She won't catch one that's running, or while she leads."
       </p>
       <p>
         <kbd>"↑"</kbd>" walks, "<kbd>"←"</kbd>" and "<kbd>"→"</kbd>" turn, "<kbd>"↓"</kbd>

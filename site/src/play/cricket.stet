@@ -24,7 +24,12 @@ const least_lag = 0.1
 const pottering_speed = 1.4
 const running_speed = 8.0
 
-pub type Mood = watching | about_to_look_up | feeding | running
+pub table Mood     | title: Str {
+  watching         | "watching"
+  about_to_look_up | "about to look up"
+  feeding          | "feeding"
+  running          | "running"
+}
 
 pub type Cricket {
   pub readonly world: Frozen<World>,

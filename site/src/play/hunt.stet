@@ -7,7 +7,7 @@ import ../rules/lattice { Face }
 import ../rules/trail { continues }
 import ../terrarium/plan { Material }
 import ../terrarium/world { World }
-import ./cricket { Cricket }
+import ./cricket { Cricket, Mood }
 import ./gecko { Gecko }
 import ./release
 import ./scent
@@ -19,6 +19,9 @@ const walking_speed = 2.7
 const turning_speed = 2.4
 
 const scent_lasts = 15.0
+
+// In crossings. The page tells of a cricket a little before it can notice her.
+const sensed_within = 8
 
 // A long frame is cut into ticks of at most this many seconds, so that she steers the same.
 const longest_tick = 0.02
@@ -221,6 +224,15 @@ fn Hunt.move_crickets(edit self, is_stirring: Bool, seconds: F64) {
     may_settle = not @loose.any(other => other.is_starting_round())
     @loose[i].advance(@threat, seconds, may_settle: may_settle)
   }
+}
+
+// What she most needs to know of the settled crickets near her.
+pub fn Hunt.mood_nearby(self) -> Mood? {
+  [Mood.watching, Mood.about_to_look_up, Mood.feeding].first_where(
+    mood => @loose.any(
+      insect => insect.mood() == mood and @threat.crossings_to(insect.face) <= sensed_within
+    )
+  )
 }
 
 // Such as "Upside down on the lid".

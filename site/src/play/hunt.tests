@@ -306,6 +306,7 @@ test "a cricket on the other side of the bark is eight crossings away, so nothin
   walk.advance(creep, 0.2)
   expect walk.gecko.trail.here() == inside and distance_to(walk, outside) == 8
   expect walk.catches.is_empty() and walk.loose[0].mood() == :watching
+  expect walk.mood_nearby() == :watching
 }
 
 test "crickets never block her or change her route" {
@@ -355,4 +356,18 @@ test "the scent follows a cricket that bolts, and ends when its cricket is caugh
   walk.loose[1] = Cricket(walk.world, face_ahead(walk), 0.0)
   steer_to_next_face(edit walk)
   expect walk.catches.size == 1 and walk.scent_seconds == 0.0
+}
+
+test "of the settled crickets within eight crossings, the one that's most awake is told of" {
+  var walk = alone_on(start_of_42())
+  add_watcher(edit walk, face_at(walk, :soil, 9))
+  add_watcher(edit walk, face_at(walk, :soil, 2))
+  walk.loose[1].notice(walk.threat)
+  expect walk.loose[1].mood() == :running and walk.mood_nearby() is none
+  for (crossings, clock, title) in [
+    (1, 0.9, "feeding"), (7, 1.0, "about to look up"), (8, 1.5, "watching"),
+  ] {
+    walk.loose.push(Cricket(walk.world, face_at(walk, :soil, crossings), clock))
+    expect walk.mood_nearby()?.title == title
+  }
 }
