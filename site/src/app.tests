@@ -102,7 +102,7 @@ fn expect_apart_in_window(boxes: [BoundingBox], width: Int, height: Int) {
 test "on any screen, all that's laid over the tank is in the window, and none of it overlaps" {
   set_time_limit(120s)
   (width, height) = each((320, 568), (568, 320), (844, 390), (720, 510), (390, 800))
-  tab = start_by_touch(width, height)
+  tab = start_by_touch(width, height, seed: 42)
   tab.click("Let her lead")
   expect becomes_true(20s, () => tab.is_visible("Found: In the hollow log"))
   boxes = tab.bounding_boxes(overlays())
@@ -139,7 +139,7 @@ test "on a small screen, a press opens the clues, and another brings back the st
     "Behind the bark It curls against the back glass.",
     "Under a leaf A top leaf touches the glass.",
   ]
-  expect tab.is_visible("Found: In the hollow log")
+  expect tab.is_visible("Found: In the hollow log") and tab.is_visible(css(".cricket-news"))
   expect_apart_in_window(tab.bounding_boxes(overlays()), width, height)
   tab.tap("Clues")
   expect readable_entries(tab) == [] and tab.bounding_boxes(css(".checklist li svg")).size == 5

@@ -55,7 +55,7 @@ fn covered(size: Point) -> Point {
 
 fn paint(pen: Pen, sight: Lens, time: F64, quality: F64) {
   room.paint(pen, sight)
-  extras = sprites.in_play(game.walk, sight.eye, time)
+  extras = sprites.in_play(game.walk, sight, time)
   scene.paint(pen, sight, game.patches.value, extras, game.viewer, quality)
   sprites.paint_stars(pen, sight, game.walk, time)
   lizard.paint(pen, sight, game.walk.gecko, time)

@@ -1,5 +1,10 @@
-import test_tabs { BrowserTab, TestColor, becomes_true, css, wait }
+import test_tabs { BrowserTab, TestColor, becomes_true, css, open_blank_tab, wait }
 import ./helpers { open_tank }
+import ./picture/camera { Camera }
+import ./picture/insect { Figure }
+import ./play/helpers as hunts
+import ./play/hunt { Hunt }
+import ./play/steering { Steering }
 
 with test_tabs
 
@@ -53,4 +58,67 @@ test "where the bark leaves no room behind her, she's seen through the misted gl
   for x in [400.0, 500.0, 800.0, 900.0] {
     for y in [200.0, 400.0, 600.0] { expect color_at(tab, Point(x, y)).b > 75 }
   }
+}
+
+// With less motion, she's seen from outside, and the view holds still. The hunt is the same
+// game, without the page.
+fn whole_tank(size: Point) -> (BrowserTab, Hunt) {
+  tab = open_blank_tab()
+  tab.resize(size.x.to_int_clamped(), size.y.to_int_clamped())
+  tab.set_frame_rate(4)
+  tab.set_reduced_motion(true)
+  tab.visit("/?tank=42")
+  wait(1s)
+  tab.click("Wake her up")
+  wait(8s)
+  var walk = hunts.new_hunt(42)
+  for _ in 0..32 { walk.advance(Steering {}, 0.25) }
+  (tab, walk)
+}
+
+// Whether its shell's very color is where this cricket should be.
+fn is_painted(tab: BrowserTab, walk: Hunt, i: Int, size: Point) -> Bool {
+  sight = Camera(walk.gecko).lens(size)
+  figure = Figure(walk.loose[i], sight)
+  middle = sight.project(figure.position + figure.frame.up * (0.17 * figure.size))
+  List.filled_by(81, k => middle + Point(F64(k % 9 - 4), F64(k / 9 - 4))).any(at => {
+    seen = color_at(tab, at)
+    (Int(seen.r) - 43).abs() + (Int(seen.g) - 26).abs() + (Int(seen.b) - 16).abs() < 12
+  })
+}
+
+test "crickets in the open are painted where they stand in the whole tank, on a phone too" {
+  set_time_limit(120s)
+  size = each(Point(1280.0, 800.0), Point(390.0, 800.0))
+  (tab, walk) = whole_tank(size)
+
+  // The rock's is behind a pane, which tints it.
+  for i in [0, 2, 3, 4, 5] { expect is_painted(tab, walk, i, size) }
+}
+
+test "a cricket that's halfway through a bolt is on the same spot after the help or the strip" {
+  set_time_limit(120s)
+  size = Point(800.0, 520.0)
+  var (tab, walk) = whole_tank(size)
+  on_bark = 4
+  while walk.loose[on_bark].mood() != :running {
+    if not walk.is_leading {
+      tab.press("l")
+      walk.toggle_lead()
+    }
+
+    wait(250ms)
+    walk.advance(Steering {}, 0.25)
+  }
+
+  expect is_painted(tab, walk, on_bark, size)
+  (away, back) = each(("Help", "Back to the tank"), ("Unfold", "Keep walking"))
+  tab.click(away)
+  wait(10s)
+  expect is_painted(tab, walk, on_bark, size)
+  tab.click(back)
+  wait(250ms)
+  expect not is_painted(tab, walk, on_bark, size)
+  walk.advance(Steering {}, 0.25)
+  expect is_painted(tab, walk, on_bark, size)
 }

@@ -1,4 +1,4 @@
-// The lamp over the tank. Nothing but the gecko moves, so each face is lit just once.
+// The lamp over the tank. Nothing that moves casts a shadow, so each face is lit just once.
 import ../geometry/space { Vector }
 import ../rules/lattice { Direction }
 import ../terrarium/world { World }

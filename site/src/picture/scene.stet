@@ -57,14 +57,32 @@ fn back_to_front(sight: Lens, patches: [Patch], extras: [Sprite]) -> List<Layer>
 
   // A sprite is brought forward a little, so that the patch under it doesn't cover it.
   for index, sprite in extras {
-    distance = (sprite.position - sight.eye).length() - 0.8
-    if distance > 0.0 and sight.sees(sprite.position, 1.0) {
-      layers.push(Layer { distance, index, is_sprite: true })
+    size = if sprite.look is :cricket(figure) { max(figure.size, 1.0) } else { 1.0 }
+    distance = (sprite.position - sight.eye).length() - 0.8 * size
+    if distance <= 0.0 or not sight.sees(sprite.position, size) { continue }
+
+    // That mustn't bring a cricket through a leaf or a wall.
+    if sprite.look is :cricket(_)
+        and layers.any(layer => layer.hides(patches, sight.eye, sprite.position, distance)) {
+      continue
     }
+
+    layers.push(Layer { distance, index, is_sprite: true })
   }
 
   layers.sort_by(layer => -layer.distance)
   layers
+}
+
+// Whether it's a solid in front of this point, that's painted before what's at this distance.
+fn Layer.hides(self, patches: [Patch], eye: Vector, point: Vector, distance: F64) -> Bool {
+  if @is_sprite or @distance < distance { return false }
+  patch = patches[@index]
+
+  // No corner is 2 cells from the center of its patch.
+  patch.opacity == 1.0
+    and patch.center.distance_to_segment(eye, point) < 2.0
+    and patch.quad.blocks(eye, point)
 }
 
 // It's 1 for most patches, and falls for one that hides her or is right against the eye.

@@ -1,5 +1,5 @@
-// The small things that come and go: footprints, the scent, the hiding places' glimmer, and the
-// drip that fills the dish.
+// The small things that come and go: footprints, crickets, the scent, the hiding places' glimmer,
+// and the drip that fills the dish.
 import browser
 import ../geometry/plane { Point }
 import ../geometry/space { Vector, skyward }
@@ -7,19 +7,29 @@ import ../play/gecko
 import ../play/hunt { Hunt }
 import ../rules/grid
 import ./brush { Pen }
+import ./insect { Figure }
 import ./lens { Lens }
 
-pub type Look = footprint(forward: Vector, left: Vector) | drip | spark(radius: F64) | glimmer
+pub type Look =
+  | footprint(forward: Vector, left: Vector)
+  | drip
+  | spark(radius: F64)
+  | glimmer
+  | cricket(Figure)
 
 pub data Sprite { look: Look, position: Vector, opacity: F64 = 1.0 }
 
 // Older prints have dried, though the strip will still show them.
 const wet_prints = 90
 
-pub fn in_play(walk: Hunt, eye: Vector, time: F64) -> List<Sprite> {
-  footprints(walk, eye)
+// In seconds.
+const swallowing_lasts = 0.5
+
+pub fn in_play(walk: Hunt, sight: Lens, time: F64) -> List<Sprite> {
+  footprints(walk, sight.eye)
+    + crickets(walk, sight)
     + drips(walk.world.plan.pool, time)
-    + scent(walk, eye, time)
+    + scent(walk, sight.eye, time)
     + glimmers(walk, time)
 }
 
@@ -45,7 +55,21 @@ fn footprints(walk: Hunt, eye: Vector) -> List<Sprite> {
   found
 }
 
-// Pulses run along the scent, toward the hiding place.
+// One that she has just caught is whisked into her mouth.
+fn crickets(walk: Hunt, sight: Lens) -> List<Sprite> {
+  var figures = walk.loose.map(loose => Figure(loose, sight))
+  for caught in walk.catches {
+    swallowed = (walk.seconds - caught.time) / swallowing_lasts
+    if swallowed >= 1.0 or walk.is_over() { continue }
+    figure = Figure(caught.prey, sight)
+    position = figure.position.mix(walk.gecko.body_at(0.0).position, min(3.0 * swallowed, 1.0))
+    figures.push(Figure { ..figure, position, size: figure.size * (1.0 - swallowed.powi(2)) })
+  }
+
+  figures.map(figure => Sprite { look: :cricket(figure), position: figure.back() })
+}
+
+// Pulses run along the scent, toward its end.
 fn scent(walk: Hunt, eye: Vector, time: F64) -> List<Sprite> {
   var sparks = List<Sprite>()
   if walk.scent_seconds == 0.0 { return sparks }
@@ -117,6 +141,7 @@ pub fn paint(pen: Pen, sight: Lens, sprite: Sprite) {
       brush.disc(pen, at, radius * scale + 0.5, "#ffe9a3")
     }
     :glimmer => brush.glow(pen, at, 1.3 * scale, "255 206 100", 0.8)
+    :cricket(figure) => figure.paint(pen, sight)
     :drip => {
       brush.disc(pen, at, 0.11 * scale, "#8fdcf5")
       brush.disc(pen, at + Point(-0.03, -0.03) * scale, 0.04 * scale, "#fff")

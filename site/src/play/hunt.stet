@@ -30,7 +30,7 @@ const longest_tick = 0.02
 pub data Find { shelter: Shelter, step: Int }
 
 // `prey` is the cricket as it was then, and `step` is the position in her trail of that visit.
-pub data Catch { prey: Cricket, step: Int }
+pub data Catch { prey: Cricket, step: Int, time: F64 }
 
 pub type Hunt {
   pub readonly world: Frozen<World>,
@@ -39,6 +39,8 @@ pub type Hunt {
   pub readonly loose: List<Cricket>,
   // In the order caught.
   pub readonly catches: List<Catch> = [],
+  // How long the game has run for.
+  pub readonly seconds: F64 = 0.0,
   pub readonly scent: List<Face> = [],
   pub readonly scent_seconds: F64 = 0.0,
   // The origin of the cricket that the scent leads to.
@@ -141,6 +143,7 @@ pub fn Hunt.toggle_lead(edit self) {
 }
 
 pub fn Hunt.advance(edit self, asked: Steering, seconds: F64) {
+  @seconds += seconds
   if asked != Steering {} { @is_leading = false }
   if not @is_leading { @scent_seconds = max(@scent_seconds - seconds, 0.0) }
   ticks = (seconds / longest_tick).ceil().to_int_clamped(1, 100)
@@ -213,7 +216,7 @@ fn Hunt.snap(edit self, step: Int) {
   if @is_leading { return }
   face = @gecko.trail.faces[step]
   while @loose.find_where(insect => insect.face == face and insect.mood() != :running) is some(i) {
-    @catches.push(Catch { prey: @loose.remove(i), step })
+    @catches.push(Catch { prey: @loose.remove(i), step, time: @seconds })
   }
 }
 

@@ -108,10 +108,9 @@ test "at the fifth find she stops dead, and then can be steered, but won't lead"
 }
 
 test "however long she rests at each find, being led through tank 42 catches nothing" {
-  var walk = new_hunt(42)
-  quarters = each(0..30)
+  var walk = new_hunt(42), rng = random.new(each(0..200))
   for _ in 0..5 {
-    for _ in 0..quarters { walk.advance(Steering {}, 0.25) }
+    for _ in 0..rng.below(60) { walk.advance(Steering {}, 0.25) }
     lead(edit walk)
   }
 
