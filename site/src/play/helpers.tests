@@ -1,9 +1,11 @@
-import random
+import random { Rng }
 import ../rules/crossing
 import ../rules/lattice { Face }
+import ../rules/survey { Survey }
 import ../terrarium/world { World }
 import ./hunt { Hunt }
-import ./steering { Steering }
+import ./scent
+import ./steering { Control, Steering }
 
 pub fn new_hunt(seed: Int) -> Hunt { Hunt(Frozen.of(World(seed))) }
 
@@ -62,4 +64,46 @@ pub fn crossings_between(tank: World, from: Face, to: Face) -> Int {
 pub fn expect_cricket_ground(tank: World, face: Face) {
   expect not ["glass", "pane", "lid", "water"].has(tank.plan.material_of(face).name)
   expect tank.facet(face).posture().title != "Upside down"
+}
+
+// A patient player, who has only the keys, and can change them four times a second. `way` is
+// surveyed from the cricket that's being stalked.
+pub type Stalker { way: Survey? = none, rng: Rng = random.new(1) }
+
+pub fn Stalker.new() -> Stalker { Stalker {} }
+
+pub fn Stalker.keys(edit self, walk: Hunt) -> List<Control> {
+  (tank, here, prey) = (walk.world.value, walk.gecko.trail.here(), walk.loose[0])
+  known = @way?.crossings_to(here)
+  if known is none or ((known else 0) < 12 and @way?.crossings_to(prey.face) != 0) {
+    @way = Survey.until(tank.grid, prey.face, (face, _) => face == here)
+  }
+
+  way = @way else panic("it was just surveyed")
+  crossings = way.crossings_to(here) else panic("she can't get to it")
+  if crossings <= 8 and (prey.mood() == :running or prey.clock > 1.25) { return [] }
+  angles = [0, 1, 2, 3]
+    .map(side => crossing.cross(tank.grid.value, here, side).face)
+    .filter(next => way.crossings_to(next) == crossings - 1)
+    .filter_map(next => scent.turn_to_follow(tank, [here, next], walk.gecko.spot()))
+  angle = angles.min_by(turn => turn.abs()) else 0.0
+  turn = if angle > 0.0 { Control.left } else { Control.right }
+
+  // She can't turn on the spot, and could circle a small face for ever.
+  if angle.abs() < 0.3 or @rng.chance(0.1) { return [:ahead] }
+  if angle.abs() < 0.6 { [:ahead, turn] } else { [turn] }
+}
+
+// Stalks for up to ten minutes, until so many are caught. Returns the keys held in each frame.
+pub fn stalk(edit walk: Hunt, total: Int) -> List<List<Control>> {
+  var player = Stalker(), frames = List<List<Control>>()
+  while walk.catches.size < total and frames.size < 2400 {
+    caught = walk.catches.size
+    held = player.keys(walk)
+    walk.advance(steering.from_keys(held), 0.25)
+    frames.push(held)
+    if walk.catches.size > caught { player = Stalker() }
+  }
+
+  frames
 }

@@ -3,7 +3,7 @@ import ../rules/lattice
 import ../rules/survey { Survey }
 import ../terrarium/plan { Material }
 import ../terrarium/world { Seed }
-import ./helpers { crossings_between, finished_hunt, lead, new_hunt }
+import ./helpers { crossings_between, finished_hunt, lead, new_hunt, stalk }
 import ./steering { Control }
 
 test "she can really walk to all five hiding places, in every terrarium" {
@@ -16,6 +16,14 @@ test "she can really walk to all five hiding places, in every terrarium" {
     expect here == there or corners == 2
     expect walk.world.plan.part_under(here) == walk.world.plan.part_under(there)
   }
+}
+
+test "patient stalking, with the keys alone, catches all six in every terrarium" {
+  set_time_limit(15m)
+  var walk = new_hunt(each(1..=world.seed_count))
+  _ = stalk(edit walk, 6)
+  expect walk.loose.is_empty() and Set.of(walk.catches.map(caught => caught.prey.origin)).size == 6
+  expect walk.catches.all(caught => walk.gecko.trail.faces[caught.step] == caught.prey.face)
 }
 
 fn face_of(walk: Hunt, shelter: Shelter) -> Face {
@@ -121,7 +129,10 @@ type Play = walk | hurry | left | right | rest | about | taste | lead
 type Plays = List<Play> where it.size <= 60
 
 // The proofs cover only calls that return, so this looks for a panic, or somewhere to get stuck.
-test "whatever the player has done, she can still lead to all five" (seed: Seed, plays: Plays) {
+test "whatever the player has done, she can still lead to all five, and stalk all six" (
+  seed: Seed,
+  plays: Plays,
+) {
   set_time_limit(5m)
   var walk = new_hunt(seed)
   for play in plays {
@@ -143,6 +154,8 @@ test "whatever the player has done, she can still lead to all five" (seed: Seed,
   if walk.is_leading { walk.toggle_lead() }
   for _ in 0..5 { lead(edit walk) }
   expect walk.has_found_all() and Shelter.all.all(shelter => walk.has_found(shelter))
+  _ = stalk(edit walk, 6)
+  expect walk.is_over() and walk.catches.size == 6
 }
 
 // She's at rest on this face of tank 42, and the crickets are gone.
