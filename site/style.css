@@ -158,7 +158,7 @@ main :is(h1, h2, p) { margin: 0 }
 
 @media (max-width: 700px) and (orientation: portrait) {
   /* The hand that steers would cover it at the bottom. */
-  main:not(:has(.checklist.open)) {
+  main:has(.checklist:not(.open)) {
     .cricket-news { top: 6.25rem; bottom: auto }
     .toasts { --toasts-inset: 9rem 1rem auto auto }
   }

@@ -3,7 +3,8 @@ import ./helpers { figures, listed, open_tank, start_by_touch, start_walking, un
 import ./picture/brush { Lettering, Pen }
 import ./picture/captions { Area, Caption }
 import ./play/helpers as hunts
-import ./play/steering { Steering }
+import ./play/hunt { Hunt }
+import ./play/steering { Control, Steering }
 
 with test_tabs
 
@@ -378,4 +379,107 @@ test "on any screen, the whole picture is in its frame, and no button lies on it
       expect tab.bounding_boxes(css(".ending button")).filter(button => button.overlaps(box)) == []
     }
   }
+}
+
+// The page and a game without it go on side by side. With less motion, the strip comes at once.
+fn side_by_side() -> (BrowserTab, Hunt) {
+  tab = open_blank_tab()
+  tab.resize(390, 800)
+  tab.set_frame_rate(4)
+  tab.set_reduced_motion(true)
+  tab.visit("/?tank=42")
+  wait(1s)
+  tab.click("Wake her up")
+  tab.press("v")
+  (tab, hunts.new_hunt(42))
+}
+
+fn lead_both(tab: BrowserTab, edit walk: Hunt) {
+  tab.press("l")
+  walk.toggle_lead()
+  var frames = 0
+  while walk.is_leading {
+    walk.advance(Steering {}, 0.25)
+    frames += 1
+  }
+
+  wait(250ms * frames)
+}
+
+fn press_keys(tab: BrowserTab, frames: [List<Control>]) {
+  var down = List<Control>(), unwaited = 0
+  for i, held in frames {
+    for (control, key) in [
+      (Control.ahead, "up"),
+      (Control.left, "left"),
+      (Control.right, "right"),
+    ] {
+      if held.has(control) and not down.has(control) { tab.key_down(key) }
+      if down.has(control) and not held.has(control) { tab.key_up(key) }
+    }
+
+    // One long wait is much quicker than many short ones.
+    down = held
+    unwaited += 1
+    if frames.get(i + 1) == held { continue }
+    wait(250ms * unwaited)
+    unwaited = 0
+  }
+}
+
+// Presses the very keys that the patient player does, until so many are caught, and lets go.
+fn stalk_both(tab: BrowserTab, edit walk: Hunt, total: Int) {
+  press_keys(tab, hunts.stalk(edit walk, total) + [[]])
+  walk.advance(Steering {}, 0.25)
+  expect tab.is_visible("Caught a cricket")
+  expect tab.texts(css(".checklist p")) == ["{total} of 6 crickets"]
+}
+
+fn plate_in(tab: BrowserTab, walk: Hunt) -> Plate {
+  box = tab.bounding_box(css("#strip"))
+  expect figures(tab)[0] == walk.gecko.trail.faces.size
+  Plate(walk, Point(box.width.round(), box.height.round()))
+}
+
+test "with all six caught, the fifth find ends the game, and each catch is marked and captioned" {
+  set_time_limit(10m)
+  var (tab, walk) = side_by_side()
+  for _ in 0..4 { lead_both(tab, edit walk) }
+  stalk_both(tab, edit walk, 6)
+  expect tab.texts(css(".checklist h2")) == ["4 of 5 hiding places"]
+  lead_both(tab, edit walk)
+  expect tab.texts(css(".ending h1")) == ["Every hiding place, and every cricket"]
+  expect figures(tab)[3] == 6 and not tab.is_visible("Keep walking")
+
+  expected = plate_in(tab, walk)
+  badged = expected.captions.filter(caption => caption.label.has_badge())
+  expect badged.size == 11
+  for caption in badged {
+    expect is_joined(tab, expected, caption, caption.label.tile() + 1)
+    expect inked_share(tab, caption.area) > 0.6
+
+    // A mark is green, below its cricket, and a star's disc is red.
+    at = caption.target + Point(0.2, 0.7) * expected.radius_of(caption)
+    seen = tab.color_at(css("#strip"), at.x, at.y)
+    expect (seen.r, seen.g) == if caption.label is :cricket(_, _) { (31, 81) } else { (180, 68) }
+  }
+}
+
+test "with all five found, Stay keeps her catches, and the sixth catch ends the game" {
+  set_time_limit(10m)
+  var (tab, walk) = side_by_side()
+  for _ in 0..5 { lead_both(tab, edit walk) }
+  tab.click("Save the picture")
+  expect becomes_true(10s, () => tab.downloads().size == 1)
+  tab.click("Keep walking")
+  stalk_both(tab, edit walk, 1)
+  tab.click("Unfold")
+  tab.click("Another terrarium")
+  tab.click("Stay")
+  expect tab.is_visible("Every hiding place, found") and figures(tab)[3] == 1
+  tab.click("Keep walking")
+  stalk_both(tab, edit walk, 5)
+  press_keys(tab, hunts.stalk(edit walk, 6))
+  expect tab.texts(css(".ending h1")) == ["Every hiding place, and every cricket"]
+  expect figures(tab)[3] == 6 and not tab.is_visible("Keep walking")
 }

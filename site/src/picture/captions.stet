@@ -1,29 +1,34 @@
 // What's written beside the strip, and where. It's worked out without a pen, so it can be proved.
 import math { tau }
 import ../geometry/plane { Point }
-import ../play/hunt { Find }
+import ../play/hunt { Catch, Find }
 import ../strip/strip { Tile }
 
 // In cells. It's long enough to show beyond a hiding place's star.
 const shortest_line = 0.8
 
-// A piece is marked with the number of its first face, counting from 1.
-pub type Label = piece(number: Int) | hiding_place(Find)
+// A piece is marked with the number of its first face, counting from 1. Crickets count from 1 too,
+// in the order caught, and `step` is the position of the catch in her trail.
+pub type Label = piece(number: Int) | hiding_place(Find) | cricket(number: Int, step: Int)
 
 // In pixels, with y pointing down.
 pub data Area { low: Point, high: Point }
 
-// A line joins it to `target`, which is the middle of the face that it names.
+// A line joins it to `target`, which is on the face that it names.
 pub data Caption { label: Label, area: Area, target: Point }
 
-// Where the middle of each tile is on a page, which has `scale` pixels to a cell. `drawn` has a
-// box round each thing that's drawn there.
-pub data Backdrop { centers: List<Point>, drawn: List<Area>, page: Point, scale: F64 }
+// A label, and the point that its line has to end at.
+pub data Pin { label: Label, target: Point }
+
+// A page, which has `scale` pixels to a cell. `drawn` has a box round each thing that's drawn
+// there.
+pub data Backdrop { drawn: List<Area>, page: Point, scale: F64 }
 
 pub fn Label.words(self) -> Text {
   match self {
     :piece(number) => "{number}"
     :hiding_place(find) => find.shelter.title
+    :cricket(number, _) => "Cricket {number}"
   }
 }
 
@@ -32,8 +37,12 @@ pub fn Label.tile(self) -> Int {
   match self {
     :piece(number) => number - 1
     :hiding_place(find) => find.step
+    :cricket(_, step) => step
   }
 }
+
+// A badge is a hiding place's star, or a cricket's mark.
+pub fn Label.has_badge(self) -> Bool { self is not :piece(_) }
 
 // In cells. Words in a wider font than this allows for are squeezed to fit.
 fn Label.size(self) -> Point {
@@ -127,12 +136,8 @@ pub spec fn named_by(label: Label) -> Int {
   match label {
     :piece(number) => number - 1
     :hiding_place(find) => find.step
+    :cricket(_, step) => step
   }
-}
-
-spec fn Backdrop.is_aimed(self, caption: Caption) -> Bool {
-  tile = named_by(caption.label)
-  0 <= tile < @centers.size and identical(caption.target, @centers[tile])
 }
 
 // Each piece has the number of its first face, and no other face is numbered.
@@ -142,45 +147,81 @@ pub spec fn number_the_pieces(labels: [Label], tiles: [Tile]) -> Bool {
   }
 }
 
-pub fn labels_for(tiles: [Tile], finds: [Find]) -> List<Label> {
+// Each catch has its place in the order and the tile of its visit, and there's no other cricket.
+pub spec fn mark_the_catches(labels: [Label], catches: [Catch]) -> Bool {
+  every number: Int {
+    every step: Int {
+      labels.has(:cricket(number, step))
+        == (1 <= number <= catches.size and catches[number - 1].step == step)
+    }
+  }
+}
+
+pub fn labels_for(tiles: [Tile], finds: [Find], catches: [Catch]) -> List<Label> {
+  claim mark_the_catches(result, catches)
   claim number_the_pieces(result, tiles)
   claim every find: Find { result.has(:hiding_place(find)) == finds.has(find) }
 
+  // Stalking crowds the strip with short pieces, so the long captions get the first choice.
   var labels = List<Label>()
+  for find in finds { labels.push(:hiding_place(find)) }
+  for i, caught in catches { labels.push(:cricket(i + 1, caught.step)) }
   for i, tile in tiles {
     if tile.starts_piece { labels.push(:piece(i + 1)) }
   }
 
-  for find in finds { labels.push(:hiding_place(find)) }
   labels
 }
 
 // Each caption keeps off the drawing, and off the captions before it and their lines.
-pub fn place(labels: [Label], behind: Backdrop) -> List<Caption> {
-  claim result.map(caption => caption.label) == labels
-  claim are_clear(result, behind.page)
-  claim are_uncrossed(result)
-  claim every caption in result { behind.is_aimed(caption) }
+pub fn place(pins: [Pin], behind: Backdrop) -> List<Caption> {
+  claim behind.is_captioned(pins, result)
 
-  claim every caption in result { caption.area.misses_all(behind.drawn) }
+  // The first captions can wall in a crowded tile, and then they all have to start smaller.
+  var setbacks = 0
+  loop {
+    if behind.fit_all(pins, setbacks) is some(captions) { return captions }
+    setbacks += 1
+  }
+}
+
+spec fn Backdrop.is_captioned(self, pins: [Pin], captions: [Caption]) -> Bool {
+  captions.map(caption => caption.label) == pins.map(pin => pin.label)
+    and (every i, caption in captions { identical(caption.target, pins[i].target) })
+    and are_clear(captions, @page)
+    and are_uncrossed(captions)
+    and (every caption in captions { caption.area.misses_all(@drawn) })
+}
+
+fn Backdrop.fit_all(self, pins: [Pin], setbacks: Int) -> List<Caption>? {
+  claim if result is some(captions) { @is_captioned(pins, captions) }
 
   var captions = List<Caption>()
-  for label in labels { captions.push(behind.fit(label, captions)) }
+  for pin in pins {
+    neighbors = pins.filter(other => other.label.tile() == pin.label.tile())
+    captions.push(try @fit(pin, neighbors, captions, setbacks))
+  }
+
   captions
 }
 
-fn Backdrop.fit(self, label: Label, earlier: [Caption]) -> Caption {
-  claim result.label == label and @is_aimed(result)
-  claim result.area.is_on(@page) and result.area.misses_all(@drawn)
-  claim every other in earlier { result.keeps_off(other) }
+// `neighbors` are the pins on the same tile.
+fn Backdrop.fit(self, pin: Pin, neighbors: [Pin], earlier: [Caption], setbacks: Int) -> Caption? {
+  claim if result is some(caption) {
+    caption.label == pin.label
+      and identical(caption.target, pin.target)
+      and caption.area.is_on(@page)
+      and caption.area.misses_all(@drawn)
+      and every other in earlier { caption.keeps_off(other) }
+  }
 
-  target = @centers[label.tile()]
+  (label, target) = (pin.label, pin.target)
 
   // In pixels to a cell. It's large enough to read, unless that would dwarf a long walk's tiles.
-  var lettering = min(@scale.clamp(15.0, 32.0), 2.0 * @scale), rings = 9
+  var lettering = min(@scale.clamp(15.0, 32.0), 2.0 * @scale) * 0.8.powi(setbacks), rings = 9
 
   // A caption that has no room shrinks, since the plate can be zoomed, and looks a little further.
-  loop {
+  for _ in 0..6 + setbacks {
     choices = @areas_around(target, label.size() * lettering, rings)
 
     // Most choices are ruled out by what's near, which is much quicker to go through.
@@ -189,7 +230,11 @@ fn Backdrop.fit(self, label: Label, earlier: [Caption]) -> Caption {
     for area in choices {
       if not area.is_on(@page) or not area.misses_all(near) { continue }
       caption = Caption { label, area, target }
-      if (caption.line()[0] - target).length() < shortest_line * @scale { continue }
+      way = caption.line()[0] - target
+      if way.length() < shortest_line * @scale { continue }
+
+      // A line that came in over another badge would seem to be that one's.
+      if neighbors.any(other => (other.target - target).unit().dot(way.unit()) > 0.8) { continue }
       if earlier.all(other => caption.keeps_off(other)) and area.misses_all(@drawn) {
         return caption
       }
@@ -198,6 +243,8 @@ fn Backdrop.fit(self, label: Label, earlier: [Caption]) -> Caption {
     lettering *= 0.8
     rings += 2
   }
+
+  none
 }
 
 // The nearest come first, and of those, the ones straight under, over or beside it.

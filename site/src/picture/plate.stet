@@ -6,7 +6,8 @@ import ../strip/strip { Tile }
 import ../terrarium/plan { Material }
 import ./brush { Lettering, Pen }
 import ./captions {
-  Area, Backdrop, Caption, are_clear, are_uncrossed, is_beside, number_the_pieces,
+  Area, Backdrop, Caption, Label, Pin, are_clear, are_uncrossed, is_beside, mark_the_catches,
+  number_the_pieces,
 }
 import ./color { Color, color_of, rgb }
 
@@ -20,7 +21,7 @@ const largest_scale = 90.0
 
 // In cells. A toe's pad reaches a quarter as far again.
 const toe_length = 0.15
-const medal_radius = 0.45
+const badge_radius = 0.45
 
 // The strip, fitted to a page. `origin` is where its top left corner goes. It keeps the walk that
 // it was made from, so that it can't be painted with another's footprints or materials.
@@ -38,13 +39,22 @@ pub type Plate {
   claim every find: Find {
     @captions.map(caption => caption.label).has(:hiding_place(find)) == @walk.finds.has(find)
   }
+  // The strip marks exactly the crickets that she caught, since a mark is painted for each caption.
+  claim mark_the_catches(@captions.map(caption => caption.label), @walk.catches)
   claim are_clear(@captions, @page)
   claim are_uncrossed(@captions)
-  // Each caption's line ends in the middle of the face that it names.
+  // Each caption's line ends on the face that it names.
   claim every caption in @captions {
     named = captions.named_by(caption.label)
     0 <= named < @tiles.size
-      and identical(caption.line()[1], middle_on_page(@tiles[named], @origin, @scale))
+      and is_pinned(
+        caption.label,
+        caption.line()[1],
+        @captions.map(other => other.label),
+        @tiles[named],
+        @origin,
+        @scale,
+      )
   }
   // Nothing is written over any part of a face.
   claim every caption in @captions {
@@ -53,23 +63,59 @@ pub type Plate {
     }
   }
 
+// It's the middle of the tile, unless it's a badge that shares that with another. Then it's one of
+// the places in a row across the tile.
+spec fn is_pinned(
+  label: Label,
+  target: Point,
+  labels: [Label],
+  tile: Tile,
+  origin: Point,
+  scale: F64,
+) -> Bool {
+  sharing = labels.count(
+    other => other is not :piece(_) and captions.named_by(other) == captions.named_by(label)
+  )
+  if label is :piece(_) or sharing == 1 {
+    identical(target, middle_on_page(tile, origin, scale))
+  } else {
+    any place in 0..sharing {
+      identical(target, on_page(tile.outline.across(place, sharing), origin, scale))
+    }
+  }
+}
+
 pub fn Plate.new(walk: Hunt, page: Point) -> Plate {
   claim identical(result.walk, walk)
 
   laid = strip.unfold(walk.world.value, walk.gecko.trail, page)
   scale = min(largest_scale, min(page.x / laid.size.x, page.y / laid.size.y))
   origin = (page - laid.size * scale) / 2.0
-  centers = laid.tiles.map(tile => middle_on_page(tile, origin, scale))
   faces = laid.tiles.map(tile => Area.around(corners_on_page(tile, origin, scale)))
   prints = walk.gecko.prints.map(print => {
     at = laid.tiles[print.step].placement.move(print.at)
     Area.of_disc(on_page(at, origin, scale), 1.25 * toe_length * scale)
   })
 
-  medals = walk.finds.map(find => Area.of_disc(centers[find.step], medal_radius * scale))
-  labels = captions.labels_for(laid.tiles, walk.finds)
-  placed = captions.place(labels, Backdrop { centers, drawn: faces + prints + medals, page, scale })
+  labels = captions.labels_for(laid.tiles, walk.finds, walk.catches)
+  pins = labels.map(label => Pin {
+    label,
+    target: target_of(label, labels, laid.tiles[label.tile()], origin, scale),
+  })
+
+  badges = pins
+    .filter(pin => pin.label.has_badge())
+    .map(pin => Area.of_disc(pin.target, badge_radius * scale))
+  placed = captions.place(pins, Backdrop { drawn: faces + prints + badges, page, scale })
   Plate { walk, tiles: laid.tiles, captions: placed, page, scale, origin }
+}
+
+fn target_of(label: Label, labels: [Label], tile: Tile, origin: Point, scale: F64) -> Point {
+  if not label.has_badge() { return middle_on_page(tile, origin, scale) }
+  sharing = labels.filter(other => other.has_badge() and other.tile() == label.tile())
+  if sharing.size == 1 { return middle_on_page(tile, origin, scale) }
+  place = sharing.find(label) else panic("it's one of the labels")
+  on_page(tile.outline.across(place, sharing.size), origin, scale)
 }
 
 fn on_page(point: Point, origin: Point, scale: F64) -> Point {
@@ -113,13 +159,16 @@ pub fn Plate.paint(self, pen: Pen, count: Int) {
 
   @paint_prints(pen, count)
   shown = @captions.filter(caption => caption.label.tile() < count)
-  for name in shown.filter(caption => caption.label is :hiding_place(_)) {
-    @paint_line(pen, name)
-    @paint_medal(pen, name.target)
+  for caption in shown {
+    match caption.label {
+      :piece(_) => {}
+      :hiding_place(_) => paint_star(pen, caption.target, @radius_of(caption))
+      :cricket(_, _) => paint_cricket(pen, caption.target, @radius_of(caption))
+    }
   }
 
-  // A star can cover a narrow face beside its own, so a number's line goes over the stars.
-  for number in shown.filter(caption => caption.label is :piece(_)) { @paint_line(pen, number) }
+  // A badge can cover a narrow face beside its own, so the lines go over the badges.
+  for caption in shown { @paint_line(pen, caption) }
 
   // These come last, so that nothing is painted over them.
   for caption in shown { write(pen, caption) }
@@ -149,13 +198,49 @@ fn Plate.paint_thread(self, pen: Pen, before: Tile, after: Tile) {
 fn Plate.paint_line(self, pen: Pen, caption: Caption) {
   // It's a pixel wide, unless that would be coarse beside a long walk's tiles.
   width = min(1.0, 0.14 * @scale)
-  brush.line(pen, caption.line(), width, blue_ink)
-  brush.disc(pen, caption.target, max(1.4 * width, 0.07 * @scale), blue_ink)
+  [from, to] = caption.line()
+  if caption.label.has_badge() {
+    brush.line(pen, [from, to + (from - to).unit() * @radius_of(caption)], width, blue_ink)
+  } else {
+    brush.line(pen, [from, to], width, blue_ink)
+    brush.disc(pen, to, max(1.4 * width, 0.07 * @scale), blue_ink)
+  }
 }
 
-fn Plate.paint_medal(self, pen: Pen, center: Point) {
-  brush.disc(pen, center, medal_radius * @scale, "#b4441c")
-  brush.star(pen, center, 0.36 * @scale, "#ffe9a3")
+// In pixels. A badge shrinks so as not to lie on another.
+pub fn Plate.radius_of(self, badge: Caption) -> F64 {
+  var radius = badge_radius * @scale
+  for other in @captions {
+    if other.label == badge.label or not other.label.has_badge() { continue }
+    radius = min(radius, (other.target - badge.target).length() / 2.0)
+  }
+
+  radius
+}
+
+fn paint_star(pen: Pen, center: Point, radius: F64) {
+  brush.disc(pen, center, radius, "#b4441c")
+  brush.star(pen, center, 0.8 * radius, "#ffe9a3")
+}
+
+// A cricket from the side, as lines and their widths, in a disc whose radius is 1.
+const cricket_lines: List<(List<Point>, F64)> = [
+  ([Point(-0.48, 0.14), Point(0.1, 0.06)], 0.3),
+  ([Point(0.4, -0.02), Point(0.42, 0.04)], 0.3),
+  ([Point(-0.05, 0.08), Point(-0.36, -0.3)], 0.16),
+  ([Point(-0.36, -0.3), Point(-0.48, -0.44), Point(-0.58, 0.52), Point(-0.7, 0.52)], 0.07),
+  ([Point(-0.02, 0.1), Point(-0.04, 0.4), Point(-0.16, 0.54)], 0.07),
+  ([Point(0.18, 0.1), Point(0.36, 0.36), Point(0.42, 0.54)], 0.07),
+  ([Point(-0.6, 0.12), Point(-0.86, 0.02)], 0.05),
+  ([Point(0.46, -0.1), Point(0.5, -0.45), Point(0.3, -0.72), Point(-0.05, -0.82)], 0.05),
+  ([Point(0.48, -0.1), Point(0.66, -0.32), Point(0.72, -0.52)], 0.05),
+]
+
+fn paint_cricket(pen: Pen, center: Point, radius: F64) {
+  brush.disc(pen, center, radius, "#1f5130")
+  for (points, width) in cricket_lines {
+    brush.line(pen, points.map(point => center + point * radius), width * radius, "#fff3c9")
+  }
 }
 
 // The words, and the rim of paper round them, stay inside the caption's area.
@@ -165,6 +250,7 @@ fn write(pen: Pen, caption: Caption) {
     match caption.label {
       :piece(number) => painted.to_int() == number
       :hiding_place(find) => painted == find.shelter.title
+      :cricket(number, _) => painted == "Cricket {number}"
     }
   }
 

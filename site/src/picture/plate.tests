@@ -1,4 +1,4 @@
-import ../play/helpers { finished_hunt, lead, wandered_hunt }
+import ../play/helpers { finished_hunt, lead, new_hunt, stalk, wandered_hunt }
 
 // These are the plate's sizes in windows of 390 by 800, 800 by 390 and 1280 by 800.
 const pages = [Point(359.0, 476.0), Point(620.0, 233.0), Point(1200.0, 563.0)]
@@ -17,7 +17,7 @@ test "a hiding place on the first face of a piece doesn't hide that piece's numb
   sheet = Plate(finished_hunt(42, rests: true), Point(359.0, 520.0))
   leaf = sheet.walk.finds[3]
   both = sheet.captions.filter(caption => caption.label.tile() == leaf.step)
-  expect both.map(caption => caption.label.words()) == ["{leaf.step + 1}", "Under a leaf"]
+  expect both.map(caption => caption.label.words()) == ["Under a leaf", "{leaf.step + 1}"]
   expect are_apart(both[0], both[1])
 }
 
@@ -27,6 +27,7 @@ test "after a whole game, each number and name is beside its tile, and large eno
   for page in pages {
     sheet = Plate(walk, page)
     var wanted = Map.of(walk.finds, find => (Text(find.shelter.title), find.step))
+    for i, caught in walk.catches { wanted["Cricket {i + 1}"] = caught.step }
     for i, tile in sheet.tiles {
       if tile.starts_piece { wanted["{i + 1}"] = i }
       expect sheet.corners(tile).all(at => 0.0 < at.x < page.x and 0.0 < at.y < page.y)
@@ -60,17 +61,19 @@ test "after the shortest game, on a large screen, no caption is written over a f
   }
 }
 
-test "however long she walks, no caption is written over a footprint or a hiding place's star" {
+test "however long she walks, no caption is written over a footprint, a star or a cricket's mark" {
   set_time_limit(120s)
   var walk = wandered_hunt(each(1..=6), each(0, 60, 300))
   for _ in 0..5 { lead(edit walk) }
+  _ = stalk(edit walk, each(0, 6))
   for page in pages {
     sheet = Plate(walk, page)
     prints = walk.gecko.prints.map(print => sheet.tiles[print.step].placement.move(print.at))
-    stars = walk.finds.map(find => sheet.tiles[find.step].outline.center())
+    badges = sheet.captions.filter(caption => caption.label is not :piece(_))
+    expect badges.size == walk.finds.size + walk.catches.size
     for caption in sheet.captions {
       expect prints.all(at => pixels_between(caption, sheet.pixel(at)) > 0.18 * sheet.scale)
-      expect stars.all(at => pixels_between(caption, sheet.pixel(at)) > 0.44 * sheet.scale)
+      expect badges.all(badge => pixels_between(caption, badge.target) > 0.44 * sheet.scale)
     }
   }
 }
@@ -98,12 +101,14 @@ test "however long she walks, a short line joins each caption to its face, and c
   set_time_limit(120s)
   var walk = wandered_hunt(each(1..=6), each(0, 60, 300))
   for _ in 0..5 { lead(edit walk) }
-  starred = Map.of(walk.finds, find => (Text(find.shelter.title), find.step + 1))
+  _ = stalk(edit walk, each(0, 6))
+  var badged = Map.of(walk.finds, find => (Text(find.shelter.title), find.step + 1))
+  for i, caught in walk.catches { badged["Cricket {i + 1}"] = caught.step + 1 }
   for page in pages {
     sheet = Plate(walk, page)
     for caption in sheet.captions {
       (words, [from, to]) = (caption.label.words(), caption.line())
-      face = words.to_int() else (starred.get(words) else panic("she didn't find it"))
+      face = words.to_int() else (badged.get(words) else panic("she didn't find it"))
       expect pixels_between(caption, from) == 0.0 and faces_at(sheet, to) == [face]
       expect 0.75 < (to - from).length() / sheet.scale < 4.0
       for i in 1..=20 {
@@ -123,4 +128,58 @@ test "on paper, each of the five browns is unlike every other material, and unli
   brown = each(Material.soil, Material.log, Material.bark, Material.branch, Material.coconut)
   expect Material.all.filter(other => difference(wash(brown), wash(other)) < 60.0) == [brown]
   expect difference(wash(brown), paper) > 100.0
+}
+
+test "after a game with all six caught, every caption is beside its own face, and can be read" {
+  set_time_limit(120s)
+  var walk = new_hunt(each(1..=42))
+  _ = stalk(edit walk, 6)
+  for _ in 0..5 { lead(edit walk) }
+  for page in pages {
+    sheet = Plate(walk, page)
+    for i, caught in walk.catches {
+      named = sheet.captions.filter(caption => caption.label.words() == "Cricket {i + 1}")
+      expect named.map(caption => faces_at(sheet, caption.target)) == [[caught.step + 1]]
+    }
+
+    for caption in sheet.captions.filter(other => other.label is not :piece(_)) {
+      expect pixels_between(caption, caption.target) < 4.0 * sheet.scale
+
+      // These walks are long, so on a phone a crowded caption may have to be zoomed.
+      expect caption.area.size().y > if page == pages[2] { 10.0 } else { 0.75 * sheet.scale }
+    }
+  }
+}
+
+test "marks and a star that share a tile all show, each with a line that passes over no other" {
+  set_time_limit(120s)
+  var walk = finished_hunt(each(1..=13))
+  (step, count) = (walk.finds[each(0..5)].step, each(1, 2, 6))
+  if not walk.world.value.facet(walk.gecko.trail.faces[step]).is_cricket_ground() { return }
+  hunt.add_catches(edit walk, step, count)
+  for page in pages {
+    sheet = Plate(walk, page)
+    badges =
+      sheet.captions.filter(caption => caption.label.has_badge() and caption.label.tile() == step)
+    expect badges.size == count + 1
+    for badge in badges {
+      expect faces_at(sheet, badge.target) == [step + 1]
+      expect sheet.radius_of(badge) > 0.35 * sheet.scale / F64(count + 1)
+      for other in badges.filter(caption => caption.label != badge.label) {
+        expect (other.target - badge.target).length()
+          > sheet.radius_of(badge) + sheet.radius_of(other) - 1e-9
+        for i in 0..20 {
+          expect (badge.line()[0].mix(badge.target, F64(i) / 20.0) - other.target).length()
+            > sheet.radius_of(other)
+        }
+      }
+    }
+  }
+}
+
+test "a catch is marked on the tile of that very visit, and not on a later one to the same face" {
+  sheet = Plate(hunt.catch_and_return(), each(pages))
+  marks = sheet.captions.filter(caption => caption.label.has_badge())
+  expect marks.map(mark => (mark.label.words(), faces_at(sheet, mark.line()[1])))
+    == [("Cricket 1", [40])]
 }

@@ -383,3 +383,28 @@ test "of the settled crickets within eight crossings, the one that's most awake 
     expect walk.mood_nearby()?.title == title
   }
 }
+
+// As if she had caught this many on that visit.
+pub fn add_catches(edit walk: Hunt, step: Int, count: Int) {
+  for _ in 0..count {
+    _ = walk.loose.pop()
+    prey = Cricket(walk.world, walk.gecko.trail.faces[step], 0.0)
+    walk.catches.push(Catch { prey, step, time: 0.0 })
+  }
+}
+
+// She catches her first cricket on the 40th face, and comes round to that face again as the 44th.
+pub fn catch_and_return() -> Hunt {
+  var walk = alone_on(start_of_42())
+  while walk.gecko.trail.faces.size < 39 { walk.advance(Steering { pace: 0.35, turn: 1.0 }, 0.002) }
+  walk.loose = [Cricket(walk.world, face_ahead(walk), 0.0)]
+  steer_to_next_face(edit walk)
+  face = walk.gecko.trail.here()
+  while walk.gecko.trail.faces.size < 44 {
+    beside = faces_beside(walk, face)[0]
+    lure(edit walk, if walk.gecko.trail.here() == face { beside } else { face })
+  }
+
+  expect walk.gecko.trail.faces[39] == face and walk.gecko.trail.faces[43] == face
+  walk
+}
