@@ -7,6 +7,7 @@ import ./game
 import ./hud { Hud }
 import ./picture/brush { CanvasLettering, Lettering }
 import ./picture/plate
+import ./play/cricket { Cricket }
 import ./play/hunt { Hunt }
 import ./stage { Stage }
 
@@ -22,6 +23,9 @@ claim before game.new_terrarium() {
 
 // A walk lasts until the player leaves the terrarium, since nothing else can begin another.
 claim never uses Hunt.new except [game.first_walk, game.new_terrarium]
+
+// No cricket is made but the six that a walk begins with.
+claim never uses Cricket.new except [Hunt.new]
 
 view Page() {
   <main class="dark" on.keydown={hud.press_key(event)} on.keyup={controls.release(event.code)}>

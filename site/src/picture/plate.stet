@@ -73,6 +73,8 @@ spec fn is_pinned(
   origin: Point,
   scale: F64,
 ) -> Bool {
+  opaque
+
   sharing = labels.count(
     other => other is not :piece(_) and captions.named_by(other) == captions.named_by(label)
   )
@@ -111,6 +113,8 @@ pub fn Plate.new(walk: Hunt, page: Point) -> Plate {
 }
 
 fn target_of(label: Label, labels: [Label], tile: Tile, origin: Point, scale: F64) -> Point {
+  claim is_pinned(label, result, labels, tile, origin, scale)
+
   if not label.has_badge() { return middle_on_page(tile, origin, scale) }
   sharing = labels.filter(other => other.has_badge() and other.tile() == label.tile())
   if sharing.size == 1 { return middle_on_page(tile, origin, scale) }

@@ -5,7 +5,8 @@ import ../geometry/ease { easing }
 import ../geometry/frame { Frame }
 import ../geometry/plane { Point }
 import ../geometry/space { Vector }
-import ../rules/crossing
+import ../rules/crossing { is_step }
+import ../rules/grid { Grid }
 import ../rules/lattice { Face, Side }
 import ../terrarium/plan { Material }
 import ../terrarium/world { World }
@@ -51,9 +52,34 @@ pub type Cricket {
   pub readonly clock: F64,
   rng: Rng,
 }
+  // The ticket's rule: it stays on cricket ground, and moves only by a crossing that she could
+  // make.
+  claim is_on_its_ground(@world.value, @face)
+  claim every method {
+    identical(@world, old @world)
+      and @origin == old @origin
+      and (@face == old @face or is_step(@world.grid.value, old @face, @face))
+  }
+  // Unless it's running, it's within two crossings of where it last settled.
+  claim @is_running or is_within_two(@world.grid.value, @home, @face)
+
+spec fn is_on_its_ground(tank: World, face: Face) -> Bool {
+  tank.grid.value.is_surface(face)
+    and tank.plan.material_of(face) is not (:glass | :pane | :lid | :water)
+    and tank.facet(face).posture() != :upside_down
+}
+
+spec fn is_within_two(ground: Grid, from: Face, to: Face) -> Bool {
+  to == from or any first in 0..4 {
+    next = crossing.cross(ground, from, first).face
+    to == next or any second in 0..4 { to == crossing.cross(ground, next, second).face }
+  }
+}
 
 pub fn Cricket.new(tank: Frozen<World>, face: Face, clock: F64) -> Cricket {
   require tank.grid.value.is_surface(face) and tank.value.facet(face).is_cricket_ground()
+  claim identical(result.world, tank) and result.face == face
+  claim result.origin == tank.plan.material_of(face)
 
   facet = tank.value.facet(face)
   var rng = random.stream(tank.seed, Int(facet.material))
@@ -93,6 +119,10 @@ pub fn Cricket.is_starting_round(self) -> Bool {
 
 // She has just been steered, turned about or led.
 pub fn Cricket.notice(edit self, her: Threat) {
+  // Only one that's watching takes fright, and it doesn't move until its next tick.
+  claim old @mood() == :watching or identical(self, old self)
+  claim @face == old @face
+
   if @mood() != :watching or not her.shows_from(@face) { return }
   side = her.escape_from(@world.value, @face) else return
   @is_running = true
@@ -101,6 +131,9 @@ pub fn Cricket.notice(edit self, her: Threat) {
 
 // It crosses one edge at most, so a tick has to be short.
 pub fn Cricket.advance(edit self, her: Threat, seconds: F64, may_settle: Bool = true) {
+  // It never goes over her face.
+  claim @face == old @face or @face != her.face()
+
   turn_rate = if @is_running { 40.0 } else { 14.0 }
   @frame = @frame.turned(@frame.spin_to(@bearing) * easing(turn_rate, seconds))
   if @is_running { @run(her, seconds, may_settle) } else { @potter(her, seconds) }
@@ -167,12 +200,14 @@ fn Cricket.cross(edit self, side: Side, hers: Face) {
   @at = from.mix(to, 0.5)
 }
 
-// Within two crossings.
 fn Cricket.is_near_home(self, face: Face) -> Bool {
-  for side in 0..4 {
-    next = crossing.cross(@world.grid.value, @home, side).face
-    if next == face or crossing.side_between(@world.grid.value, next, face) is not none {
-      return true
+  claim if result { is_within_two(@world.grid.value, @home, face) }
+
+  for first in 0..4 {
+    next = crossing.cross(@world.grid.value, @home, first).face
+    if next == face { return true }
+    for second in 0..4 {
+      if crossing.cross(@world.grid.value, next, second).face == face { return true }
     }
   }
 

@@ -67,6 +67,26 @@ pub type Hunt {
   claim every method {
     @finds.size >= old @finds.size and every i, find in old @finds { @finds[i] == find }
   }
+  // The ticket's rule: those caught and those loose always make six. They're the same six, too.
+  claim @loose.size + @catches.size == 6
+  claim every origin in release.origins {
+    @loose.count(insect => insect.origin == origin)
+        + @catches.count(caught => caught.prey.origin == origin)
+      == 1
+  }
+  claim every insect in @loose { identical(insect.world, @world) }
+  // She catches one only on its own face, and never as it runs. None gets away again.
+  claim every caught in @catches {
+    0 <= caught.step < @gecko.trail.faces.size
+      and @gecko.trail.faces[caught.step] == caught.prey.face
+      and caught.prey.mood() != :running
+  }
+  claim every method {
+    @catches.size >= old @catches.size
+      and every i, caught in old @catches { identical(@catches[i], caught) }
+  }
+  // The crickets know where she really is.
+  claim @threat.face() == @gecko.trail.here()
 
 spec fn is_fair(find: Find, tank: World, walked: [Face]) -> Bool {
   0 <= find.step < walked.size and is_at(tank, walked[find.step], find.shelter)
@@ -213,6 +233,14 @@ fn Hunt.look_around(edit self, step: Int) {
 }
 
 fn Hunt.snap(edit self, step: Int) {
+  // She catches nothing while she leads, and otherwise misses none that has settled on that face.
+  claim if old @is_leading { identical(self, old self) }
+  claim old @is_leading or every insect in @loose {
+    insect.face != @gecko.trail.faces[step] or insect.mood() == :running
+  }
+
+  claim identical(@gecko, old @gecko)
+
   if @is_leading { return }
   face = @gecko.trail.faces[step]
   while @loose.find_where(insect => insect.face == face and insect.mood() != :running) is some(i) {
@@ -222,11 +250,24 @@ fn Hunt.snap(edit self, step: Int) {
 
 // She glides on a little when the controls are let go, but that counts as keeping still.
 fn Hunt.move_crickets(edit self, is_stirring: Bool, seconds: F64) {
+  claim identical(self, Hunt { ..old self, loose: @loose })
+  claim @loose.size == old @loose.size
+  claim every i, before in old @loose { @is_fair_move(before.face, @loose[i].face) }
+
   for i in 0..@loose.size {
+    invariant every j, before in old @loose {
+      if j < i { @is_fair_move(before.face, @loose[j].face) } else { @loose[j].face == before.face }
+    }
+
     if is_stirring { @loose[i].notice(@threat) }
     may_settle = not @loose.any(other => other.is_starting_round())
     @loose[i].advance(@threat, seconds, may_settle: may_settle)
   }
+}
+
+// A cricket stays where it is, or makes one lawful crossing, which isn't onto her face.
+spec fn Hunt.is_fair_move(self, from: Face, to: Face) -> Bool {
+  to == from or (is_step(@world.grid.value, from, to) and to != @gecko.trail.here())
 }
 
 // What she most needs to know of the settled crickets near her.

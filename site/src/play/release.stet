@@ -15,6 +15,9 @@ const nearest = 10
 
 // Their clocks are spread evenly over a round, so that they're out of step.
 pub fn crickets(tank: Frozen<World>) -> List<Cricket> {
+  claim result.map(insect => insect.origin) == origins
+  claim every insect in result { identical(insect.world, tank) }
+
   connected = Survey(tank.grid, tank.start)
   allowed = connected.faces.filter(
     face => tank.value.facet(face).is_cricket_ground()
@@ -23,6 +26,8 @@ pub fn crickets(tank: Frozen<World>) -> List<Cricket> {
   )
   var rng = random.stream(tank.seed, Material.all.size), released = List<Cricket>()
   for i, origin in origins {
+    invariant released.map(insect => insect.origin) == origins[..i]
+
     faces = allowed.filter(other => tank.plan.material_of(other) == origin)
     open = faces.filter(other => is_in_the_open(tank.value, other))
     face = rng.choice(if open.is_empty() { faces } else { open })

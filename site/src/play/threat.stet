@@ -12,6 +12,8 @@ const far_enough = 9
 pub type Threat { around: Frozen<Survey>, is_on_cricket_ground: Bool }
 
 pub fn Threat.new(tank: World, hers: Face) -> Threat {
+  claim result.face() == hers
+
   around = Survey.until(tank.grid, hers, (_, crossings) => crossings == far_enough - 1)
   Threat { around: Frozen.of(around), is_on_cricket_ground: tank.facet(hers).is_cricket_ground() }
 }
