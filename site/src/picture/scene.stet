@@ -76,10 +76,9 @@ fn back_to_front(sight: Lens, patches: [Patch], extras: [Sprite]) -> List<Layer>
 
 // Whether it's a solid in front of this point, that's painted before what's at this distance.
 fn Layer.hides(self, patches: [Patch], eye: Vector, point: Vector, distance: F64) -> Bool {
-  if @is_sprite or @distance < distance { return false }
-  patch = patches[@index]
-
   // No corner is 2 cells from the center of its patch.
+  if @is_sprite or not (distance <= @distance < (point - eye).length() + 2.0) { return false }
+  patch = patches[@index]
   patch.opacity == 1.0
     and patch.center.distance_to_segment(eye, point) < 2.0
     and patch.quad.blocks(eye, point)
