@@ -45,8 +45,8 @@ view Title() {
     <p class="eyebrow">"Terrarium no. {game.seed}"</p>
     <h1>"Every Wall " <em>"a Floor"</em></h1>
     <p>
-      "To a gecko, down is wherever her feet are. Walk her up the glass, across the lid and "
-      "under the leaves, find her five hiding places, and stalk six crickets."
+      "To a gecko, down is wherever her feet are. Walk her up the glass and over the lid, "
+      "find five hiding places, and stalk six crickets."
     </p>
     <div class="row">
       <button class="primary" autofocus on.click={game.start_walking()}>"Wake her up"</button>

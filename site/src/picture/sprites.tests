@@ -1,4 +1,4 @@
-import ../play/helpers { new_hunt, stalk }
+import ../play/helpers { finished_hunt, new_hunt, stalk }
 import ../play/steering { Steering }
 import ./camera { Camera }
 
@@ -23,4 +23,15 @@ test "a cricket that she catches shrinks into her mouth, and is gone" {
   expect (morsel.position - walk.gecko.body_at(0.0).position).length() < 1e-9 and morsel.size < 1.0
   walk.advance(Steering {}, 0.3)
   expect crickets(walk, sight).size == 5
+}
+
+test "after the fifth find, the sparks end at a cricket" {
+  var walk = finished_hunt(42)
+  walk.taste_air()
+  walk.advance(Steering {}, 2.0)
+  sparks = scent(walk, Vector(13.0, 14.0, 40.0), 0.0)
+  expect sparks.size > 5
+  expect walk.loose.any(
+    loose => (loose.position() - sparks[sparks.size - 1].position).length() < 0.8
+  )
 }
