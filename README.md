@@ -25,7 +25,7 @@ On a small screen, the checklist starts folded to five stars and its two counts.
 
 There are 999 terrariums, and the address names the one that you're in, as in `?tank=42`. A walk lasts until you leave the terrarium. It isn't stored, so the page asks before you leave or reload, unless you've saved the picture after the fifth find, and she hasn't walked another face or caught another cricket since. If your device asks for less motion, you start in the whole-tank view, and the strip comes without its animation.
 
-A face is walked when her snout crosses it, so a footprint that lands on some other face is drawn just off its tile. A face that she walks twice is in the strip twice. Where the strip would lie on itself or leave its row, it's cut, and the next piece is marked with the number of its first face. A fine blue line joins each number to its face, each hiding place's name to its star, and "Cricket 1" and the rest to their marks. A mark is on the tile of the very visit that caught it. Marks and stars that share a tile, or would touch, are drawn smaller and side by side. On a long walk, or where there's no room, those numbers are written smaller, to be read by zooming in.
+A face is walked when her snout crosses it, so a footprint that lands on some other face is drawn just off its tile. A face that she walks twice is in the strip twice. Where the strip would lie on itself or leave its row, it's cut, and the next piece is marked with the number of its first face. A fine blue line joins each number to its face, each hiding place's name to its star, and "Cricket 1" and the rest to their marks. A mark is on the tile of the very visit that caught it. Marks and stars that share a tile, or would touch, are drawn smaller and side by side. On a long walk, or where there's no room, the captions are written smaller, to be read by zooming in.
 
 Each entry of the list under the strip has the color of its tiles. Soil, log, bark, branch and coconut are all brown in the tank, but there they're brown, amber, rose, yellow and mauve.
 
@@ -40,7 +40,7 @@ A distance here is the fewest crossings that she'd need, so a cricket through a 
 - **The page says** what the settled crickets within eight crossings are doing: watching, about to look up or feeding, the first that's true.
 - **The end.** The fifth hiding place unfolds the strip, and she can keep walking while a cricket is left, but can't lead. With all five places and six crickets, in any order, it unfolds for good.
 
-The ticket left these open, and they were decided so:
+Four smaller rules were the programmer's choice:
 - A pottering cricket doesn't step onto her face either, so waiting doesn't bring one to her.
 - A cricket that's cornered will run past her, if that's the way to get farther off.
 - One that would settle in step with another scuffles for a moment first.
@@ -63,10 +63,26 @@ Underneath, the terrarium is a lattice of cubes, and the rules are proved there.
 - Only tested, on all 999 terrariums: five are chosen, each is on the thing that it's named for, and she can really walk to them all and find them. She can also reach a rock, a branch, a pane and each other kind of thing. On a sample, she still can after random play.
 
 **A cricket stays on cricket ground, crosses only between faces that share an edge, and never passes through a solid.**
+- Proved: a cricket's face is always a surface that isn't glass, a pane, the lid or water, and where she wouldn't be "Upside down". It leaves that only by a crossing that she could make, one to a tick, and never onto her face. Unless it's running, it's within two crossings of where it last settled.
+- Proved: one starts on each of the six things. Only one that's watching can take fright. Moving the crickets, or catching one, changes nothing about her.
+- Checked as each walk begins, and tested on all 999 terrariums: each of the six things has cricket ground that's connected to her start, and at least ten crossings from it.
+- Only tested: that they move at all, their timing, the counting of crossings, what frightens one, how fast and how far it runs, and that it doesn't jump within a face. A bolt is tried from her standing on every face of cricket ground in four terrariums.
+- The rule is about where it stands. Its legs and antennae can overlap the scenery.
 
 **She catches a cricket only on its own face. Those caught and those loose always make six, and the strip marks exactly those caught.**
+- Proved: caught and loose make six, with one from each starting place. Each catch names a face of her trail that the cricket was on, and it wasn't running. No catch is undone.
+- Proved, for the check of one face: it catches nothing while she leads, and otherwise leaves no settled cricket there. That every face she comes to is checked is only tested.
+- Checked by the compiler: no cricket is made except as a walk begins.
+- Proved: the picture has a cricket's caption for each catch, with its place in the order and the tile of that visit, and for no other.
+- Only tested: painting a mark for each such caption, and that up to six marks and a star on one tile all show.
 
 **Patient stalking can catch all six in every terrarium.**
+- Only tested: in each of the 999, a simulated player catches all six, with three keys that it can change four times a second. On a sample it still does after random play, and two page tests press those very keys through a whole game.
+
+**Crickets can be seen, unless a solid is in the way.**
+- Each mood has its own pose and a thin rim of its own color: green for feeding, amber for about to look up, red for watching and white for running. From far off they're drawn larger than life. They start in sight of the front of the tank where there's a choice.
+- Only tested: a solid in front of the middle of a cricket's back hides it, from hundreds of viewpoints in two terrariums, and crickets are painted where they stand in one whole tank.
+- Neither: where a wall fades to show her, it can show a cricket too.
 
 **The strip lists exactly the faces that she walked, in order.**
 - Proved: the tiles of the picture name the faces of her trail, one for one. Each footprint belongs to one of them, in order, and walking or turning never moves or removes one. That she leaves them, and where, is only tested.
@@ -75,9 +91,9 @@ Underneath, the terrarium is a lattice of cubes, and the rules are proved there.
 
 **Each piece of the strip is marked with the number of its first face, and every caption is joined to the face that it names.**
 - Proved: each tile that starts a piece gets a caption with its number, and no other tile does. Each hiding place that she found gets one too, and no other does. The boxes that captions are given never overlap, lie on a tile, or run off the page.
-- Proved: each caption's line ends in the middle of the face that it names, and touches no other caption's box.
-- Proved: when a caption is written, the words that are handed on to be painted are its number or its hiding place's name.
-- Only tested: that a place is found for each, clear of the footprints and stars too, that its line starts at its box and is long enough to see, and the painting itself. After a game in which she led, on 42 terrariums and three sizes of screen, each is beside its tile and large enough to read. Page tests look for the ink of each caption and each line, and see that no button lies on the picture until it's zoomed. One reads every word that's sent to the canvas in a whole game, and where it goes.
+- Proved: each caption's line ends in the middle of the face that it names, or where stars and marks share that face, at one of a row of places across it. It touches no other caption's box.
+- Proved: when a caption is written, the words that are handed on to be painted are its number, its hiding place's name, or "Cricket" and its number.
+- Only tested: that a place is found for each, clear of the footprints, stars and marks too, that its line starts at its box and is long enough to see, and the painting itself. After a game in which she led, on 42 terrariums and three sizes of screen, each is beside its tile and large enough to read. Stalking all six makes a longer walk, whose captions may need zooming on a phone. Page tests look for the ink of each caption and each line, and see that no button lies on the picture until it's zoomed. One reads every word that's sent to the canvas in a whole game, and where it goes.
 - A line may cross other faces, or another line. A number's ends in a dot, to show which face it means.
 
 **The view rolls smoothly over every edge.**
@@ -93,9 +109,9 @@ Underneath, the terrarium is a lattice of cubes, and the rules are proved there.
 - Checked by the compiler: only two functions call `Hunt.new` to begin a walk, the one for the page's first and the one for another terrarium.
 - Only tested: that nothing goes back to the first walk or to an earlier copy. After a find, tests press every button but Leave, and every letter, digit, sign, arrow and editing key on each of four screens, and read back her walk.
 - Only tested: what counts as something to lose, and the browser's question at a reload.
-- Neither: the question at Back, which is left to Stet's router.
+- Neither: the question at Back, which is left to Stet's router, and the question after a catch that she makes without leaving the face where the picture was saved.
 
-The controls, the hints, the checklist, the strip's colors and the layout on small screens are only tested.
+The controls, the hints, what the page says of nearby crickets, the two endings, the checklist, the strip's colors and the layout on small screens are only tested.
 
 ## The code
 
@@ -105,7 +121,7 @@ It's all in site/src. The files at the top have the state and the views, and the
 |-|-|
 | rules | The lattice, crossing an edge, the trail, and choosing hiding places |
 | terrarium | Furnishing a tank from a seed, and carving its cubes |
-| play | The gecko's walk, steering, the scent and the search |
+| play | The gecko's walk, steering, the scent, the crickets and the search |
 | strip | Unfolding a trail |
 | picture | The camera, the hollows that it goes into, the strip's captions, and all the painting |
 | geometry | Vectors, frames and flat outlines |
