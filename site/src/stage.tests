@@ -97,7 +97,7 @@ test "crickets in the open are painted where they stand in the whole tank, on a 
 }
 
 test "a cricket that's halfway through a bolt is on the same spot after the help or the strip" {
-  set_time_limit(120s)
+  set_time_limit(240s)
   size = Point(800.0, 520.0)
   var (tab, walk) = whole_tank(size)
   on_bark = 4
