@@ -15,6 +15,7 @@ It's a web page that draws on a 2D canvas, written in Stet. Stet's pages are exp
 | Walk, turn, or turn about | The arrow keys, or W, A, S and D. Shift hurries |
 | Steer with a mouse or a finger | A held press, where she should go |
 | Taste the air, which shows the way to the nearest hiding place, or after the fifth to the nearest cricket | T |
+| Pounce on the nearest cricket in reach | P |
 | Let her lead, as far as the next hiding place | L |
 | See the whole tank, which doesn't roll | V |
 | Unfold her walk so far | U |
@@ -35,7 +36,7 @@ A distance here is the fewest crossings that she'd need, so a cricket through a 
 
 - **Their ground** is every face but glass, a pane, the lid, water, and where she'd be upside down. One starts on each of soil, rock, branch, log, bark and leaf, at least ten crossings from her, and always on the same faces of a terrarium.
 - **Their habits.** Each feeds for a second and a half, and is about to look up for the last half second of that. Then it watches for two. It potters as it feeds, within two crossings of where it last settled. Their time stops on the title, in Help and behind the strip.
-- **Fright.** A watching cricket bolts if she's within six crossings, on cricket ground, and being steered, turned about or led. It outruns her, never over her face, until it's nine crossings from her or as far as its ground allows. There it settles and feeds. With nowhere farther to go, it stays put.
+- **Fright.** A watching cricket bolts if she's within six crossings, on cricket ground, and being steered, turned about or led, or pouncing. It outruns her, never over her face, until it's nine crossings from her or as far as its ground allows. There it settles and feeds. With nowhere farther to go, it stays put.
 - **Catching.** She catches one when her snout is on its face, unless it's running or she's leading.
 - **The page says** what the settled crickets within eight crossings are doing: watching, about to look up or feeding, the first that's true.
 - **The end.** The fifth hiding place unfolds the strip, and she can keep walking while a cricket is left, but can't lead. With all five places and six crickets, in any order, it unfolds for good.
@@ -45,6 +46,19 @@ Four smaller rules were the programmer's choice:
 - A cricket that's cornered will run past her, if that's the way to get farther off.
 - One that would settle in step with another scuffles for a moment first.
 - The scent stays with the cricket that was nearest when she tasted the air, and ends when that one is caught.
+
+### Pouncing
+
+- **Her reach** is her own length, 2.1 cubes, from her snout and whichever way she's facing.
+- **Her prey** is the nearest cricket in reach that's feeding or about to look up. It has no time to get away. In a quarter of a second she's where it stood, and has caught it. Then she stops, unless she's being steered.
+- **Other crickets** take a pounce as they take her being steered, so one that's watching bolts.
+- **A pounce ends** her lead or an about-turn as it begins. Until it's done, steering and another P do nothing.
+- **The button is lit** while there's a cricket to pounce on. With none, a press only makes the page say "Nothing to pounce on", once however often it's pressed. P does nothing on the title, in Help or behind the strip.
+
+These were the programmer's choice:
+- Reach is measured over the surfaces, by the way that she'd go, since she never passes through a solid or leaves a face but by an edge. So a cricket through a leaf or across a gap is out of reach, however close it is. The faces that she springs over are in the strip, with her footprints.
+- Those faces count like any others. She catches a settled cricket on one, or on her prey's own face, and finds a hiding place from one.
+- Nothing cuts a pounce short. "Let her lead" does nothing during one, and a find or the game's end waits for her to land. Help and Unfold only pause it.
 
 ## The rules, and how they're kept
 
