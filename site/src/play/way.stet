@@ -1,0 +1,113 @@
+// The shortest way over the surfaces between two places that are close together.
+import ../geometry/plane { Point }
+import ../rules/crossing
+import ../rules/grid { Grid }
+import ../rules/lattice { Face, Side }
+import ../terrarium/world { World }
+
+// A way keeps off the very corners, by this share of an edge.
+const margin = 0.002
+
+// The search tries these places along each edge, so its way can be longer than need be, by `slack`.
+const shares = [margin, 0.125, 0.25, 0.375, 0.5, 0.625, 0.75, 0.875, 1.0 - margin]
+const slack = 0.2
+
+// `at` is in the face's outline.
+pub data Place { face: Face, at: Point }
+
+// Where a way leaves a face: by this side, and this share of the way along it.
+pub data Gate { face: Face, side: Side, share: F64 }
+
+// A face is convex, so a way goes straight from each gate to the next.
+pub data Way { gates: List<Gate>, end: Place, length: F64 }
+
+// Whether going through these gates in turn leads from the one face to the other.
+pub spec fn joins(ground: Grid, from: Face, gates: [Gate], to: Face) -> Bool {
+  from == (if gates.is_empty() { to } else { gates[0].face }) and every i, gate in gates {
+    crossing.cross(ground, gate.face, gate.side).face
+      == if i + 1 < gates.size { gates[i + 1].face } else { to }
+  }
+}
+
+// Where it is in the face that it leaves.
+pub fn Gate.exit(self, tank: World) -> Point {
+  (from, to) = tank.facet(@face).outline.edge(@side)
+  from.mix(to, @share)
+}
+
+// Where it is in the face beyond, whose side runs the other way.
+pub fn Gate.entry(self, tank: World) -> Place {
+  arrival = crossing.cross(tank.grid.value, @face, @side)
+  (from, to) = tank.facet(arrival.face).outline.edge(arrival.side)
+  Place { face: arrival.face, at: to.mix(from, @share) }
+}
+
+// It's none if there's no way that's short enough.
+pub fn between(tank: World, from: Place, to: Place, longest: F64) -> Way? {
+  claim if result is some(way) {
+    joins(tank.grid.value, from.face, way.gates, to.face)
+      and way.end == to
+      and way.length <= longest
+  }
+
+  var gates = try search(tank, from, to, longest + slack)
+  for _ in 0..20 { tighten(tank, from, edit gates, to) }
+  var at = from.at, length = 0.0
+  for gate in gates {
+    length += (gate.exit(tank) - at).length()
+    at = gate.entry(tank).at
+  }
+
+  length += (to.at - at).length()
+  if length <= longest { Way { gates, end: to, length } } else { none }
+}
+
+// A way that has got as far as `place`. `least` is the shortest that it could be in the end.
+data Attempt { gates: List<Gate>, place: Place, gone: F64, least: F64 }
+
+// This is A*. No way is shorter than a straight line, so a far place costs next to nothing.
+fn search(tank: World, from: Place, to: Place, longest: F64) -> List<Gate>? {
+  goal = tank.facet(to.face).quad.lift(to.at)
+  if (goal - tank.facet(from.face).quad.lift(from.at)).length() > longest { return none }
+  var attempts = Heap<Attempt>(), best = Map<(Face, Side, Int), F64>()
+  attempts.push(Attempt { gates: [], place: from, gone: 0.0, least: 0.0 }, is_shorter)
+  while attempts.pop(is_shorter) is some(so_far) {
+    if so_far.place.face == to.face { return so_far.gates }
+    for side in 0..4 {
+      next = crossing.cross(tank.grid.value, so_far.place.face, side).face
+      if next == so_far.gates.last()?.face { continue }
+      for i, share in shares {
+        gate = Gate { face: so_far.place.face, side, share }
+        gone = so_far.gone + (gate.exit(tank) - so_far.place.at).length()
+        least = gone + (goal - tank.facet(gate.face).quad.lift(gate.exit(tank))).length()
+        if least > longest or gone >= (best.get((gate.face, side, i)) else longest) { continue }
+        best[(gate.face, side, i)] = gone
+        attempts.push(
+          Attempt { gates: so_far.gates + [gate], place: gate.entry(tank), gone, least },
+          is_shorter,
+        )
+      }
+    }
+  }
+
+  none
+}
+
+fn is_shorter(a: Attempt, b: Attempt) -> Bool { a.least < b.least }
+
+// Slides each gate along its edge, to the line between its neighbors, as if pulling a string.
+fn tighten(tank: World, from: Place, edit gates: List<Gate>, to: Place) {
+  for i in 0..gates.size {
+    gate = gates[i]
+    before = if i == 0 { from.at } else { gates[i - 1].entry(tank).at }
+    beyond = if i + 1 == gates.size { to.at } else { gates[i + 1].exit(tank) }
+    outline = tank.facet(gate.face).outline
+    arrival = crossing.cross(tank.grid.value, gate.face, gate.side)
+    after = tank.facet(arrival.face).outline.hinge(arrival.side, outline, gate.side).move(beyond)
+    (start, end) = outline.edge(gate.side)
+    slant = (end - start).cross(after - before)
+    if slant.abs() < 1e-9 { continue }
+    share = (before - start).cross(after - before) / slant
+    gates[i].share = share.clamp(margin, 1.0 - margin)
+  }
+}
