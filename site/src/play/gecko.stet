@@ -4,6 +4,7 @@ import ../geometry/space { Vector }
 import ../rules/trail { Trail, continues, path }
 import ../terrarium/world { World }
 import ./spot { Spot }
+import ./way { Way }
 
 // These are measured back from her snout.
 pub const body_length = 2.1
@@ -32,7 +33,7 @@ pub type Gecko {
 }
   // Whatever she does, she only adds to her trail.
   claim every method { continues(@trail, old @trail) }
-  claim every method except [walk, inch] {
+  claim every method except [walk, inch, spring, dart] {
     identical(@trail, old @trail) and identical(@at, old @at)
   }
   // No footprint is ever moved or rubbed out.
@@ -100,9 +101,51 @@ fn Gecko.inch(edit self, tank: World, distance: F64) {
   @trail.cross_each(sides)
   @at = end.at
   @heading = end.heading
-  @traveled += distance
+  @lay_track(tank, distance)
+}
 
-  @track.push(waypoint(tank, end, @traveled))
+// She goes this far along a way, whose gates are struck off as she passes them. Returns whether
+// she has come to its end.
+pub fn Gecko.spring(edit self, tank: World, edit ahead: Way, distance: F64) -> Bool {
+  proved require @lives_in(tank) and ahead.starts_on(tank, @trail.here())
+  claim ahead.starts_on(tank, @trail.here()) and ahead.end == old ahead.end
+  claim if result { @trail.here() == ahead.end.face }
+
+  until = @traveled + distance
+  while ahead.gates.first() is some(gate) {
+    if not @dart(tank, gate.exit(tank), until) { return false }
+    beyond = @spot().carried_over(tank, gate.side)
+    _ = @trail.cross(gate.side)
+    @at = beyond.at
+    @heading = beyond.heading
+    _ = ahead.gates.remove(0)
+  }
+
+  @dart(tank, ahead.end.at, until)
+}
+
+// She goes straight for a point of her own face, until she has traveled so far. Returns whether she
+// has come to it.
+fn Gecko.dart(edit self, tank: World, aim: Point, until: F64) -> Bool {
+  claim identical(@trail, old @trail)
+
+  while (aim - @at).length() > 1e-6 {
+    distance = min((aim - @at).length(), min(until - @traveled, track_spacing))
+    if distance < 1e-9 { return false }
+    @heading = (aim - @at).unit()
+    @at += @heading * distance
+    @lay_track(tank, distance)
+  }
+
+  true
+}
+
+// Her snout has just come this far.
+fn Gecko.lay_track(edit self, tank: World, distance: F64) {
+  claim identical(@spot(), old @spot())
+
+  @traveled += distance
+  @track.push(waypoint(tank, @spot(), @traveled))
   while @track[1].traveled < @traveled - body_length { _ = @track.remove(0) }
   if @traveled >= F64(@prints.size + 1) * stride / 2.0 { @leave_print(tank) }
 }

@@ -1,5 +1,7 @@
 import random
 import ../rules/lattice { Cell, Direction, Face }
+import ./way { Place }
+import ../rules/crossing
 
 // Every face within two cells of this one, found without the crossing rule.
 fn faces_around(tank: World, face: Face) -> List<Face> {
@@ -84,4 +86,54 @@ test "a face whose corner she only clips is in her trail" {
   expect her.trail.faces == [tank.start]
   her.walk(tank, track_spacing)
   expect her.trail.faces.size == 3
+}
+
+test "springing along a way, she never jumps, leaves her face or goes through another" {
+  seed = each(1..=6)
+  tank = World(seed)
+  var her = Gecko(tank), rng = random.new(seed)
+  for _ in 0..300 {
+    (goal, _) = Spot { ..her.spot(), heading: Point.at_angle(7.0 * rng.float()) }.glide(
+      tank,
+      2.0 * rng.float(),
+    )
+    snout = Place { face: her.trail.here(), at: her.at }
+    var ahead = way.between(tank, snout, Place { face: goal.face, at: goal.at }, body_length)
+      else panic("there's no way")
+    faces = her.trail.faces[..her.trail.faces.size - 1] + ahead.gates.map(gate => gate.face)
+    var traveled = her.traveled, has_come = false
+    while not has_come {
+      (from, first_step) = (her.spot().position(tank), her.trail.faces.size - 1)
+      has_come = her.spring(tank, edit ahead, 0.1)
+      to = her.spot().position(tank)
+      expect (to - from).length() < 0.11 and (her.body_at(0.0).position - to).length() < 1e-6
+
+      outline = tank.facet(her.trail.here()).outline
+      for side in 0..4 { expect outline.clearance(side, her.at) > -1e-9 }
+      for face in faces_around(tank, her.trail.here()) {
+        expect her.trail.faces[first_step..].has(face) or not tank.facet(face).quad.blocks(from, to)
+      }
+    }
+
+    expect her.trail.faces == faces + [goal.face] and (her.at - goal.at).length() < 1e-5
+    expect (her.traveled - traveled).is_near(ahead.length, 1e-4)
+    her.walk(tank, 0.5)
+  }
+
+  expect F64(her.prints.size) == (her.traveled / (stride / 2.0)).floor()
+}
+
+test "a spring that ends on the very edge of a face leaves her facing on into it" {
+  tank = World(1)
+  var her = Gecko(tank)
+  arrival = crossing.cross(tank.grid.value, tank.start, each(0..4))
+  outline = tank.facet(arrival.face).outline
+  (from, to) = outline.edge(arrival.side)
+  goal = Place { face: arrival.face, at: from.mix(to, 0.5) }
+  var ahead = way.between(tank, Place { face: tank.start, at: her.at }, goal, body_length)
+    else panic("there's no way")
+  expect her.spring(tank, edit ahead, 1.0)
+  her.walk(tank, 0.2)
+  expect her.trail.faces == [tank.start, arrival.face]
+  expect outline.clearance(arrival.side, her.at) > 0.15
 }

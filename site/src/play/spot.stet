@@ -36,7 +36,7 @@ pub fn Spot.glide(self, tank: World, distance: F64) -> (Spot, List<Side>) {
 
 // The same spot, as the next face sees it. It's kept off the very corners, where a line could go
 // round from face to face for ever without getting anywhere.
-fn Spot.carried_over(self, tank: World, side: Side) -> Spot {
+pub fn Spot.carried_over(self, tank: World, side: Side) -> Spot {
   arrival = crossing.cross(tank.grid.value, @face, side)
   beyond = tank.facet(arrival.face).outline
   hinge = tank.facet(@face).outline.hinge(side, beyond, arrival.side)

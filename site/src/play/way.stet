@@ -22,11 +22,15 @@ pub data Gate { face: Face, side: Side, share: F64 }
 pub data Way { gates: List<Gate>, end: Place, length: F64 }
 
 // Whether going through these gates in turn leads from the one face to the other.
-pub spec fn joins(ground: Grid, from: Face, gates: [Gate], to: Face) -> Bool {
+spec fn joins(ground: Grid, from: Face, gates: [Gate], to: Face) -> Bool {
   from == (if gates.is_empty() { to } else { gates[0].face }) and every i, gate in gates {
     crossing.cross(ground, gate.face, gate.side).face
       == if i + 1 < gates.size { gates[i + 1].face } else { to }
   }
+}
+
+pub spec fn Way.starts_on(self, tank: World, face: Face) -> Bool {
+  joins(tank.grid.value, face, @gates, @end.face)
 }
 
 // Where it is in the face that it leaves.
@@ -36,7 +40,7 @@ pub fn Gate.exit(self, tank: World) -> Point {
 }
 
 // Where it is in the face beyond, whose side runs the other way.
-pub fn Gate.entry(self, tank: World) -> Place {
+fn Gate.entry(self, tank: World) -> Place {
   arrival = crossing.cross(tank.grid.value, @face, @side)
   (from, to) = tank.facet(arrival.face).outline.edge(arrival.side)
   Place { face: arrival.face, at: to.mix(from, @share) }
@@ -44,10 +48,8 @@ pub fn Gate.entry(self, tank: World) -> Place {
 
 // It's none if there's no way that's short enough.
 pub fn between(tank: World, from: Place, to: Place, longest: F64) -> Way? {
-  claim if result is some(way) {
-    joins(tank.grid.value, from.face, way.gates, to.face)
-      and way.end == to
-      and way.length <= longest
+  claim if result is some(found) {
+    found.starts_on(tank, from.face) and found.end == to and found.length <= longest
   }
 
   var gates = try search(tank, from, to, longest + slack)
