@@ -38,7 +38,7 @@ pub type Cricket {
   pub readonly origin: Material,
   pub readonly face: Face,
   // Where it is and where it's going, in its face's outline. `exit` is the side that `aim` is on.
-  at: Point,
+  pub readonly at: Point,
   aim: Point,
   exit: Side? = none,
   // It turns from the one toward the other as it goes.

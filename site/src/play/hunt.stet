@@ -9,6 +9,7 @@ import ../terrarium/plan { Material }
 import ../terrarium/world { World }
 import ./cricket { Cricket, Mood }
 import ./gecko { Gecko }
+import ./pounce { Pounce }
 import ./release
 import ./scent
 import ./steering { Steering }
@@ -50,6 +51,8 @@ pub type Hunt {
   speed: F64 = 0.0,
   // The radians that are left of an about-turn.
   turning_about: F64 = 0.0,
+  // The pounce that she's in the middle of.
+  leap: Pounce? = none,
   threat: Threat,
 }
   claim @gecko.lives_in(@world.value)
@@ -87,6 +90,23 @@ pub type Hunt {
   }
   // The crickets know where she really is.
   claim @threat.face() == @gecko.trail.here()
+  // In a pounce she's on her way to her prey, which stays there until it's caught.
+  claim if @leap is some(leap) {
+    not @is_leading
+      and leap.ahead.starts_on(@world.value, @gecko.trail.here())
+      and leap.ahead.end.face == leap.prey.face
+      and every insect in @loose {
+        insect.origin != leap.prey.origin
+          or (insect.face == leap.prey.face and insect.mood() != :running)
+      }
+  }
+  // The ticket's rule: whatever the player does, a pounce ends only with its prey caught.
+  claim every method {
+    if old @leap is some(leap) {
+      @leap?.prey.origin == leap.prey.origin
+        or every insect in @loose { insect.origin != leap.prey.origin }
+    }
+  }
 
 spec fn is_fair(find: Find, tank: World, walked: [Face]) -> Bool {
   0 <= find.step < walked.size and is_at(tank, walked[find.step], find.shelter)
@@ -124,9 +144,40 @@ pub fn Hunt.unfound(self) -> List<HidingPlace> {
 
 pub fn Hunt.has_found_all(self) -> Bool { @finds.size == @world.hiding_places.size }
 
-pub fn Hunt.is_over(self) -> Bool { @has_found_all() and @loose.is_empty() }
+pub fn Hunt.is_over(self) -> Bool {
+  @has_found_all() and @loose.is_empty() and not @is_pouncing()
+}
+
+pub fn Hunt.is_pouncing(self) -> Bool { @leap is not none }
+
+// Whether the button is lit.
+pub fn Hunt.can_pounce(self) -> Bool { @next_pounce() is not none }
+
+fn Hunt.next_pounce(self) -> Pounce? {
+  if @is_pouncing() { none } else { pounce.at_nearest(@world.value, @gecko, @loose) }
+}
+
+pub fn Hunt.pounce(edit self) {
+  // The ticket's rules: if the button is lit she springs at a loose cricket, and otherwise nothing
+  // at all happens.
+  claim if old @can_pounce() {
+    @leap is some(leap) and any insect in @loose { insect.origin == leap.prey.origin }
+  } else {
+    identical(self, old self)
+  }
+
+  leap = @next_pounce() else return
+
+  // One that's watching bolts at once, before she can come to its face.
+  for edit insect in @loose { insect.notice(@threat) }
+  @is_leading = false
+  @turning_about = 0.0
+  @speed = 0.0
+  @leap = leap
+}
 
 pub fn Hunt.turn_about(edit self) {
+  if @is_pouncing() { return }
   @is_leading = false
   if @turning_about == 0.0 { @turning_about = pi }
 }
@@ -158,7 +209,7 @@ fn Hunt.track_quarry(edit self) {
 }
 
 pub fn Hunt.toggle_lead(edit self) {
-  @is_leading = not @is_leading and not @has_found_all()
+  @is_leading = not @is_leading and not @has_found_all() and not @is_pouncing()
   if @is_leading { @taste_air() }
 }
 
@@ -170,12 +221,20 @@ pub fn Hunt.advance(edit self, asked: Steering, seconds: F64) {
   for _ in 0..ticks {
     if @is_over() { return }
     (walked, had_found_all) = (@gecko.trail.faces.size, @has_found_all())
-    is_stirring = asked != Steering {} or @turning_about > 0.0 or @is_leading
-    @tick(asked, seconds / F64(ticks))
+    is_stirring = asked != Steering {} or @turning_about > 0.0 or @is_leading or @is_pouncing()
+    unsearched = @leap?.first_step else walked
+    has_landed = @spring(seconds / F64(ticks))
+    if not @is_pouncing() { @tick(asked, seconds / F64(ticks)) }
 
     // A cricket may have settled on the face that she began the tick on.
     for step in walked - 1..@gecko.trail.faces.size { @snap(step) }
-    for step in walked..@gecko.trail.faces.size { @look_around(step) }
+    if has_landed { @leap = none }
+
+    // A find waits until she has landed, since the fifth would stop her short.
+    if not @is_pouncing() {
+      for step in unsearched..@gecko.trail.faces.size { @look_around(step) }
+    }
+
     @move_crickets(is_stirring, seconds / F64(ticks))
     @track_quarry()
 
@@ -205,6 +264,14 @@ fn Hunt.move(edit self, pace: F64, angle: F64, seconds: F64) {
   @gecko.turn(angle)
   if @speed > 0.05 { @gecko.walk(@world.value, @speed * seconds) }
   if @threat.face() != @gecko.trail.here() { @threat = Threat(@world.value, @gecko.trail.here()) }
+}
+
+// Goes on with the pounce, if there is one. Returns whether she has come to where her prey stood.
+fn Hunt.spring(edit self, seconds: F64) -> Bool {
+  edit leap = @leap else return false
+  has_landed = @gecko.spring(@world.value, edit leap.ahead, leap.speed() * seconds)
+  if @threat.face() != @gecko.trail.here() { @threat = Threat(@world.value, @gecko.trail.here()) }
+  has_landed
 }
 
 fn Hunt.follow_scent(edit self, seconds: F64) {
@@ -259,6 +326,8 @@ fn Hunt.move_crickets(edit self, is_stirring: Bool, seconds: F64) {
       if j < i { @is_fair_move(before.face, @loose[j].face) } else { @loose[j].face == before.face }
     }
 
+    // Her prey has no time to get away.
+    if @leap is some(leap) and leap.is_at(@loose[i]) { continue }
     if is_stirring { @loose[i].notice(@threat) }
     may_settle = not @loose.any(other => other.is_starting_round())
     @loose[i].advance(@threat, seconds, may_settle: may_settle)

@@ -1,0 +1,58 @@
+// A pounce: which cricket she springs at, and by which way.
+import ../terrarium/world { World }
+import ./cricket { Cricket }
+import ./gecko { Gecko }
+import ./way { Place, Way }
+
+// It's measured from her snout, over the surfaces, so she can't reach through a leaf.
+const reach = gecko.body_length
+
+// In seconds.
+const lasts = 0.25
+
+// `prey` is the cricket as it was when she sprang, and `ahead` is what's left of her way to it.
+// `first_step` is the position in her trail of the first face that she springs onto.
+pub data Pounce { prey: Cricket, ahead: Way, first_step: Int }
+
+// At the nearest cricket in reach that's feeding or about to look up.
+pub fn at_nearest(tank: World, her: Gecko, crickets: [Cricket]) -> Pounce? {
+  claim (result is none) == crickets.all(insect => way_to(tank, her, insect) is none)
+  claim if result is some(chosen) {
+    any insect in crickets { identical(insect, chosen.prey) }
+  }
+
+  claim if result is some(chosen) {
+    chosen.prey.mood() is :feeding | :about_to_look_up
+      and chosen.ahead.length <= 2.1
+      and chosen.ahead.starts_on(tank, her.trail.here())
+      and chosen.ahead.end.face == chosen.prey.face
+  }
+
+  claim if result is some(chosen) {
+    every insect in crickets {
+      if way_to(tank, her, insect) is some(other) { not other.length < chosen.ahead.length }
+    }
+  }
+
+  var nearest: Pounce? = none
+  for prey in crickets {
+    ahead = way_to(tank, her, prey) else continue
+    if nearest is some(rival) and not ahead.length < rival.ahead.length { continue }
+    nearest = Pounce { prey, ahead, first_step: her.trail.faces.size }
+  }
+
+  nearest
+}
+
+fn way_to(tank: World, her: Gecko, insect: Cricket) -> Way? {
+  if insect.mood() is :watching | :running { return none }
+  snout = Place { face: her.trail.here(), at: her.spot().at }
+  way.between(tank, snout, Place { face: insect.face, at: insect.at }, reach)
+}
+
+// In cells a second.
+pub fn Pounce.speed(self) -> F64 { @ahead.length / lasts }
+
+pub fn Pounce.is_at(self, insect: Cricket) -> Bool {
+  insect.origin == @prey.origin and insect.face == @prey.face
+}
