@@ -4,7 +4,9 @@ import ../rules/lattice
 import ../rules/survey { Survey }
 import ../terrarium/plan { Material }
 import ../terrarium/world { Seed }
-import ./helpers { crossings_between, finished_hunt, lead, new_hunt, stalk }
+import ./helpers {
+  crossings_between, finished_hunt, lead, new_hunt, stalk, stalk_into_reach, wandered_hunt,
+}
 import ./steering { Control }
 
 test "she can really walk to all five hiding places, in every terrarium" {
@@ -651,4 +653,49 @@ test "a pounce over the fifth hiding place isn't cut short, and finds it" {
   }
 
   expect overshot > 0
+}
+
+// Where she and the crickets have got to, after wandering, stalking three and leading twice.
+fn outcome_without_pouncing(seed: Int) -> Text {
+  var walk = wandered_hunt(seed, 20)
+  walk.turn_about()
+  _ = stalk(edit walk, 3)
+  for _ in 0..2 { lead(edit walk) }
+  traveled = [walk.gecko.traveled] + walk.loose.map(insect => insect.traveled)
+  steps = walk.finds.map(find => find.step) + walk.catches.map(caught => caught.step)
+  "{walk.gecko.trail.faces.size} faces, {walk.gecko.prints.size} prints, "
+    + "{steps.map(step => "{step}").join(" ")}, {traveled.map(far => far.to_fixed(3)).join(" ")}"
+}
+
+// These were recorded before she could pounce.
+test "a game without a pounce goes just as before" {
+  expect [1, 42, 127].map(outcome_without_pouncing) == [
+    "212 faces, 497 prints, 184 211 95 126 173, 159.084 19.381 17.285 11.046",
+    "180 faces, 464 prints, 161 179 96 116 140, 148.622 24.519 8.009 15.179",
+    "230 faces, 566 prints, 208 229 109 141 198, 181.305 19.111 14.559 19.220",
+  ]
+}
+
+test "pouncing whenever she can catches all six, each where it stood, a quarter of a second later" {
+  set_time_limit(10m)
+  var walk = new_hunt(each(1..=200))
+  while not walk.loose.is_empty() {
+    _ = stalk_into_reach(edit walk)
+    if walk.loose.is_empty() { break }
+    before = copy walk
+    pounce_and_land(edit walk)
+    prey = before.loose.first_where(insect => gap_to(walk, insect) < 1e-5)
+      else panic("she isn't where a cricket stood")
+    expect prey.mood() is :feeding | :about_to_look_up
+    expect gap_to(before, prey) - 1e-5 < walk.gecko.traveled - before.gecko.traveled < 2.10001
+    expect walk.catches.any(caught => caught.prey.origin == prey.origin)
+  }
+}
+
+// Has her pounce on a cricket that's put somewhere near, if that's in reach.
+pub fn pounce_at_random(edit walk: Hunt, edit rng: random.Rng) {
+  face = face_toward(walk, 2.0 * pi * rng.float(), 1.0 + 1.1 * rng.float())
+  if not walk.world.value.facet(face).is_cricket_ground() { return }
+  walk.loose = [Cricket(walk.world, face, 0.0)]
+  walk.pounce()
 }
