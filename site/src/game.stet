@@ -123,7 +123,7 @@ pub fn advance(sight: Lens, time: F64, seconds: F64) {
     :ending => @unfolding_for += seconds
   }
 
-  @viewer.follow(@walk.world.value, @walk.gecko, vantage(time), seconds)
+  @viewer.follow(@walk.world.value, @walk.gecko, vantage(time), seconds, is_pouncing: @walk.is_pouncing())
 }
 
 fn walk_on(sight: Lens, seconds: F64) {

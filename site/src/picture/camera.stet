@@ -42,9 +42,9 @@ pub fn Camera.new(her: Gecko) -> Camera {
   Camera { frame: outside_frame(0.0), focus: focus_on(her) }
 }
 
-fn focus_on(her: Gecko) -> Vector {
-  shoulders = her.body_at(gecko.shoulder)
-  shoulders.position + shoulders.normal * 0.25
+fn focus_on(her: Gecko, behind: F64 = gecko.shoulder) -> Vector {
+  part = her.body_at(behind)
+  part.position + part.normal * 0.25
 }
 
 fn outside_frame(angle: F64) -> Frame { Frame(Vector(-angle.sin(), -0.26, -angle.cos()), skyward) }
@@ -80,7 +80,14 @@ fn Camera.following(self, tank: World, her: Gecko) -> (Frame, Leash) {
   (frame.tipped_down(back.y.atan2(back.x)), leash)
 }
 
-pub fn Camera.follow(edit self, tank: World, her: Gecko, vantage: Vantage, seconds: F64) {
+pub fn Camera.follow(
+  edit self,
+  tank: World,
+  her: Gecko,
+  vantage: Vantage,
+  seconds: F64,
+  is_pouncing: Bool = false,
+) {
   ((goal, leash), drift) = match vantage {
     :behind_her => (@following(tank, her), -seconds)
     :outside(angle) => ((outside_frame(angle), Leash {}), seconds)
@@ -89,7 +96,12 @@ pub fn Camera.follow(edit self, tank: World, her: Gecko, vantage: Vantage, secon
   pull = @frame.spin_to(goal) * 3.2
   @spin = @spin.mix(pull.unit() * min(pull.length(), fastest_roll), easing(11.0, seconds))
   @frame = @frame.turned(@spin * seconds)
-  @focus = @focus.mix(focus_on(her), easing(10.0, seconds))
+
+  // A pounce could outrun the view, which therefore goes after her snout and not her shoulders.
+  @focus = @focus.mix(
+    focus_on(her, behind: if is_pouncing { 0.0 } else { gecko.shoulder }),
+    easing(10.0, seconds),
+  )
   is_hanging = her.body_at(0.0).normal.y < -0.7 and @focus.y > 7.0
   @gaze += ((if is_hanging { 1.0 } else { 0.0 }) - @gaze) * easing(1.6, seconds)
   @remoteness = (@remoteness + drift / 1.4).clamp(0.0, 1.0)

@@ -294,3 +294,42 @@ test "however she swerves in and out of a hollow, the view doesn't jump or lose 
     }
   }
 }
+
+test "whichever way she springs at a cricket, the view doesn't jump or lose her" {
+  set_time_limit(120s)
+  seed = each(1..=40)
+  var walk = new_hunt(seed), camera = Camera(walk.gecko), rng = random.new(seed)
+  var last_spin = Vector {}
+  for _ in 0..240 {
+    camera.follow(walk.world.value, walk.gecko, :behind_her, tick)
+  }
+
+  for _ in 0..100 {
+    hunt.pounce_at_random(edit walk, edit rng)
+    asked = if walk.is_pouncing() {
+      Steering {}
+    } else {
+      Steering { pace: 1.0, turn: rng.float() - 0.5 }
+    }
+
+    for _ in 0..30 + rng.below(90) {
+      before = camera.lens(screen)
+      walk.advance(asked, tick)
+      camera.follow(
+        walk.world.value,
+        walk.gecko,
+        :behind_her,
+        tick,
+        is_pouncing: walk.is_pouncing(),
+      )
+      last_spin = expect_no_jump(before, camera.lens(screen), last_spin, tick)
+      for size in [screen, phone, Point(250.0, 800.0), Point(2900.0, 800.0)] {
+        for behind in [0.0, gecko.shoulder] {
+          expect camera.lens(size).sees(walk.gecko.body_at(behind).position, 0.0)
+        }
+      }
+    }
+  }
+
+  expect walk.catches.size > 0
+}
