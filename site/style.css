@@ -93,10 +93,11 @@ main :is(h1, h2, p) { margin: 0 }
   inset: auto 1rem 1rem auto;
   display: grid;
   gap: 0.35rem;
+  touch-action: none;
 
   button { justify-content: start; border: 0; background: var(--smoke); color: var(--cream) }
   button:hover { background: #1d3a4a }
-  button[aria-pressed="true"] { background: var(--gold); color: var(--ink) }
+  button:is([aria-pressed="true"], .lit) { background: var(--gold); color: var(--ink) }
   button:disabled { background: var(--smoke); color: rgb(246 237 217 / 0.4); opacity: 1 }
 }
 
@@ -140,6 +141,8 @@ main :is(h1, h2, p) { margin: 0 }
     .whereabouts { max-width: calc(100% - 16.5rem) }
     .toasts { --toasts-inset: auto auto 7.75rem 1rem }
   }
+
+  main:has(.toasts [data-kind]) .prompt { display: none }
 }
 
 @media (max-width: 380px) {
@@ -149,6 +152,10 @@ main :is(h1, h2, p) { margin: 0 }
 /* In a low window, the tools reach up to where the toasts would be. */
 @media (max-height: 500px) {
   .toasts { --toasts-inset: 6rem auto auto 0 }
+}
+
+@media (orientation: landscape) {
+  .prompt { max-width: calc(100% - 21rem) }
 }
 
 @media (max-height: 500px) and (orientation: landscape) {
@@ -165,13 +172,26 @@ main :is(h1, h2, p) { margin: 0 }
 
   .cricket-news { bottom: 4.75rem }
 
+  .tools { inset: auto 0.5rem 0.5rem; grid-auto-flow: column }
+}
+
+/* One column of six would reach up to her whereabouts. */
+@media (max-height: 380px) and (orientation: landscape) {
+  .tools { inset: auto 0.5rem 0.5rem auto; grid-template-columns: auto auto }
+}
+
+@media (max-width: 700px) and (orientation: portrait), (max-height: 380px) and (orientation: landscape) {
   .tools {
-    inset: auto 0.5rem 0.5rem;
-    grid-auto-flow: column;
     gap: 0.25rem;
 
     button { flex-direction: column; gap: 0.2rem; height: auto; padding: 0.5rem 0.2rem; font-size: 0.72rem }
   }
+}
+
+/* Six names don't fit on one line. */
+@media (max-width: 370px) and (orientation: portrait) {
+  .tools { grid-auto-columns: 1fr }
+  .tools button { white-space: normal }
 }
 
 /* The ending is laid out while it's still hidden, so that the flying tiles know where to land. */

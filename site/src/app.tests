@@ -106,8 +106,30 @@ test "on any screen, all that's laid over the tank is in the window, and none of
   tab.click("Let her lead")
   expect becomes_true(20s, () => tab.is_visible("Found: In the hollow log"))
   boxes = tab.bounding_boxes(overlays())
-  expect boxes.size == 9
+  expect boxes.size == 10
   expect_apart_in_window(boxes, width, height)
+}
+
+test "on a phone, all six buttons can be read, and nothing overlaps before or after a pounce at nothing" {
+  set_time_limit(120s)
+  (width, height) = each((320, 568), (568, 320), (390, 800), (360, 640), (667, 375), (844, 390))
+  tab = start_by_touch(width, height, seed: 42)
+  names = ["Pounce", "Taste the air", "Let her lead", "Whole tank", "Unfold", "Help"]
+  expect tab.texts(css(".tools button")) == names.map(name => Text(name))
+  for name in names {
+    box = tab.bounding_box(name)
+    expect min(box.width, box.height) >= 36.0 and not tab.overflows_horizontally(name)
+  }
+
+  expect_apart_in_window(
+    tab.bounding_boxes(overlays()) + [tab.bounding_box(css(".prompt"))],
+    width,
+    height,
+  )
+  tab.tap("Pounce")
+  wait(500ms)
+  expect tab.is_visible("Nothing to pounce on") and not tab.is_visible(css(".prompt"))
+  expect_apart_in_window(tab.bounding_boxes(overlays()), width, height)
 }
 
 // Folded entries are still there for a screen reader, so this asks which lie inside their rows.

@@ -1,10 +1,13 @@
 import test_tabs { BoundingBox, BrowserTab, becomes_true, css, open_blank_tab, wait }
-import ./helpers { figures, listed, open_tank, start_by_touch, start_walking, unfold }
+import ./helpers {
+  figures, lead_both, listed, open_tank, press_keys, side_by_side, start_by_touch, start_walking,
+  unfold,
+}
 import ./picture/brush { Lettering, Pen }
 import ./picture/captions { Area, Caption }
 import ./play/helpers as hunts
 import ./play/hunt { Hunt }
-import ./play/steering { Control, Steering }
+import ./play/steering { Steering }
 
 with test_tabs
 
@@ -378,52 +381,6 @@ test "on any screen, the whole picture is in its frame, and no button lies on it
       expect frame.y <= box.y and box.y + box.height <= frame.y + frame.height
       expect tab.bounding_boxes(css(".ending button")).filter(button => button.overlaps(box)) == []
     }
-  }
-}
-
-// The page and a game without it go on side by side. With less motion, the strip comes at once.
-fn side_by_side() -> (BrowserTab, Hunt) {
-  tab = open_blank_tab()
-  tab.resize(390, 800)
-  tab.set_frame_rate(4)
-  tab.set_reduced_motion(true)
-  tab.visit("/?tank=42")
-  wait(1s)
-  tab.click("Wake her up")
-  tab.press("v")
-  (tab, hunts.new_hunt(42))
-}
-
-fn lead_both(tab: BrowserTab, edit walk: Hunt) {
-  tab.press("l")
-  walk.toggle_lead()
-  var frames = 0
-  while walk.is_leading {
-    walk.advance(Steering {}, 0.25)
-    frames += 1
-  }
-
-  wait(250ms * frames)
-}
-
-fn press_keys(tab: BrowserTab, frames: [List<Control>]) {
-  var down = List<Control>(), unwaited = 0
-  for i, held in frames {
-    for (control, key) in [
-      (Control.ahead, "up"),
-      (Control.left, "left"),
-      (Control.right, "right"),
-    ] {
-      if held.has(control) and not down.has(control) { tab.key_down(key) }
-      if down.has(control) and not held.has(control) { tab.key_up(key) }
-    }
-
-    // One long wait is much quicker than many short ones.
-    down = held
-    unwaited += 1
-    if frames.get(i + 1) == held { continue }
-    wait(250ms * unwaited)
-    unwaited = 0
   }
 }
 

@@ -1,4 +1,5 @@
 // The state of the game, and what happens to it in each frame.
+import browser
 import router
 import widgets/dialog
 import widgets/toasts
@@ -104,6 +105,20 @@ pub fn taste_air() { @walk.taste_air() }
 pub fn toggle_lead() { @walk.toggle_lead() }
 pub fn toggle_view() { @is_outside = not @is_outside }
 
+pub fn pounce() {
+  if @is_helping or @walk.is_pouncing() { return }
+  if @walk.can_pounce() {
+    @walk.pounce()
+  } else if not is_showing_info() {
+    toasts.show("Nothing to pounce on", kind: :info, duration: 2s)
+  }
+}
+
+// A toast stays while it's pointed at, and goes when it's dismissed, so a timer couldn't tell.
+fn is_showing_info() -> Bool {
+  document.query_selector(".toasts [data-kind=info]") is not none
+}
+
 pub fn show_help(is_shown: Bool) {
   @is_helping = is_shown
   controls.release_all()
@@ -123,7 +138,13 @@ pub fn advance(sight: Lens, time: F64, seconds: F64) {
     :ending => @unfolding_for += seconds
   }
 
-  @viewer.follow(@walk.world.value, @walk.gecko, vantage(time), seconds, is_pouncing: @walk.is_pouncing())
+  @viewer.follow(
+    @walk.world.value,
+    @walk.gecko,
+    vantage(time),
+    seconds,
+    is_pouncing: @walk.is_pouncing(),
+  )
 }
 
 fn walk_on(sight: Lens, seconds: F64) {

@@ -58,6 +58,7 @@ test "no button but Leave shortens her walk or forgets a find" {
     "Dismiss",
     "Clues",
     "Clues",
+    "Pounce",
     "Taste the air",
     "Let her lead",
     "Let her lead",

@@ -8,11 +8,12 @@ import ./play/release
 import ./play/steering
 import ./rules/hiding { Shelter }
 
-type Action = taste | lead | switch_view | unfold | help
+type Action = pounce | taste | lead | switch_view | unfold | help
 
 live sought = if game.walk.has_found_all() { "a cricket" } else { "a hiding place" }
 
 live commands = [
+  Command { id: Action.pounce, label: "Pounce on the nearest cricket in reach", keys: "p" },
   Command { id: Action.taste, label: "Taste the air, to see the way to {@sought}", keys: "t" },
   Command { id: Action.lead, label: "Let her lead, as far as the next one", keys: "l" },
   Command { id: Action.switch_view, label: "See the whole tank, which doesn't roll", keys: "v" },
@@ -24,6 +25,7 @@ var listener = shortcuts.Listener()
 
 fn run(command: Action) {
   match command {
+    :pounce => game.pounce()
     :taste => game.taste_air()
     :lead => game.toggle_lead()
     :switch_view => game.toggle_view()
@@ -65,6 +67,7 @@ pub view Hud() {
     </p>
   }
   <div class="tools">
+    <PounceButton/>
     <button on.click={run(:taste)}><Icon name={icons.sparkles}/>"Taste the air"</button>
     <button
       aria-pressed={game.walk.is_leading}
@@ -80,6 +83,21 @@ pub view Hud() {
     <button on.click={run(:help)}><Icon name={icons.info}/>"Help"</button>
   </div>
   if game.is_helping { <Help/> }
+}
+
+// A second finger makes no click, so this acts as a pointer goes down. A click that has no count
+// comes from the keyboard.
+view PounceButton() {
+  live is_lit = game.walk.can_pounce()
+
+  <button
+    class.lit={@is_lit}
+    aria-description={if @is_lit { "A cricket is in reach" } else { none }}
+    on.pointerdown={if event.button == 0 { run(:pounce) }}
+    on.click={if event.click_count == 0 { run(:pounce) }}
+  >
+    <Icon name={icons.paw_print}/>"Pounce"
+  </button>
 }
 
 // Only a small screen folds it to stars, and has the button, which covers it all.
@@ -119,12 +137,16 @@ view Help() {
     <div class="stack">
       <h2 tabindex="-1" autofocus>"How to play"</h2>
       <p>
-        "Each star is a hiding place. She can't jump, but she sticks to anything, so look for where one thing touches another."
+        "Each star is a hiding place. She can't jump a gap, but she sticks to anything, so look for where one thing touches another."
       </p>
       <p>
         "To stalk a cricket, creep up while it feeds, and let go of the controls before it looks up. "
         "If it's watching and she moves nearby, it bolts, but it never notices her on glass or upside down. "
         "Steer her snout onto it to catch it. She won't catch one that's running, or while she leads."
+      </p>
+      <p>
+        "Or pounce. The button lights up when a cricket that's feeding, or about to look up, is within her own length of her snout. "
+        "She springs at the nearest, whichever way she's facing, and it has no time to get away."
       </p>
       <p>
         <kbd>"↑"</kbd>" walks, "<kbd>"←"</kbd>" and "<kbd>"→"</kbd>" turn, "<kbd>"↓"</kbd>

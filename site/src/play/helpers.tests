@@ -108,7 +108,8 @@ pub fn stalk(edit walk: Hunt, total: Int) -> List<List<Control>> {
   frames
 }
 
-// Stalks until there's a cricket to pounce on, or none is left. Returns the keys held in each frame.
+// Stalks until there's a cricket to pounce on, or none is left. Returns the keys held in each
+// frame.
 pub fn stalk_into_reach(edit walk: Hunt) -> List<List<Control>> {
   var player = Stalker(), frames = List<List<Control>>()
   while not walk.can_pounce() and not walk.loose.is_empty() {
