@@ -57,14 +57,20 @@ pub fn Gecko.new(tank: World) -> Gecko {
   outline = tank.facet(tank.start).outline
   (from, to) = outline.edge(tank.start.side_toward(:north))
   heading = (from.mix(to, 0.5) - outline.center()).unit()
-  backward = Spot { face: tank.start, at: outline.center(), heading: -heading }
+  track = straight_track(tank, Spot { face: tank.start, at: outline.center(), heading }, 0.0)
+  Gecko { trail: Trail(tank.grid, tank.start), at: outline.center(), heading, track }
+}
+
+// As if she had come to this spot in a straight line.
+fn straight_track(tank: World, snout: Spot, traveled: F64) -> List<Waypoint> {
+  backward = Spot { ..snout, heading: -snout.heading }
   var track = List<Waypoint>(), behind = 0.0
   while behind <= body_length + track_spacing {
-    track.insert(0, waypoint(tank, backward.glide(tank, behind).0, -behind))
+    track.insert(0, waypoint(tank, backward.glide(tank, behind).0, traveled - behind))
     behind += track_spacing
   }
 
-  Gecko { trail: Trail(tank.grid, tank.start), at: outline.center(), heading, track }
+  track
 }
 
 fn waypoint(tank: World, place: Spot, traveled: F64) -> Waypoint {
@@ -132,7 +138,10 @@ fn Gecko.dart(edit self, tank: World, aim: Point, until: F64) -> Bool {
   while (aim - @at).length() > 1e-6 {
     distance = min((aim - @at).length(), min(until - @traveled, track_spacing))
     if distance < 1e-9 { return false }
-    @heading = (aim - @at).unit()
+    was_facing = replace(edit @heading, (aim - @at).unit())
+
+    // Her whole body whips round for what's behind her, or she'd land folded in two.
+    if @heading.dot(was_facing) < -0.5 { @track = straight_track(tank, @spot(), @traveled) }
     @at += @heading * distance
     @lay_track(tank, distance)
   }

@@ -137,3 +137,18 @@ test "a spring that ends on the very edge of a face leaves her facing on into it
   expect her.trail.faces == [tank.start, arrival.face]
   expect outline.clearance(arrival.side, her.at) > 0.15
 }
+
+test "whichever way she springs, she doesn't land folded in two" {
+  tank = World(1)
+  var her = Gecko(tank)
+  (goal, _) =
+    Spot { ..her.spot(), heading: Point.at_angle(F64(each(0..21)) * 0.3) }.glide(tank, 1.0)
+  var ahead = way.between(
+    tank,
+    Place { face: tank.start, at: her.at },
+    Place { face: goal.face, at: goal.at },
+    body_length,
+  ) else panic("there's no way")
+  expect her.spring(tank, edit ahead, 1.1)
+  expect (her.body_at(body_length).position - her.body_at(0.0).position).length() > 1.0
+}
