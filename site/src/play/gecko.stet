@@ -114,7 +114,7 @@ fn Gecko.inch(edit self, tank: World, distance: F64) {
 // she has come to its end.
 pub fn Gecko.spring(edit self, tank: World, edit ahead: Way, distance: F64) -> Bool {
   proved require @lives_in(tank) and ahead.starts_on(tank, @trail.here())
-  claim ahead.starts_on(tank, @trail.here()) and ahead.end == old ahead.end
+  claim ahead.starts_on(tank, @trail.here()) and ahead.end.face == old ahead.end.face
   claim if result { @trail.here() == ahead.end.face }
 
   until = @traveled + distance

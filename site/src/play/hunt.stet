@@ -77,6 +77,9 @@ pub type Hunt {
         + @catches.count(caught => caught.prey.origin == origin)
       == 1
   }
+  claim every i, insect in @loose {
+    every j in 0..i { @loose[j].origin != insect.origin }
+  }
   claim every insect in @loose { identical(insect.world, @world) }
   // She catches one only on its own face, and never as it runs. None gets away again.
   claim every caught in @catches {
@@ -95,6 +98,7 @@ pub type Hunt {
     not @is_leading
       and leap.ahead.starts_on(@world.value, @gecko.trail.here())
       and leap.ahead.end.face == leap.prey.face
+      and (not leap.has_arrived or @gecko.trail.here() == leap.prey.face)
       and every insect in @loose {
         insect.origin != leap.prey.origin
           or (insect.face == leap.prey.face and insect.mood() != :running)
@@ -102,11 +106,13 @@ pub type Hunt {
   }
   // The ticket's rule: whatever the player does, a pounce ends only with its prey caught.
   claim every method {
-    if old @leap is some(leap) {
-      @leap?.prey.origin == leap.prey.origin
-        or every insect in @loose { insect.origin != leap.prey.origin }
-    }
+    every origin: Material { not old @is_doomed(origin) or @is_doomed(origin) }
   }
+
+// She's in the middle of a pounce at this cricket, or it's no longer loose.
+spec fn Hunt.is_doomed(self, origin: Material) -> Bool {
+  @leap?.prey.origin == origin or every insect in @loose { insect.origin != origin }
+}
 
 spec fn is_fair(find: Find, tank: World, walked: [Face]) -> Bool {
   0 <= find.step < walked.size and is_at(tank, walked[find.step], find.shelter)
@@ -223,12 +229,11 @@ pub fn Hunt.advance(edit self, asked: Steering, seconds: F64) {
     (walked, had_found_all) = (@gecko.trail.faces.size, @has_found_all())
     is_stirring = asked != Steering {} or @turning_about > 0.0 or @is_leading or @is_pouncing()
     unsearched = @leap?.first_step else walked
-    has_landed = @spring(seconds / F64(ticks))
-    if not @is_pouncing() { @tick(asked, seconds / F64(ticks)) }
+    @tick(asked, seconds / F64(ticks))
 
     // A cricket may have settled on the face that she began the tick on.
     for step in walked - 1..@gecko.trail.faces.size { @snap(step) }
-    if has_landed { @leap = none }
+    @land()
 
     // A find waits until she has landed, since the fifth would stop her short.
     if not @is_pouncing() {
@@ -248,7 +253,9 @@ pub fn Hunt.advance(edit self, asked: Steering, seconds: F64) {
 }
 
 fn Hunt.tick(edit self, asked: Steering, seconds: F64) {
-  if @turning_about > 0.0 {
+  if @is_pouncing() {
+    @spring(seconds)
+  } else if @turning_about > 0.0 {
     angle = min(@turning_about, 2.0 * turning_speed * seconds)
     @turning_about -= angle
     @move(0.45, angle, seconds)
@@ -260,21 +267,29 @@ fn Hunt.tick(edit self, asked: Steering, seconds: F64) {
 }
 
 fn Hunt.move(edit self, pace: F64, angle: F64, seconds: F64) {
+  proved require not @is_pouncing()
+
   @speed += (pace * walking_speed - @speed) * easing(12.0, seconds)
   @gecko.turn(angle)
   if @speed > 0.05 { @gecko.walk(@world.value, @speed * seconds) }
   if @threat.face() != @gecko.trail.here() { @threat = Threat(@world.value, @gecko.trail.here()) }
 }
 
-// Goes on with the pounce, if there is one. Returns whether she has come to where her prey stood.
-fn Hunt.spring(edit self, seconds: F64) -> Bool {
-  edit leap = @leap else return false
-  has_landed = @gecko.spring(@world.value, edit leap.ahead, leap.speed() * seconds)
+fn Hunt.spring(edit self, seconds: F64) {
+  edit leap = @leap else return
+  leap.has_arrived = @gecko.spring(@world.value, edit leap.ahead, leap.speed() * seconds)
   if @threat.face() != @gecko.trail.here() { @threat = Threat(@world.value, @gecko.trail.here()) }
-  has_landed
+}
+
+fn Hunt.land(edit self) {
+  if @leap?.has_arrived != true { return }
+  @snap(@gecko.trail.faces.size - 1)
+  @leap = none
 }
 
 fn Hunt.follow_scent(edit self, seconds: F64) {
+  proved require not @is_pouncing()
+
   here = @gecko.spot()
   angle = scent.turn_to_follow(@world.value, @scent, here) else {
     @taste_air()

@@ -12,7 +12,7 @@ const lasts = 0.25
 
 // `prey` is the cricket as it was when she sprang, and `ahead` is what's left of her way to it.
 // `first_step` is the position in her trail of the first face that she springs onto.
-pub data Pounce { prey: Cricket, ahead: Way, first_step: Int }
+pub data Pounce { prey: Cricket, ahead: Way, first_step: Int, has_arrived: Bool = false }
 
 // At the nearest cricket in reach that's feeding or about to look up.
 pub fn at_nearest(tank: World, her: Gecko, crickets: [Cricket]) -> Pounce? {
@@ -26,6 +26,7 @@ pub fn at_nearest(tank: World, her: Gecko, crickets: [Cricket]) -> Pounce? {
       and chosen.ahead.length <= 2.1
       and chosen.ahead.starts_on(tank, her.trail.here())
       and chosen.ahead.end.face == chosen.prey.face
+      and not chosen.has_arrived
   }
 
   claim if result is some(chosen) {

@@ -49,7 +49,7 @@ fn Gate.entry(self, tank: World) -> Place {
 // It's none if there's no way that's short enough.
 pub fn between(tank: World, from: Place, to: Place, longest: F64) -> Way? {
   claim if result is some(found) {
-    found.starts_on(tank, from.face) and found.end == to and found.length <= longest
+    found.starts_on(tank, from.face) and identical(found.end, to) and found.length <= longest
   }
 
   var gates = try search(tank, from, to, longest + slack)
@@ -67,13 +67,21 @@ pub fn between(tank: World, from: Place, to: Place, longest: F64) -> Way? {
 // A way that has got as far as `place`. `least` is the shortest that it could be in the end.
 data Attempt { gates: List<Gate>, place: Place, gone: F64, least: F64 }
 
+spec fn Attempt.is_from(self, tank: World, face: Face) -> Bool {
+  joins(tank.grid.value, face, @gates, @place.face)
+}
+
 // This is A*. No way is shorter than a straight line, so a far place costs next to nothing.
 fn search(tank: World, from: Place, to: Place, longest: F64) -> List<Gate>? {
+  claim if result is some(gates) { joins(tank.grid.value, from.face, gates, to.face) }
+
   goal = tank.facet(to.face).quad.lift(to.at)
   if (goal - tank.facet(from.face).quad.lift(from.at)).length() > longest { return none }
   var attempts = Heap<Attempt>(), best = Map<(Face, Side, Int), F64>()
   attempts.push(Attempt { gates: [], place: from, gone: 0.0, least: 0.0 }, is_shorter)
   while attempts.pop(is_shorter) is some(so_far) {
+    invariant every attempt in attempts.items() { attempt.is_from(tank, from.face) }
+
     if so_far.place.face == to.face { return so_far.gates }
     for side in 0..4 {
       next = crossing.cross(tank.grid.value, so_far.place.face, side).face
@@ -99,6 +107,9 @@ fn is_shorter(a: Attempt, b: Attempt) -> Bool { a.least < b.least }
 
 // Slides each gate along its edge, to the line between its neighbors, as if pulling a string.
 fn tighten(tank: World, from: Place, edit gates: List<Gate>, to: Place) {
+  proved require joins(tank.grid.value, from.face, gates, to.face)
+  claim joins(tank.grid.value, from.face, gates, to.face)
+
   for i in 0..gates.size {
     gate = gates[i]
     before = if i == 0 { from.at } else { gates[i - 1].entry(tank).at }
