@@ -83,13 +83,15 @@ fn search(tank: World, from: Place, to: Place, longest: F64) -> List<Gate>? {
     invariant every attempt in attempts.items() { attempt.is_from(tank, from.face) }
 
     if so_far.place.face == to.face { return so_far.gates }
+    facet = tank.facet(so_far.place.face)
     for side in 0..4 {
-      next = crossing.cross(tank.grid.value, so_far.place.face, side).face
+      next = crossing.cross(tank.grid.value, facet.face, side).face
       if next == so_far.gates.last()?.face { continue }
+      (start, end) = facet.outline.edge(side)
       for i, share in shares {
-        gate = Gate { face: so_far.place.face, side, share }
-        gone = so_far.gone + (gate.exit(tank) - so_far.place.at).length()
-        least = gone + (goal - tank.facet(gate.face).quad.lift(gate.exit(tank))).length()
+        (gate, at) = (Gate { face: so_far.place.face, side, share }, start.mix(end, share))
+        gone = so_far.gone + (at - so_far.place.at).length()
+        least = gone + (goal - facet.quad.lift(at)).length()
         if least > longest or gone >= (best.get((gate.face, side, i)) else longest) { continue }
         best[(gate.face, side, i)] = gone
         attempts.push(
