@@ -59,6 +59,7 @@ These were the programmer's choice:
 - Reach is measured over the surfaces, by the way that she'd go, since she never passes through a solid or leaves a face but by an edge. So a cricket through a leaf or across a gap is out of reach, however close it is. The faces that she springs over are in the strip, with her footprints.
 - Those faces count like any others. She catches a settled cricket on one, or on her prey's own face, and finds a hiding place from one.
 - Nothing cuts a pounce short. "Let her lead" does nothing during one, and a find or the game's end waits for her to land. Help and Unfold only pause it.
+- The button acts as a finger or the mouse goes down, and not as it's let go, so that a second finger can press it. On the narrowest phones the buttons' names take two lines, and on a low screen they stand in two columns. On a small screen, the first prompt is hidden while a notice shows.
 
 ## The rules, and how they're kept
 
@@ -90,6 +91,16 @@ Underneath, the terrarium is a lattice of cubes, and the rules are proved there.
 - Proved: the picture has a cricket's caption for each catch, with its place in the order and the tile of that visit, and for no other.
 - Only tested: painting a mark for each such caption, and that up to six marks and a star on one tile all show.
 
+**If the button is lit, a pounce catches a cricket.**
+- Proved: whenever the game says that she can pounce, a pounce begins, at a loose cricket. Whatever the player then does, that cricket stays on its face and doesn't run, and the pounce ends only with it caught. She gets there by the same crossings as when she walks.
+- Proved: her prey is feeding or about to look up, and the way that was found to it is at most 2.1 cubes long. No other such cricket has a shorter one.
+- Only tested: finding and measuring those ways. From every face of four terrariums, one is found that's within 0.05 of walking straight there, so at the very end of her reach the button can light a little late.
+- Only tested: that she lands at all, in a quarter of a second and where it stood, through whole games in 200 terrariums. So are what the other crickets do, what's ignored until she lands, and that the button shows what the game says.
+
+**With nothing to pounce on, a press neither moves her nor frightens anything. A game without a pounce goes just as before.**
+- Proved: when she can't pounce, asking her to changes nothing in the game.
+- Only tested: three games give the figures that they gave before she could pounce.
+
 **Patient stalking can catch all six in every terrarium.**
 - Only tested: in each of the 999, a simulated player catches all six, with three keys that it can change four times a second. On a sample it still does after random play, and two page tests press those very keys through a whole game.
 
@@ -111,7 +122,7 @@ Underneath, the terrarium is a lattice of cubes, and the rules are proved there.
 - A line may cross other faces, or another line. A number's ends in a dot, to show which face it means.
 
 **The view rolls smoothly over every edge.**
-- Only tested: from the soil up to the lid, and over every outside edge of 60 degrees or more in four terrariums, walking at 60 frames a second and hurrying at 20. The view never jumps or loses her, and comes to rest with her feet down. Through random play in twelve terrariums, her snout and shoulders stay in the picture, in windows from three times as tall as wide to over three times as wide as tall.
+- Only tested: from the soil up to the lid, and over every outside edge of 60 degrees or more in four terrariums, walking at 60 frames a second and hurrying at 20. The view never jumps or loses her, and comes to rest with her feet down. Through random play in twelve terrariums, and random pounces in 40, her snout and shoulders stay in the picture, in windows from three times as tall as wide to over three times as wide as tall.
 
 **In the log and behind the bark, the view goes in with her.**
 - It comes nearer and steps aside, as far as it must to stay between the walls. No moss grows inside the log, and the glass behind the bark is misted. If there's no room behind her there, she's seen through that glass.
@@ -135,7 +146,7 @@ It's all in site/src. The files at the top have the state and the views, and the
 |-|-|
 | rules | The lattice, crossing an edge, the trail, and choosing hiding places |
 | terrarium | Furnishing a tank from a seed, and carving its cubes |
-| play | The gecko's walk, steering, the scent, the crickets and the search |
+| play | The gecko's walk, steering, the scent, the crickets, the pounce and the search |
 | strip | Unfolding a trail |
 | picture | The camera, the hollows that it goes into, the strip's captions, and all the painting |
 | geometry | Vectors, frames and flat outlines |
