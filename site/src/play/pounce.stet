@@ -51,7 +51,7 @@ fn way_to(tank: World, her: Gecko, insect: Cricket) -> Way? {
   way.between(tank, snout, Place { face: insect.face, at: insect.at }, reach)
 }
 
-// In cells a second.
+// In cells a second. A way keeps its whole length as its gates are struck off.
 pub fn Pounce.speed(self) -> F64 { @ahead.length / lasts }
 
 pub fn Pounce.is_at(self, insect: Cricket) -> Bool {
