@@ -63,13 +63,13 @@ These were the programmer's choice:
 
 ## The rules, and how they're kept
 
-Underneath, the terrarium is a lattice of cubes, and the rules are proved there. Its corners are then moved, by under half a cube along each axis, to make rocks and leaves. The proofs cover calls that return, and stop short of the painting itself.
+Underneath, the terrarium is a lattice of cubes, and the rules are proved there. Its corners are then moved, by under half a cube along each axis, to make rocks and leaves. The proofs don't rule out a crash or a freeze. They also stop short of the painting, and of passing each key or button on to the game.
 
 **She crosses only between faces that share an edge, and never passes through a solid.**
 - Proved, for any arrangement of cubes: each face in her trail shares an edge with the one before, has open air over it inside the tank, and is reached through open air. She can't slip between two solids that touch along an edge, and crossing back always undoes a crossing.
 - Proved: inside the tank, a cube starts empty and is solid once it's filled, and filling one changes no other.
-- Proved: in every game, her trail is on that terrarium's own cubes and begins at its start, and no move does anything to it but add faces. Each small step of her walk adds exactly the faces that it glided over, and leaves her on the last.
-- Only tested: which edge a glide comes to. On a few terrariums: no corner moves half a cube, the carved faces still meet at their edges and don't cut through each other, and the tip of her snout stays on her face without jumping.
+- Proved: in every game, her trail is on that terrarium's own cubes and begins at its start, and no move does anything to it but add faces. Each step of her walk adds exactly the faces that it crosses onto, and leaves her on the last.
+- Only tested: that a step or a pounce crosses the edge that her snout has really come to. On a few terrariums: no corner moves half a cube, the carved faces still meet at their edges and don't cut through each other, and the tip of her snout stays on her face without jumping.
 - The rule is about her path, and not her legs or tail. Those are drawn along her track and over the scenery, so they can overlap it.
 
 **Hiding places are chosen from faces connected to the start.**
@@ -78,27 +78,29 @@ Underneath, the terrarium is a lattice of cubes, and the rules are proved there.
 - Only tested, on all 999 terrariums: five are chosen, each is on the thing that it's named for, and she can really walk to them all and find them. She can also reach a rock, a branch, a pane and each other kind of thing. On a sample, she still can after random play.
 
 **A cricket stays on cricket ground, crosses only between faces that share an edge, and never passes through a solid.**
-- Proved: a cricket's face is always a surface that isn't glass, a pane, the lid or water, and where she wouldn't be "Upside down". It leaves that only by a crossing that she could make, one to a tick, and never onto her face. Unless it's running, it's within two crossings of where it last settled.
-- Proved: one starts on each of the six things. Only one that's watching can take fright. Moving the crickets, or catching one, changes nothing about her.
-- Checked as each walk begins, and tested on all 999 terrariums: each of the six things has cricket ground that's connected to her start, and at least ten crossings from it.
-- Only tested: that they move at all, their timing, the counting of crossings, what frightens one, how fast and how far it runs, and that it doesn't jump within a face. A bolt is tried from her standing on every face of cricket ground in four terrariums.
+- Proved: a cricket is never on glass, a pane, the lid or water, or where she'd be "Upside down". It changes face only by a crossing that she could make, one at a time, and never onto her face.
+- Proved: one starts on each of soil, rock, branch, log, bark and leaf. Moving the crickets, or catching one, changes nothing about her.
+- Proved: her movement frightens only a cricket that's watching. When it does so, and that nothing else makes one run, is only tested.
+- Checked as each walk begins, and tested on all 999 terrariums: each of those six things has cricket ground that's connected to her start, and at least ten crossings from it.
+- Only tested: that a cricket potters within two crossings of where it last settled. So are its timing, the counting of crossings, how fast and how far it runs, and that it moves at all and doesn't jump. A bolt is tried with her on every face of cricket ground in four terrariums.
 - The rule is about where it stands. Its legs and antennae can overlap the scenery.
 
 **She catches a cricket only on its own face. Those caught and those loose always make six, and the strip marks exactly those caught.**
-- Proved: caught and loose make six, with one from each starting place. Each catch names a face of her trail that the cricket was on, and it wasn't running. No catch is undone.
-- Proved, for the check of one face: it catches nothing while she leads, and otherwise leaves no settled cricket there. That every face she comes to is checked is only tested.
+- Proved: caught and loose make six, with one from each starting place. No catch is undone.
+- Proved: a cricket that's caught wasn't running, and was on a face that she has walked. That she's there at that moment is only tested.
+- Proved: when the game looks for a catch on a face, she gets every settled cricket there, or none if she's leading. That it looks on every face that she comes to is only tested.
 - Checked by the compiler: no cricket is made except as a walk begins.
 - Proved: the picture has a cricket's caption for each catch, with its place in the order and the tile of that visit, and for no other.
 - Only tested: painting a mark for each such caption, and that up to six marks and a star on one tile all show.
 
 **If the button is lit, a pounce catches a cricket.**
 - Proved: whenever the game says that she can pounce, a pounce begins, at a loose cricket. Whatever the player then does, that cricket stays on its face and doesn't run, and the pounce ends only with it caught. She gets there by the same crossings as when she walks.
-- Proved: her prey is feeding or about to look up, and the way that was found to it is at most 2.1 cubes long. No other such cricket has a shorter one.
-- Only tested: finding and measuring those ways. From every face of four terrariums, one is found that's within 0.05 of walking straight there, so at the very end of her reach the button can light a little late.
+- Proved: her prey is feeding or about to look up, and is the nearest of the crickets that the game finds in reach. By the game's own measure, it's at most 2.1 cubes away.
+- Only tested: that measure, and that every such cricket in reach is found, so that the button lights when it should. The measure can be a little long, so at the very end of her reach the button can light late. It's within 0.05 cubes from every face of four terrariums, and has been 0.08 too long in another.
 - Only tested: that she lands at all, in a quarter of a second and where it stood, through whole games in 200 terrariums. So are what the other crickets do, what's ignored until she lands, and that the button shows what the game says.
 
 **With nothing to pounce on, a press neither moves her nor frightens anything. A game without a pounce goes just as before.**
-- Proved: when she can't pounce, asking her to changes nothing in the game.
+- Proved: a pounce with no prey changes nothing in the game. But the page answers such a press itself, without trying a pounce, and it's only tested that it does no more than show its notice.
 - Only tested: three games give the figures that they gave before she could pounce.
 
 **Patient stalking can catch all six in every terrarium.**
@@ -110,12 +112,13 @@ Underneath, the terrarium is a lattice of cubes, and the rules are proved there.
 - Neither: where a wall fades to show her, it can show a cricket too.
 
 **The strip lists exactly the faces that she walked, in order.**
-- Proved: the tiles of the picture name the faces of her trail, one for one. Each footprint belongs to one of them, in order, and walking or turning never moves or removes one. That she leaves them, and where, is only tested.
+- Proved: the tiles of the picture name the faces of her trail, one for one. Each footprint belongs to one of them, in order, and walking, turning or pouncing never moves or removes one. That she leaves them, and where, is only tested.
 - Proved: the list under the picture counts those faces from the first to the last, with none left out or given twice, and names the material of each. Looking up a face's material is only tested.
 - Only tested: each tile has its face's true shape, meets the one before at the edge that she crossed unless the strip is cut there, and hides no other. That the page shows the current walk is left to page tests, which read back the list, the figures, and the picture's colors and footprints.
 
 **Each piece of the strip is marked with the number of its first face, and every caption is joined to the face that it names.**
-- Proved: each tile that starts a piece gets a caption with its number, and no other tile does. Each hiding place that she found gets one too, and no other does. The boxes that captions are given never overlap, lie on a tile, or run off the page.
+- Proved: each tile that starts a piece gets a caption with its number, and no other tile does. That a piece starts wherever the strip is cut is only tested.
+- Proved: each hiding place that she found gets a caption too, and no other does. The boxes that captions are given never overlap, lie on a tile, or run off the page.
 - Proved: each caption's line ends in the middle of the face that it names, or where stars and marks share that face, at one of a row of places across it. It touches no other caption's box.
 - Proved: when a caption is written, the words that are handed on to be painted are its number, its hiding place's name, or "Cricket" and its number.
 - Only tested: that a place is found for each, clear of the footprints, stars and marks too, that its line starts at its box and is long enough to see, and the painting itself. After a game in which she led, on 42 terrariums and three sizes of screen, each is beside its tile and large enough to read. Stalking all six makes a longer walk, whose captions may need zooming on a phone. Page tests look for the ink of each caption and each line, and see that no button lies on the picture until it's zoomed. One reads every word that's sent to the canvas in a whole game, and where it goes.
@@ -130,11 +133,12 @@ Underneath, the terrarium is a lattice of cubes, and the rules are proved there.
 - Neither: while she turns sharply in there, the view lags, and a wall can fade for a moment. The view doesn't go into the coconut, so its near side fades.
 
 **A walk lasts until you leave the terrarium, and isn't lost without a question.**
-- Proved: no button calls for another terrarium unless the page has found nothing to lose, or you've said yes.
+- Proved: no button takes you to another terrarium unless the page has found nothing to lose, or you've said yes.
 - Checked by the compiler: only two functions call `Hunt.new` to begin a walk, the one for the page's first and the one for another terrarium.
 - Only tested: that nothing goes back to the first walk or to an earlier copy. After a find, tests press every button but Leave, and every letter, digit, sign, arrow and editing key on each of four screens, and read back her walk.
 - Only tested: what counts as something to lose, and the browser's question at a reload.
 - Neither: the question at Back, which is left to Stet's router, and the question after a catch that she makes without leaving the face where the picture was saved.
+- The picture counts as saved once it's handed to the browser, even if the download is then blocked.
 
 The controls, the hints, what the page says of nearby crickets, the two endings, the checklist, the strip's colors and the layout on small screens are only tested.
 
