@@ -11,9 +11,14 @@ import { setTimeout as sleep } from "node:timers/promises"
 export async function withTab(steps) {
   const server = await serveSite()
   const folder = fs.mkdtempSync(path.join(os.tmpdir(), "gecko-"))
+  const flags = [
+    "--headless",
+    "--remote-debugging-pipe",
+    "--disable-gpu-process-crash-limit",
+    `--user-data-dir=${folder}`,
+  ]
 
   // Chromium has no sandbox for root. It's shown nothing but this site.
-  const flags = ["--headless", "--remote-debugging-pipe", `--user-data-dir=${folder}`]
   if (process.getuid?.() === 0) flags.push("--no-sandbox")
   const browser = spawn(process.env.CHROME_PATH ?? process.env.CHROME ?? "chromium", flags, {
     stdio: ["ignore", "ignore", "ignore", "pipe", "pipe"],

@@ -3,7 +3,7 @@
 import assert from "node:assert/strict"
 import test from "node:test"
 import { withTab } from "./chromium.mjs"
-import { asksBeforeLeaving, assertWhole, finishTank42, save } from "./pictures.mjs"
+import { asksBeforeLeaving, assertWhole, finishTank42, isStripWhole, openTank42, save } from "./pictures.mjs"
 
 // It returns once the page has heard of the loss, which is half a second before it's made good.
 async function restartGraphics(tab) {
@@ -16,11 +16,13 @@ async function restartGraphics(tab) {
   await tab.run(async () => void await lost)
 }
 
+const recover = tab => tab.run(async () => void await restored)
+
 test("after the graphics restart, the strip comes back by itself, and can be saved", () => withTab(async tab => {
   await finishTank42(tab, 900, 600)
   const before = await tab.screenshot()
   await restartGraphics(tab)
-  await tab.run(async () => void await restored)
+  await recover(tab)
   await tab.until("the strip is back", async () => await tab.screenshot() === before)
   assertWhole(await save(tab))
   assert.equal(await asksBeforeLeaving(tab), false)
@@ -33,4 +35,56 @@ test("saving before the graphics have recovered gives the whole walk, or no file
   if (file) assertWhole(file)
   assert.equal(await asksBeforeLeaving(tab), !file)
   assert.equal(tab.downloads.length, file ? 1 : 0)
+}))
+
+test("whenever the graphics restart, the strip comes back", () => withTab(async tab => {
+  await openTank42(tab, 900, 600)
+  await tab.leadToAllFive()
+  const moments = {
+    "while the tiles fly": () => tab.play(20),
+    "as the window is resized": () => tab.resize(700, 500),
+    "while it's zoomed": () => tab.click("Zoom in"),
+    "just before it's unfolded again": async () => {
+      await tab.click("Keep walking")
+      await tab.click("Unfold")
+      await tab.play(28)
+    },
+  }
+  for (const [moment, meanwhile] of Object.entries(moments)) {
+    await restartGraphics(tab)
+    await meanwhile()
+    await recover(tab)
+    await tab.until(`the strip is back, after a restart ${moment}`, () => isStripWhole(tab))
+  }
+}))
+
+// A real restart can't be timed this finely, so here each step of making the file is made to go
+// wrong, and the page isn't told.
+test("wherever saving goes wrong, there's no file, the page says so, and it still asks", () => withTab(async tab => {
+  await finishTank42(tab, 900, 600)
+  await tab.run(() => {
+    const { toBlob } = HTMLCanvasElement.prototype, { createImageBitmap } = window
+    HTMLCanvasElement.prototype.toBlob = function (done, type) {
+      const pen = this.getContext("2d")
+      if (fault === "wiped" || fault === "all white") pen.reset()
+      if (fault === "all white") Object.assign(pen, { fillStyle: "white" }).fillRect(0, 0, 1e4, 1e4)
+      if (fault === "no file") return done(null)
+      toBlob.call(this, file => done(fault === "cut short" ? file.slice(0, 20) : file), type)
+    }
+
+    window.createImageBitmap = (...values) =>
+      fault === "unreadable" ? Promise.reject(new DOMException("lost")) : createImageBitmap(...values)
+  })
+  for (const fault of ["wiped", "all white", "no file", "cut short", "unreadable"]) {
+    await tab.run(fault => window.fault = fault, fault)
+    assert.equal(await save(tab), null, fault)
+    assert.equal(await asksBeforeLeaving(tab), true, fault)
+    await tab.run(() => { for (const cross of document.querySelectorAll(".toast button")) cross.click() })
+    await tab.until("the notices have gone", async () => !(await tab.shows("couldn't make")))
+  }
+
+  await tab.run(() => window.fault = null)
+  assertWhole(await save(tab))
+  assert.equal(await asksBeforeLeaving(tab), false)
+  assert.equal(tab.downloads.length, 1)
 }))

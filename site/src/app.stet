@@ -6,6 +6,7 @@ import ./ending { Ending }
 import ./game
 import ./hud { Hud }
 import ./picture/brush { CanvasLettering, Lettering }
+import ./picture/keepsake
 import ./picture/plate
 import ./play/cricket { Cricket }
 import ./play/hunt { Hunt }
@@ -20,6 +21,11 @@ claim never uses Lettering.write except [plate.write]
 claim before game.new_terrarium() {
   game.has_walk_to_lose returned false or dialog.confirm returned true
 }
+
+// A canvas can be wiped at any moment, so no file is given until it has been read back, and no walk
+// counts as saved until its file is given.
+claim before Files.download(file) { keepsake.is_painted(file) returned true }
+claim before game.note_saved(_) { Files.download called }
 
 // A walk lasts until the player leaves the terrarium, since nothing else can begin another.
 claim never uses Hunt.new except [game.first_walk, game.new_terrarium]
