@@ -6,7 +6,7 @@ It's a web page that draws on a 2D canvas, written in Stet. Stet's pages are exp
 
     stet run --watch    # serves it on port 8080, and needs Node 22.15 or later
     stet prove
-    stet test           # needs Chromium
+    stet test --scripts # needs Chromium, and Node for the scripts in test/
 
 ## How to play
 
@@ -25,6 +25,8 @@ Each star is a hiding place. She needn't stand on it: she finds it on reaching i
 On a small screen, the checklist starts folded to five stars and its two counts. Pressing it, by pointer or keyboard, opens the five names, each with its clue or "Found", and pressing again folds it. A press on it never steers her. While it's open, the first prompt is hidden, and on the narrowest screens so are her whereabouts.
 
 There are 999 terrariums, and the address names the one that you're in, as in `?tank=42`. A walk lasts until you leave the terrarium. It isn't stored, so the page asks before you leave or reload, unless you've saved the picture after the fifth find, and she hasn't walked another face or caught another cricket since. If your device asks for less motion, you start in the whole-tank view, and the strip comes without its animation.
+
+If the browser's graphics restart, the strip comes back by itself. If the picture can't be made just then, the page says so, gives no file, and still asks before you leave.
 
 A face is walked when her snout crosses it, so a footprint that lands on some other face is drawn just off its tile. A face that she walks twice is in the strip twice. Where the strip would lie on itself or leave its row, it's cut, and the next piece is marked with the number of its first face. A fine blue line joins each number to its face, each hiding place's name to its star, and "Cricket 1" and the rest to their marks. A mark is on the tile of the very visit that caught it. Marks and stars that share a tile, or would touch, are drawn smaller and side by side. On a long walk, or where there's no room, the captions are written smaller, to be read by zooming in.
 
@@ -138,7 +140,10 @@ Underneath, the terrarium is a lattice of cubes, and the rules are proved there.
 - Only tested: that nothing goes back to the first walk or to an earlier copy. After a find, tests press every button but Leave, and every letter, digit, sign, arrow and editing key on each of four screens, and read back her walk.
 - Only tested: what counts as something to lose, and the browser's question at a reload.
 - Neither: the question at Back, which is left to Stet's router, and the question after a catch that she makes without leaving the face where the picture was saved.
-- The picture counts as saved once it's handed to the browser, even if the download is then blocked.
+
+**A picture that counts as saved shows her whole walk.** It counts once it's handed to the browser, even if the download is then blocked.
+- Proved: no walk counts as saved until a file has been handed over, and no file is handed over until that very file has been read back and passed.
+- Only tested: that reading, which looks for the paper in one corner, and that a file which passes has the whole strip. In tank 42, scripts count the faces and names in the file and on the screen. They restart the graphics at five moments, and spoil the making of the file in five ways.
 
 The controls, the hints, what the page says of nearby crickets, the two endings, the checklist, the strip's colors and the layout on small screens are only tested.
 
@@ -154,5 +159,7 @@ It's all in site/src. The files at the top have the state and the views, and the
 | strip | Unfolding a trail |
 | picture | The camera, the hollows that it goes into, the strip's captions, and all the painting |
 | geometry | Vectors, frames and flat outlines |
+
+The scripts in test/ drive the built page in Chromium, for what a page test can't set up or read back. To run one alone, `stet build`, and then `SITE=site/tmp/site test/graphics.mjs`.
 
 The page uses Stet's look, icons, dialog, toasts, shortcuts and extra/zoomable. The walking keys don't go through shortcuts, which hears presses and not held keys. There are no tooltips, since each of the page's own buttons has its name on it.

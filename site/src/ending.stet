@@ -5,29 +5,32 @@ import widgets/toasts
 import ./game
 import ./geometry/plane { Point }
 import ./picture/brush
-import ./picture/plate { Plate, paper, wash }
+import ./picture/keepsake
+import ./picture/plate { Plate, wash }
 import ./strip/stretches
 
 // The stage flies the tiles to this plate, whose top left corner is at `corner` in the window.
 pub var sheet: Frozen<Plate>? = none
 pub var corner = Point {}
 
-// The plate has about this many pixels along its diagonal, so that it's sharp when zoomed or saved.
-const plate_pixels = 4000.0
-
 fn keep_painted(canvas: HTMLCanvasElement) {
   repaint(canvas)
   ResizeObserver(_ => repaint(canvas)).observe(canvas)
+
+  // A restart of the browser's graphics hands the canvas back blank.
+  canvas.on_contextrestored(_ => repaint(canvas))
+}
+
+fn size_of(canvas: HTMLCanvasElement) -> Point {
+  Point(F64(max(canvas.client_width, 1)), F64(max(canvas.client_height, 1)))
 }
 
 fn repaint(canvas: HTMLCanvasElement) {
   pen = canvas.get_context("2d") else return
-  size = Point(F64(max(canvas.client_width, 1)), F64(max(canvas.client_height, 1)))
-  _ = brush.fit(canvas, pen, plate_pixels / size.length())
+  size = size_of(canvas)
+  _ = brush.fit(canvas, pen, plate.diagonal / size.length())
   fitted = Plate(game.walk, size)
-  pen.fill_style = paper.css()
-  pen.fill_rect(0, 0, size.x, size.y)
-  fitted.paint(pen, fitted.tiles.size)
+  fitted.paint_on_paper(pen)
   box = canvas.get_bounding_client_rect()
   @corner = Point(box.left, box.top)
   @sheet = Frozen.of(fitted)
@@ -36,14 +39,14 @@ fn repaint(canvas: HTMLCanvasElement) {
 fn save_picture() {
   // The game may go on while the picture is being made.
   (shown, is_whole) = (game.progress(), game.walk.has_found_all())
-  canvas = document.element("canvas#strip")
-  picture = await canvas.blob("image/png") else {
+  size = size_of(document.element("canvas#strip"))
+  made = await keepsake.make(game.walk, size, "gecko-walk-{shown.seed}.png")
+  if made is some(file) and await keepsake.is_painted(file) {
+    Files.download(file)
+    if is_whole { game.note_saved(shown) }
+  } else {
     toasts.show("This browser couldn't make the picture.", kind: :error)
-    return
   }
-
-  Files.download(File([picture], "gecko-walk-{shown.seed}.png"))
-  if is_whole { game.note_saved(shown) }
 }
 
 pub view Ending() {

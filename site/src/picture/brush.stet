@@ -9,6 +9,11 @@ pub type Pen = CanvasRenderingContext2D
 // page.
 pub fn fit(canvas: HTMLCanvasElement, pen: Pen, density: F64) -> Point {
   size = Point(F64(canvas.client_width), F64(canvas.client_height))
+  resize(canvas, pen, size, density)
+  size
+}
+
+pub fn resize(canvas: HTMLCanvasElement, pen: Pen, size: Point, density: F64) {
   (width, height) =
     ((size.x * density).to_int_clamped(1, 8192), (size.y * density).to_int_clamped(1, 8192))
   if canvas.width != width or canvas.height != height {
@@ -19,7 +24,6 @@ pub fn fit(canvas: HTMLCanvasElement, pen: Pen, density: F64) -> Point {
   pen.set_transform(density, 0.0, 0.0, density, 0.0, 0.0)
   pen.line_cap = :round
   pen.line_join = :round
-  size
 }
 
 pub fn trace_path(pen: Pen, points: [Point]) {

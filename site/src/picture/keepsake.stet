@@ -1,7 +1,20 @@
 // The picture of her walk, as a file to keep.
 import browser
+import ../geometry/plane { Point }
+import ../play/hunt { Hunt }
+import ./brush
 import ./color { rgb }
-import ./plate { paper }
+import ./plate { Plate, paper }
+
+// It's painted afresh, so it doesn't matter what has become of the strip on the screen. That has
+// the size `shown`.
+pub fn make(walk: Hunt, shown: Point, name: Str) -> File? {
+  canvas = document.create_element("canvas")
+  pen = try canvas.get_context("2d")
+  brush.resize(canvas, pen, shown, plate.diagonal / shown.length())
+  Plate(walk, shown).paint_on_paper(pen)
+  File([try await canvas.blob("image/png")], name)
+}
 
 // The paper is painted first and a wipe takes everything, so a file that has its paper has it all.
 pub fn is_painted(file: File) -> Bool {

@@ -23,6 +23,9 @@ const largest_scale = 90.0
 const toe_length = 0.15
 const badge_radius = 0.45
 
+// A plate has about this many pixels along its diagonal, so that it's sharp when zoomed or saved.
+pub const diagonal = 4000.0
+
 // The strip, fitted to a page. `origin` is where its top left corner goes. It keeps the walk that
 // it was made from, so that it can't be painted with another's footprints or materials.
 pub type Plate {
@@ -147,6 +150,12 @@ pub table wash(material: Material) -> Color {
   :branch  => rgb(236, 224, 108)
   :coconut => rgb(186, 130, 210)
   else     => color_of(material).mix(paper, 0.3)
+}
+
+pub fn Plate.paint_on_paper(self, pen: Pen) {
+  pen.fill_style = paper.css()
+  pen.fill_rect(0, 0, @page.x, @page.y)
+  @paint(pen, @tiles.size)
 }
 
 // Paints the first `count` tiles, with all that belongs to them.
