@@ -152,7 +152,9 @@ class Tab {
     await this.run(() => settle())
   }
 
-  async resize(width, height) {
+  // `font` is the browser's own font size.
+  async resize(width, height, font = 16) {
+    await this.send("Page.setFontSizes", { fontSizes: { standard: font } })
     const device = { width, height, deviceScaleFactor: 1, mobile: false }
     await this.send("Emulation.setDeviceMetricsOverride", device)
     await this.run(() => settle())
