@@ -7,6 +7,11 @@ import os from "node:os"
 import path from "node:path"
 import { setTimeout as sleep } from "node:timers/promises"
 
+// README.md's limit.
+export function mustFit(width, height, font) {
+  return font === 16 && Math.min(width, height) >= 320 && Math.max(width, height) >= 568
+}
+
 // Runs `steps` on a tab of a new browser, and fails if the page reports an error.
 export async function withTab(steps) {
   const server = await serveSite()
@@ -159,6 +164,8 @@ class Tab {
     await this.send("Emulation.setDeviceMetricsOverride", device)
     await this.run(() => settle())
   }
+
+  setTouchScreen(enabled) { return this.send("Emulation.setTouchEmulationEnabled", { enabled }) }
 
   async open(tank, width, height) {
     await this.send("Page.navigate", { url: `${this.origin}/?tank=${tank}` })

@@ -2,7 +2,7 @@
 import assert from "node:assert/strict"
 
 // What a picture of tank 42 shows, once she has led to all five.
-export const wholeWalk = {
+const wholeWalk = {
   faces: 103,
   names: ["Behind the bark", "In the coconut", "In the hollow log", "Under a leaf", "Under the ledge"],
 }
@@ -91,6 +91,7 @@ export async function save(tab) {
 
 export function assertWhole(file) {
   assert.deepEqual({ faces: file?.faces, names: file?.names }, wholeWalk)
+  assert.ok(Math.min(file.width, file.height) >= 1000, `the file is ${file.width} by ${file.height}`)
 }
 
 // If it asks, she stays.

@@ -35,3 +35,11 @@ test("wherever saving goes wrong, there's no file, the page says so, and it stil
   assert.equal(await asksBeforeLeaving(tab), false)
   assert.equal(tab.downloads.length, 1)
 }))
+
+test("whatever the window's shape, the file has the whole walk, and is at least 1,000 each way", () => withTab(async tab => {
+  await finishTank42(tab, 900, 600)
+  for (const window of [[1920, 500], [3840, 200], [320, 2400], [100, 100], [3840, 2160]]) {
+    await tab.resize(...window)
+    assertWhole(await save(tab))
+  }
+}))

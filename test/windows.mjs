@@ -2,7 +2,7 @@
 // The strip, and its file, in small windows and with large fonts.
 import assert from "node:assert/strict"
 import test from "node:test"
-import { withTab } from "./chromium.mjs"
+import { mustFit, withTab } from "./chromium.mjs"
 import { assertWhole, finishTank42, isStripWhole, save } from "./pictures.mjs"
 
 // This runs in the page. It names what can't be brought wholly into view and pressed, by scrolling
@@ -30,18 +30,31 @@ async function assertRoomForStrip(tab, where) {
   assert.deepEqual(await tab.run(outOfReach), [], `at ${where}`)
 }
 
-async function assertLargeFile(tab, where) {
-  const file = await save(tab)
-  assertWhole(file)
-  assert.ok(Math.min(file.width, file.height) >= 1000, `at ${where}, it's ${file.width} by ${file.height}`)
-}
-
 test("at a high zoom or with a large font, the strip can be seen, and saved", () => withTab(async tab => {
   await finishTank42(tab, 320, 180)
   for (const window of [[320, 180], [341, 162], [320, 568, 24], [568, 320, 24]]) {
     await tab.resize(...window)
     await assertRoomForStrip(tab, window)
     assert.ok(await isStripWhole(tab))
-    await assertLargeFile(tab, window)
+    assertWhole(await save(tab))
+  }
+}))
+
+test("in any window the strip has room and all can be reached, with no scrolling where the page must fit", () => withTab(async tab => {
+  await finishTank42(tab, 320, 180)
+  for (const [font, isTouch] of [[16, false], [16, true], [32, true]]) {
+    await tab.setTouchScreen(isTouch)
+    for (const width of [240, 320, 568, 761, 1920]) {
+      for (const height of [130, 320, 501, 568]) {
+        const where = `${width} by ${height}, with a font of ${font}`
+        await tab.resize(width, height, font)
+        await assertRoomForStrip(tab, where)
+        const scrolls = await tab.run(() => {
+          const screen = document.querySelector(".ending")
+          return screen.scrollHeight > screen.clientHeight || screen.scrollWidth > screen.clientWidth
+        })
+        assert.ok(!(scrolls && mustFit(width, height, font)), `at ${where}, it scrolls`)
+      }
+    }
   }
 }))
