@@ -24,6 +24,8 @@ Each star is a hiding place. She needn't stand on it: she finds it on reaching i
 
 On a small screen, the checklist starts folded to five stars and its two counts. Pressing it, by pointer or keyboard, opens the five names, each with its clue or "Found", and pressing again folds it. A press on it never steers her. While it's open, the first prompt is hidden, and on the narrowest screens so are her whereabouts.
 
+The page fits any window of at least 320 by 568 pixels, or 568 by 320, at the usual font size. Beyond that limit things can overlap, but the strip is always at least 120 pixels each way, and its screen scrolls to make room. The wheel then scrolls, and zooms only with Ctrl. The saved picture takes its shape from the strip's, but is always at least 1,000 pixels each way.
+
 There are 999 terrariums, and the address names the one that you're in, as in `?tank=42`. A walk lasts until you leave the terrarium. It isn't stored, so the page asks before you leave or reload, unless you've saved the picture after the fifth find, and she hasn't walked another face or caught another cricket since. If your device asks for less motion, you start in the whole-tank view, and the strip comes without its animation.
 
 If the browser's graphics restart, the strip comes back by itself. If the picture can't be made just then, the page says so, gives no file, and still asks before you leave.
@@ -144,6 +146,7 @@ Underneath, the terrarium is a lattice of cubes, and the rules are proved there.
 **A picture that counts as saved shows her whole walk.** It counts once it's handed to the browser, even if the download is then blocked.
 - Proved: no walk counts as saved until a file has been handed over, and no file is handed over until that very file has been read back and passed.
 - Only tested: that reading, which looks for the paper in one corner, and that a file which passes has the whole strip. In tank 42, scripts count the faces and names in the file and on the screen. They restart the graphics at five moments, and spoil the making of the file in five ways.
+- Only tested: the sizes of the strip and its file, and that every figure and button there can be reached, in windows from 240 by 130 up, and with fonts of 16, 24 and 32 pixels.
 
 The controls, the hints, what the page says of nearby crickets, the two endings, the checklist, the strip's colors and the layout on small screens are only tested.
 

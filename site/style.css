@@ -199,7 +199,8 @@ main :is(h1, h2, p) { margin: 0 }
   position: absolute;
   inset: 0;
   display: grid;
-  grid-template: auto minmax(0, 1fr) auto auto / minmax(0, 1fr);
+  grid-template: max-content 1fr max-content max-content / minmax(0, 1fr);
+  overflow: auto;
   gap: min(0.75rem, 1.5vh);
   padding: min(1.5rem, 2.5vh) min(2.5rem, 4vw);
   background: var(--cream);
@@ -209,10 +210,11 @@ main :is(h1, h2, p) { margin: 0 }
   &.shown { visibility: visible }
   header { display: flex; flex-wrap: wrap; gap: 0.5rem 2rem; justify-content: space-between; align-items: end }
   h1 { font-size: clamp(1.5rem, min(3.2vw, 6vh), 2.6rem); font-weight: 500 }
-  dl { display: flex; gap: min(1.75rem, 3.5vw); margin: 0 }
+  dl { display: flex; flex-wrap: wrap; gap: 0.25rem min(1.75rem, 3.5vw); margin: 0 }
   dl div { display: block }
   dt { font-size: 0.8rem; color: #6b5844 }
-  dd { margin: 0; font: min(1.7rem, 5vh) var(--font-heading) }
+  dd { margin: 0; font: clamp(1rem, 5vh, 1.7rem) var(--font-heading) }
+  footer button { max-width: 100%; white-space: normal }
 }
 
 /* A second row of buttons would take room from the picture. */
@@ -222,31 +224,48 @@ main :is(h1, h2, p) { margin: 0 }
 }
 
 /* So would a second row of the header. */
-@media (max-width: 760px) and (orientation: landscape) {
+@media (max-width: 760px) and (orientation: landscape), (max-height: 340px) and (orientation: landscape) {
   .ending {
-    header { flex-wrap: nowrap; gap: 1rem }
+    header { gap: 0.25rem 1rem }
     h1 { font-size: 1.2rem; line-height: 1.1 }
-    dl { flex: none; gap: 0.75rem }
+    dl { gap: 0.25rem 0.75rem }
+
+    @media (min-width: 30em) {
+      header { flex-wrap: nowrap }
+      dl { flex: none }
+    }
   }
 }
 
-/* The zoom buttons lie on the picture's margin, which is under it, or beside it in a low window. */
+/* The zoom buttons lie on the picture's margin, which is under it, or beside it in a low window.
+   The picture is never under 120 pixels either way, even if the screen then has to scroll. */
 .plate {
+  --under: 2.75rem;
+  --beside: 0rem;
   container-type: size;
+  min-width: calc(120px + var(--beside));
+  min-height: calc(120px + var(--under));
 
   .zoomable-frame { background: none; border: 0 }
-  canvas { display: block; width: 100cqw; height: calc(100cqh - 2.75rem); margin: 0 0 2.75rem }
+  .zoomable-buttons button { max-width: 25cqw }
+
+  canvas {
+    display: block;
+    width: calc(100cqw - var(--beside));
+    height: calc(100cqh - var(--under));
+    margin: 0 var(--beside) var(--under) 0;
+  }
 }
 
-@media (max-height: 500px) and (orientation: landscape) {
-  .plate canvas { width: calc(100cqw - 7.25rem); height: 100cqh; margin: 0 7.25rem 0 0 }
+@media (max-height: 500px) and (min-width: 20em) and (orientation: landscape) {
+  .plate { --under: 0rem; --beside: 7.25rem }
 }
 
 .stretches {
   display: flex;
   flex-wrap: wrap;
   gap: 0.2rem;
-  max-height: 11vh;
+  max-height: max(11vh, 1.5rem);
   margin: 0;
   padding: 0;
   overflow-y: auto;

@@ -157,6 +157,11 @@ class Tab {
     await this.run(() => settle())
   }
 
+  async dismissNotices() {
+    await this.run(() => { for (const cross of document.querySelectorAll(".toast button")) cross.click() })
+    await this.until("the notices have gone", () => this.run(() => !document.querySelector(".toast")))
+  }
+
   // `font` is the browser's own font size.
   async resize(width, height, font = 16) {
     await this.send("Page.setFontSizes", { fontSizes: { standard: font } })

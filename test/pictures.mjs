@@ -71,6 +71,9 @@ export async function finishTank42(tab, width, height) {
   await tab.leadToAllFive()
   await tab.play(20)
   assert.ok(await tab.shows("Every hiding place, found"))
+
+  // They go by the real clock, so in real play they'd have gone by now.
+  await tab.dismissNotices()
 }
 
 export async function isStripWhole(tab) {

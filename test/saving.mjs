@@ -26,8 +26,7 @@ test("wherever saving goes wrong, there's no file, the page says so, and it stil
     await tab.run(fault => window.fault = fault, fault)
     assert.equal(await save(tab), null, fault)
     assert.equal(await asksBeforeLeaving(tab), true, fault)
-    await tab.run(() => { for (const cross of document.querySelectorAll(".toast button")) cross.click() })
-    await tab.until("the notices have gone", async () => !(await tab.shows("couldn't make")))
+    await tab.dismissNotices()
   }
 
   await tab.run(() => window.fault = null)

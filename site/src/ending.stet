@@ -13,6 +13,10 @@ import ./strip/stretches
 pub var sheet: Frozen<Plate>? = none
 pub var corner = Point {}
 
+// While the screen has to scroll, the wheel is left to do that, since the strip may fill the
+// window.
+var scrolls = false
+
 fn keep_painted(canvas: HTMLCanvasElement) {
   repaint(canvas)
   ResizeObserver(_ => repaint(canvas)).observe(canvas)
@@ -34,6 +38,8 @@ fn repaint(canvas: HTMLCanvasElement) {
   box = canvas.get_bounding_client_rect()
   @corner = Point(box.left, box.top)
   @sheet = Frozen.of(fitted)
+  screen = document.element("section.ending")
+  @scrolls = screen.scroll_height > screen.client_height
 }
 
 fn save_picture() {
@@ -76,7 +82,7 @@ pub view Ending() {
       </dl>
     </header>
     <div class="plate">
-      <Zoomable label="The unfolded strip" fills={true} wheel_zooms={true}>
+      <Zoomable label="The unfolded strip" fills={true} wheel_zooms={not @scrolls}>
         <canvas
           id="strip"
           role="img"

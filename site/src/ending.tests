@@ -384,6 +384,22 @@ test "on any screen, the whole picture is in its frame, and no button lies on it
   }
 }
 
+test "the wheel zooms the strip, unless the screen has to scroll, and then it scrolls that" {
+  set_time_limit(120s)
+  tab = start_walking()
+  unfold(tab)
+  for (width, height, must_scroll) in [(341, 162, true), (568, 320, false)] {
+    tab.resize(width, height)
+    wait(1s)
+    tab.hover(css("#strip"))
+    (heading, picture) = (tab.bounding_box(css(".ending h1")), tab.bounding_box(css("#strip")))
+    tab.scroll_by(css("#strip"), 0.0, -40.0)
+    wait(1s)
+    expect (tab.bounding_box(css(".ending h1")).y > heading.y) == must_scroll
+    expect (tab.bounding_box(css("#strip")).width > picture.width) != must_scroll
+  }
+}
+
 // Presses the very keys that the patient player does, until so many are caught, and lets go.
 fn stalk_both(tab: BrowserTab, edit walk: Hunt, total: Int) {
   press_keys(tab, hunts.stalk(edit walk, total) + [[]])
@@ -419,6 +435,14 @@ test "with all six caught, the fifth find ends the game, and each catch is marke
     at = caption.target + Point(0.2, 0.7) * expected.radius_of(caption)
     seen = tab.color_at(css("#strip"), at.x, at.y)
     expect (seen.r, seen.g) == if caption.label is :cricket(_, _) { (31, 81) } else { (180, 68) }
+  }
+
+  // This is the longest heading, and the smallest windows that have to fit it.
+  for (width, height) in [(568, 320), (320, 568)] {
+    tab.resize(width, height)
+    (top, bottom) = (tab.bounding_box(css(".ending header")), tab.bounding_box(css("footer")))
+    expect top.y >= 0.0 and bottom.y + bottom.height <= F64(height)
+    expect not tab.overflows_horizontally(css(".ending"))
   }
 }
 

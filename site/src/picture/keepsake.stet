@@ -6,13 +6,17 @@ import ./brush
 import ./color { rgb }
 import ./plate { Plate, paper }
 
+// A page that's more oblong than this would have under 1,000 pixels on its short side.
+const most_oblong = 3.8
+
 // It's painted afresh, so it doesn't matter what has become of the strip on the screen. That has
 // the size `shown`.
 pub fn make(walk: Hunt, shown: Point, name: Str) -> File? {
   canvas = document.create_element("canvas")
   pen = try canvas.get_context("2d")
-  brush.resize(canvas, pen, shown, plate.diagonal / shown.length())
-  Plate(walk, shown).paint_on_paper(pen)
+  page = Point(max(shown.x, shown.y / most_oblong), max(shown.y, shown.x / most_oblong))
+  brush.resize(canvas, pen, page, plate.diagonal / page.length())
+  Plate(walk, page).paint_on_paper(pen)
   File([try await canvas.blob("image/png")], name)
 }
 
