@@ -138,7 +138,7 @@ class Tab {
       awaitPromise: true,
       returnByValue: true,
     })
-    if (exceptionDetails) throw new Error(result.description)
+    if (exceptionDetails) throw new Error(exceptionDetails.exception.description)
     return result.value
   }
 
