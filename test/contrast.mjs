@@ -70,3 +70,38 @@ test("with forced colors, Pounce lights up, and the dot is green and then red", 
     assert.ok(r > g + 80 && r > b + 80, `in a ${theme} theme, the dot is ${[r, g, b]}`)
   }
 }))
+
+// This runs in the page. A main button's color says nothing that its name doesn't.
+function coloredThings() {
+  return [...document.querySelectorAll("main *:not(.primary)")].flatMap(element => ["", "::before", "::after"]
+    .filter(part => {
+      const levels = getComputedStyle(element, part).backgroundColor.match(/[\d.]+/g).slice(0, 3)
+      return Math.max(...levels) - Math.min(...levels) > 40
+    })
+    .map(part => element.innerText + part))
+}
+
+test("whatever the page tells by a color still has one, in any theme", () => withTab(async tab => {
+  await tab.open(57, 800, 600)
+  await tab.click("Wake her up")
+  const lost = new Set()
+  for (const goOn of [
+    () => leadUntil(tab, "about_to_look_up", false),
+    () => leadUntil(tab, "watching", false),
+    () => leadUntil(tab, "feeding", true),
+    () => tab.click("Whole tank"),
+    () => tab.click("Unfold").then(() => tab.play(28)),
+  ]) {
+    await goOn()
+    await setTheme(tab, null)
+    const colored = await tab.run(coloredThings)
+    assert.ok(colored.length > 0)
+    for (const theme of ["dark", "light"]) {
+      await setTheme(tab, theme)
+      const kept = await tab.run(coloredThings)
+      for (const thing of colored) if (!kept.includes(thing)) lost.add(thing)
+    }
+  }
+
+  assert.deepEqual([...lost], [])
+}))
