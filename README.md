@@ -26,6 +26,8 @@ On a small screen, the checklist starts folded to five stars and its two counts.
 
 The page fits any window of at least 320 by 568 pixels, or 568 by 320, at the usual font size. Beyond that limit things can overlap, but the strip is always at least 120 pixels each way, and its screen scrolls to make room. The wheel then scrolls, and zooms only with Ctrl. The saved picture takes its shape from the strip's, but is always at least 1,000 pixels each way.
 
+With a high-contrast theme, Pounce lights up in the theme's highlight. The dot beside the news of a cricket is still green, amber or red, and the list under the strip keeps its colors.
+
 There are 999 terrariums, and the address names the one that you're in, as in `?tank=42`. A walk lasts until you leave the terrarium. It isn't stored, so the page asks before you leave or reload, unless you've saved the picture after the fifth find, and she hasn't walked another face or caught another cricket since. If your device asks for less motion, you start in the whole-tank view, and the strip comes without its animation.
 
 If the browser's graphics restart, the strip comes back by itself. If the picture can't be made just then, the page says so, gives no file, and still asks before you leave.
@@ -148,7 +150,7 @@ Underneath, the terrarium is a lattice of cubes, and the rules are proved there.
 - Only tested: that reading, which looks for the paper in one corner, and that a file which passes has the whole strip. In tank 42, scripts count the faces and names in the file and on the screen. They restart the graphics at five moments, and spoil the making of the file in five ways.
 - Only tested: the sizes of the strip and its file, and that every figure and button there can be reached, in windows from 240 by 130 up, and with fonts of 16, 24 and 32 pixels.
 
-The controls, the hints, what the page says of nearby crickets, the two endings, the checklist, the strip's colors and the layout on small screens are only tested.
+The controls, the hints, what the page says of nearby crickets, the two endings, the checklist, the strip's colors, high-contrast themes and the layout on small screens are only tested.
 
 ## The code
 

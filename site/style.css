@@ -273,3 +273,13 @@ main :is(h1, h2, p) { margin: 0 }
 
   li { margin: 0; padding: 0.1rem 0.45rem; border-radius: 4px; font-size: 0.78rem; color: #1c130c }
 }
+
+/* A high-contrast theme would wipe these colors, which each say something. The panels may then be
+   white, so the dot has a rim and a deeper green, and the stars have the color of the words. */
+@media (forced-colors: active) {
+  .tools button.lit, .cricket-news::before, .stretches li { forced-color-adjust: none }
+  .tools button.lit { background: Highlight; color: HighlightText }
+  .cricket-news::before { outline: 1px solid CanvasText }
+  .cricket-news.feeding { --mood: #12a035 }
+  .checklist :is(li, .found) svg { color: CanvasText }
+}

@@ -105,3 +105,16 @@ test("whatever the page tells by a color still has one, in any theme", () => wit
 
   assert.deepEqual([...lost], [])
 }))
+
+test("the checklist's stars and ticks stand out from it, in any theme", () => withTab(async tab => {
+  await tab.open(57, 800, 600)
+  await tab.click("Wake her up")
+  await leadUntil(tab, "feeding", true)
+  for (const theme of ["dark", "light"]) {
+    await setTheme(tab, theme)
+    const [panel] = await colorsOf(tab, ".checklist", 5)
+    const marks = await tab.run(() => [...document.querySelectorAll(".checklist li svg")]
+      .map(mark => getComputedStyle(mark).color.match(/\d+/g)))
+    assert.deepEqual(marks.map(mark => contrast(mark, panel) >= 3), Array(5).fill(true), theme)
+  }
+}))
