@@ -4,6 +4,7 @@ import widgets/dialog
 import widgets/shortcuts { Command }
 import ./controls
 import ./game
+import ./play/keyboard
 import ./play/release
 import ./play/steering
 import ./rules/hiding { Shelter }
@@ -43,8 +44,10 @@ pub fn press_key(event: KeyEvent) {
     controls.hold(event.code, control)
     if control == :about and not event.repeat { game.turn_about() }
   } else if not event.repeat {
+    key = keyboard.shortcut_for(event.code, event.key, event.shift)
+
     // Shift is held to hurry, so it's no part of a shortcut.
-    if @listener.press(KeyEvent { ..event, shift: false }, @commands) is some(command) {
+    if @listener.press(KeyEvent { ..event, key, shift: false }, @commands) is some(command) {
       run(command)
     }
   }
