@@ -20,6 +20,8 @@ It's a web page that draws on a 2D canvas, written in Stet. Stet's pages are exp
 | See the whole tank, which doesn't roll | V |
 | Unfold her walk so far | U |
 
+The walking keys go by their place on the keyboard, and a shortcut by the letter that a key types. A key that types a letter of another alphabet, such as Russian, Greek or Hebrew, acts as the key in its place on a US keyboard. Where a walking key types a shortcut's letter, walking wins, so on the Neo layout V walks her, and the whole tank needs its button.
+
 Each star is a hiding place. She needn't stand on it: she finds it on reaching its own face, or a face that shares an edge with that and is part of the same thing. So the ledge's rim counts, and the bark beside a leaf doesn't. She sticks to anything, and runs across water as house geckos do.
 
 On a small screen, the checklist starts folded to five stars and its two counts. Pressing it, by pointer or keyboard, opens the five names, each with its clue or "Found", and pressing again folds it. A press on it never steers her. While it's open, the first prompt is hidden, and on the narrowest screens so are her whereabouts.
@@ -150,7 +152,7 @@ Underneath, the terrarium is a lattice of cubes, and the rules are proved there.
 - Only tested: that reading, which looks for the paper in one corner, and that a file which passes has the whole strip. In tank 42, scripts count the faces and names in the file and on the screen. They restart the graphics at five moments, and spoil the making of the file in five ways.
 - Only tested: the sizes of the strip and its file, and that every figure and button there can be reached, in windows from 240 by 130 up, and with fonts of 16, 24 and 32 pixels.
 
-The controls, the hints, what the page says of nearby crickets, the two endings, the checklist, the strip's colors, high-contrast themes and the layout on small screens are only tested.
+The controls, other keyboard layouts, the hints, what the page says of nearby crickets, the two endings, the checklist, the strip's colors, high-contrast themes and the layout on small screens are only tested.
 
 ## The code
 
@@ -160,7 +162,7 @@ It's all in site/src. The files at the top have the state and the views, and the
 |-|-|
 | rules | The lattice, crossing an edge, the trail, and choosing hiding places |
 | terrarium | Furnishing a tank from a seed, and carving its cubes |
-| play | The gecko's walk, steering, the scent, the crickets, the pounce and the search |
+| play | The gecko's walk, steering, keyboards, the scent, the crickets, the pounce and the search |
 | strip | Unfolding a trail |
 | picture | The camera, the hollows that it goes into, the strip's captions, and all the painting |
 | geometry | Vectors, frames and flat outlines |
