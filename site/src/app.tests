@@ -201,6 +201,24 @@ test "a large screen shows the clues, and has no button to fold them" {
   expect readable_entries(tab).size == 5 and not tab.is_visible("Clues")
 }
 
+test "in a middling window, the first prompt is clear of the clues and the buttons" {
+  set_time_limit(120s)
+  tab = open_tank(address: "/?tank=42")
+  tab.click("Wake her up")
+  for (width, height) in [(800, 520), (800, 600), (960, 540), (1024, 600), (701, 501)] {
+    tab.resize(width, height)
+    expect readable_entries(tab).size == 5 and not tab.overflows_horizontally(css(".prompt"))
+    boxes = tab.bounding_boxes(overlays()) + [tab.bounding_box(css(".prompt"))]
+    expect_apart_in_window(boxes, width, height)
+  }
+
+  tab.resize(320, 256)
+  if tab.is_visible(css(".prompt")) {
+    prompt = tab.bounding_box(css(".prompt"))
+    expect tab.bounding_boxes(css(".checklist, .tools button")).all(box => not box.overlaps(prompt))
+  }
+}
+
 test "in a low window, the help opens at its beginning" {
   set_time_limit(120s)
   tab = start_by_touch(667, 320)
