@@ -1,0 +1,37 @@
+#!/usr/bin/env node
+// The first prompt, in windows on both sides of each of the style sheet's limits.
+import assert from "node:assert/strict"
+import test from "node:test"
+import { mustFit, withTab } from "./chromium.mjs"
+
+// This runs in the page.
+function faultOfPrompt(mustFit) {
+  const prompt = document.querySelector(".prompt"), box = prompt.getBoundingClientRect()
+  if (!prompt.checkVisibility()) return mustFit ? "it's left out" : null
+  if (box.left < 0 || box.top < 0 || box.right > innerWidth || box.bottom > innerHeight) return "it's cut off"
+  if (prompt.scrollWidth > prompt.clientWidth || box.width < box.height) return "it's too narrow"
+  const others = document.querySelectorAll(`.checklist, .tools button${mustFit ? ", .whereabouts" : ""}`)
+  const under = [...others].find(other => {
+    const { left, top, right, bottom } = other.getBoundingClientRect()
+    return left < box.right && box.left < right && top < box.bottom && box.top < bottom
+  })
+  return under && `it lies on ${under.innerText.split("\n")[0]}`
+}
+
+test("the prompt is clear of the checklist and the buttons, and is shown wherever the page must fit", () => withTab(async tab => {
+  await tab.open(42, 800, 600)
+  await tab.click("Wake her up")
+  const faults = []
+  for (const [font, isTouch] of [[16, false], [16, true], [24, true]]) {
+    await tab.setTouchScreen(isTouch)
+    for (const width of [200, 320, 371, 568, 700, 701, 769, 960, 1280]) {
+      for (const height of [162, 256, 320, 381, 500, 501, 568, 700, 1024]) {
+        await tab.resize(width, height, font)
+        const fault = await tab.run(faultOfPrompt, mustFit(width, height, font))
+        if (fault) faults.push(`at ${width} by ${height}, with a font of ${font}, ${fault}`)
+      }
+    }
+  }
+
+  assert.deepEqual(faults, [])
+}))
