@@ -26,7 +26,7 @@ Each star is a hiding place. She needn't stand on it: she finds it on reaching i
 
 On a small screen, the checklist starts folded to five stars and its two counts. Pressing it, by pointer or keyboard, opens the five names, each with its clue or "Found", and pressing again folds it. A press on it never steers her. While it's open, the first prompt is hidden, and on the narrowest screens so are her whereabouts.
 
-The page fits any window of at least 320 by 568 pixels, or 568 by 320, at the usual font size. Beyond that limit things can overlap, but the strip is always at least 120 pixels each way, and its screen scrolls to make room. The wheel then scrolls, and zooms only with Ctrl. The saved picture takes its shape from the strip's, but is always at least 1,000 pixels each way.
+The page fits any window of at least 320 by 568 pixels, or 568 by 320, at the usual font size. The first prompt is clear of the checklist and the buttons at every size, and only beyond that limit is it left out for want of room. Other things can overlap there, but the strip is always at least 120 pixels each way, and its screen scrolls to make room. The wheel then scrolls, and zooms only with Ctrl. The saved picture takes its shape from the strip's, but is always at least 1,000 pixels each way.
 
 With a high-contrast theme, Pounce lights up in the theme's highlight. The dot beside the news of a cricket is still green, amber or red, and the list under the strip keeps its colors.
 

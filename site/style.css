@@ -61,6 +61,7 @@ main :is(h1, h2, p) { margin: 0 }
 .checklist {
   top: 1rem;
   left: 1rem;
+  max-width: 16.5rem;
 
   h2, p { font-size: 1.15rem; font-weight: 500; line-height: 1.25 }
   button { display: none }
@@ -72,7 +73,25 @@ main :is(h1, h2, p) { margin: 0 }
 }
 
 .whereabouts { top: 1rem; right: 1rem; font: italic 1.15rem var(--font-heading) }
-.prompt { top: 44%; left: 50%; translate: -50%; width: max-content; max-width: 92%; font-size: 1rem }
+
+/* The first prompt has the room that the checklist and the tools leave, and goes if that's too small. */
+.prompt-room {
+  position: absolute;
+  inset: max(44%, 7rem) max(11rem, 50% - 17rem) 0 max(18rem, 50% - 17rem);
+  container-type: size;
+  pointer-events: none;
+}
+
+.prompt { inset-inline: 0; width: fit-content; margin-inline: auto; font-size: 1rem }
+
+@container (width < 11rem) or (height < 5.5rem) {
+  .prompt { display: none }
+}
+
+/* Here it's below the checklist. */
+@media (min-height: 50em) {
+  .prompt-room { left: 11rem; right: 11rem }
+}
 
 /* Its dot has the color that picture/insect.stet gives a cricket's rim. */
 .cricket-news {
@@ -134,6 +153,7 @@ main :is(h1, h2, p) { margin: 0 }
   }
 
   .whereabouts { top: 0.5rem; right: 0.5rem; max-width: calc(100% - 12rem); font-size: 0.95rem }
+  .prompt-room { left: clamp(0.5rem, 100% - 25rem, 10.5rem); right: 10.5rem }
 
   /* The rest makes way for the open checklist. */
   main:has(.checklist.open) {
@@ -154,10 +174,6 @@ main :is(h1, h2, p) { margin: 0 }
   .toasts { --toasts-inset: 6rem auto auto 0 }
 }
 
-@media (orientation: landscape) {
-  .prompt { max-width: calc(100% - 21rem) }
-}
-
 @media (max-height: 500px) and (orientation: landscape) {
   main:has(.checklist.open) .toasts { --toasts-inset: 4.75rem auto auto 16rem; max-width: max(9rem, 100% - 26rem) }
   main:has(.checklist.open) .cricket-news { left: 16rem; translate: none; max-width: max(9rem, 100% - 26rem) }
@@ -171,6 +187,7 @@ main :is(h1, h2, p) { margin: 0 }
   }
 
   .cricket-news { bottom: 4.75rem }
+  .prompt-room { left: 4%; right: 4%; bottom: 6rem }
 
   .tools { inset: auto 0.5rem 0.5rem; grid-auto-flow: column }
 }

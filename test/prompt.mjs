@@ -25,7 +25,7 @@ test("the prompt is clear of the checklist and the buttons, and is shown whereve
   for (const [font, isTouch] of [[16, false], [16, true], [24, true]]) {
     await tab.setTouchScreen(isTouch)
     for (const width of [200, 320, 371, 568, 700, 701, 769, 960, 1280]) {
-      for (const height of [162, 256, 320, 381, 500, 501, 568, 700, 1024]) {
+      for (const height of [162, 256, 320, 381, 500, 501, 568, 799, 800]) {
         await tab.resize(width, height, font)
         const fault = await tab.run(faultOfPrompt, mustFit(width, height, font))
         if (fault) faults.push(`at ${width} by ${height}, with a font of ${font}, ${fault}`)

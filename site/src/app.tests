@@ -213,10 +213,7 @@ test "in a middling window, the first prompt is clear of the clues and the butto
   }
 
   tab.resize(320, 256)
-  if tab.is_visible(css(".prompt")) {
-    prompt = tab.bounding_box(css(".prompt"))
-    expect tab.bounding_boxes(css(".checklist, .tools button")).all(box => not box.overlaps(prompt))
-  }
+  expect not tab.is_visible(css(".prompt"))
 }
 
 test "in a low window, the help opens at its beginning" {

@@ -62,12 +62,14 @@ pub view Hud() {
     }
   </div>
   if game.walk.gecko.traveled < 3.0 {
-    <p class="prompt">
-      <span class="wide-only">
-        "Walk with the arrow keys, or press and hold where she should go."
-      </span>
-      <span class="narrow-only">"Press and hold where she should go."</span>
-    </p>
+    <div class="prompt-room">
+      <p class="prompt">
+        <span class="wide-only">
+          "Walk with the arrow keys, or press and hold where she should go."
+        </span>
+        <span class="narrow-only">"Press and hold where she should go."</span>
+      </p>
+    </div>
   }
   <div class="tools">
     <PounceButton/>
