@@ -1,5 +1,5 @@
-import test_tabs { BrowserTab, becomes_true, css, wait }
-import ./helpers { start_walking, whereabouts }
+import test_tabs { BoundingBox, BrowserTab, becomes_true, css, wait }
+import ./helpers { figures, listed, start_by_touch, start_walking, unfold, whereabouts }
 
 with test_tabs
 
@@ -101,4 +101,46 @@ test "the tools' keys work, whichever walking key is held" {
   expect tab.is_visible("Unfold")
   tab.press("u")
   expect not tab.is_visible("Unfold")
+}
+
+// Her walk, after a finger has been held just ahead of her for a second and a half.
+fn walked_by_finger(has_notice: Bool) -> (List<Int>, List<Text>) {
+  tab = start_by_touch(568, 320, seed: 42)
+  if has_notice { tab.tap("Pounce") }
+  wait(250ms)
+  finger = BoundingBox { x: 284.0, y: 125.0, width: 1.0, height: 1.0 }
+  if has_notice { expect tab.bounding_box(css(".toast")).overlaps(finger) }
+  tab.finger_down(css(".scene"), finger.x, finger.y)
+  wait(1.5s)
+  tab.finger_up()
+  unfold(tab)
+  (figures(tab), listed(tab))
+}
+
+test "a finger on a notice steers her as if the notice weren't there" {
+  set_time_limit(120s)
+  walked = walked_by_finger(false)
+  expect walked.0[0] > 1 and walked_by_finger(true) == walked
+}
+
+test "a press on a notice's × dismisses it, and doesn't steer" {
+  set_time_limit(120s)
+  tab = start_by_touch(568, 320, seed: 42)
+  tab.tap("Pounce")
+  wait(250ms)
+  if each(false, true) {
+    tab.hover("Dismiss")
+    tab.pointer_down()
+    wait(500ms)
+    tab.pointer_up()
+  } else {
+    tab.finger_down("Dismiss", 10.0, 10.0)
+    wait(250ms)
+    tab.finger_up()
+  }
+
+  wait(500ms)
+  expect not tab.is_visible("Nothing to pounce on")
+  unfold(tab)
+  expect figures(tab) == [1, 0, 0, 0]
 }
