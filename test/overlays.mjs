@@ -1,5 +1,5 @@
 #!/usr/bin/env node
-// The first prompt, in windows on both sides of each of the style sheet's limits.
+// What's laid over the tank, in windows on both sides of each of the style sheet's limits.
 import assert from "node:assert/strict"
 import test from "node:test"
 import { mustFit, withTab } from "./chromium.mjs"
@@ -34,4 +34,29 @@ test("the prompt is clear of the checklist and the buttons, and is shown whereve
   }
 
   assert.deepEqual(faults, [])
+}))
+
+// This runs in the page. The checklist is a button on a small screen, and the gaps between the tools
+// are too narrow to aim at.
+function whatStopsSteering() {
+  const hit = new Set()
+  for (let x = 2; x < innerWidth; x += 6) {
+    for (let y = 2; y < innerHeight; y += 6) hit.add(document.elementFromPoint(x, y))
+  }
+
+  return [...hit].filter(element => !element.closest(".scene, button, .checklist, .tools"))
+    .map(element => element.className || element.innerText)
+}
+
+test("a press anywhere but on a button reaches the tank, whatever the page is saying", () => withTab(async tab => {
+  for (const [width, height] of [[568, 320], [320, 568], [960, 540]]) {
+    await tab.open(42, width, height)
+    await tab.click("Wake her up")
+    assert.deepEqual(await tab.run(whatStopsSteering), [])
+    await tab.click("Let her lead")
+    await tab.run(async () => { while (!document.querySelector(".found")) await play(1) })
+    await tab.click("Pounce")
+    assert.ok(await tab.shows("Nothing to pounce on") && await tab.shows("A cricket is"))
+    assert.deepEqual(await tab.run(whatStopsSteering), [])
+  }
 }))
