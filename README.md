@@ -24,6 +24,8 @@ The walking keys go by their place on the keyboard, and a shortcut by the letter
 
 Each star is a hiding place. She needn't stand on it: she finds it on reaching its own face, or a face that shares an edge with that and is part of the same thing. So the ledge's rim counts, and the bark beside a leaf doesn't. She sticks to anything, and runs across water as house geckos do.
 
+A finger or the mouse steers through a notice or the first prompt, as if it weren't there. Only a notice's × takes a press, which dismisses it and doesn't steer.
+
 On a small screen, the checklist starts folded to five stars and its two counts. Pressing it, by pointer or keyboard, opens the five names, each with its clue or "Found", and pressing again folds it. A press on it never steers her. While it's open, the first prompt is hidden, and on the narrowest screens so are her whereabouts.
 
 The page fits any window of at least 320 by 568 pixels, or 568 by 320, at the usual font size. The first prompt is clear of the checklist and the buttons at every size, and only beyond that limit is it left out for want of room. Other things can overlap there, but the strip is always at least 120 pixels each way, and its screen scrolls to make room. The wheel then scrolls, and zooms only with Ctrl. The saved picture takes its shape from the strip's, but is always at least 1,000 pixels each way.
@@ -152,7 +154,7 @@ Underneath, the terrarium is a lattice of cubes, and the rules are proved there.
 - Only tested: that reading, which looks for the paper in one corner, and that a file which passes has the whole strip. In tank 42, scripts count the faces and names in the file and on the screen. They restart the graphics at five moments, and spoil the making of the file in five ways.
 - Only tested: the sizes of the strip and its file, and that every figure and button there can be reached, in windows from 240 by 130 up, and with fonts of 16, 24 and 32 pixels.
 
-The controls, other keyboard layouts, the hints, what the page says of nearby crickets, the two endings, the checklist, the strip's colors, high-contrast themes and the layout on small screens are only tested.
+The controls, steering through a notice, other keyboard layouts, the hints, what the page says of nearby crickets, the two endings, the checklist, the strip's colors, high-contrast themes and the layout on small screens are only tested.
 
 ## The code
 

@@ -15,6 +15,11 @@ main { position: fixed; inset: 0; overflow: hidden; background: #101e30; outline
 .scene { display: block; width: 100%; height: 100%; touch-action: none; user-select: none }
 main :is(h1, h2, p) { margin: 0 }
 .toasts { --toasts-inset: 4.75rem 1rem auto auto }
+
+/* She's steered through a notice, and only its × takes a press. */
+.toasts, .toast { pointer-events: none }
+.toast button { pointer-events: auto }
+
 .eyebrow { font-size: 0.8rem; letter-spacing: 0.16em; text-transform: uppercase; opacity: 0.8 }
 
 /* The title. `covered` in stage.stet keeps the tank clear of it. */

@@ -114,7 +114,7 @@ pub fn pounce() {
   }
 }
 
-// A toast stays while it's pointed at, and goes when it's dismissed, so a timer couldn't tell.
+// A toast stays while its × is pointed at, and goes when it's dismissed, so a timer couldn't tell.
 fn is_showing_info() -> Bool {
   document.query_selector(".toasts [data-kind=info]") is not none
 }

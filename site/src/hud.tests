@@ -67,8 +67,8 @@ test "with nothing to pounce on, the page says so once, and she doesn't move" {
   for _ in 0..3 { tab.press("p") }
   expect notices(tab, nothing) == 1
 
-  // A toast that's pointed at stays past its time.
-  tab.hover(css(".toasts [data-kind]"))
+  // A toast stays past its time while its × is pointed at.
+  tab.hover("Dismiss")
   for _ in 0..12 {
     wait(250ms)
     tab.press("p")
