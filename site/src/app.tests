@@ -110,6 +110,34 @@ test "on any screen, all that's laid over the tank is in the window, and none of
   expect_apart_in_window(boxes, width, height)
 }
 
+test "the title is all there in the smallest windows that the page must fit, and in larger ones" {
+  set_time_limit(120s)
+  tab = open_tank(address: "/?tank=888")
+  for short in [320, 340, 381, 568] {
+    for long in [568, 600, 700, 1280] {
+      for (width, height) in [(short, long), (long, short)] {
+        tab.resize(width, height)
+        expect_apart_in_window(tab.bounding_boxes(css(".title :is(h1, p, button)")), width, height)
+      }
+    }
+  }
+}
+
+test "in small windows, two notices overlap nothing, with the clues folded or open" {
+  set_time_limit(120s)
+  (width, height) = each((568, 320), (320, 568), (568, 501))
+  tab = start_by_touch(width, height, seed: 42)
+  tab.click("Let her lead")
+  expect becomes_true(20s, () => tab.is_visible("Found: In the hollow log"))
+  tab.tap("Pounce")
+  wait(500ms)
+  for _ in 0..2 {
+    expect tab.count(css(".toast")) == 2 and tab.is_visible(css(".cricket-news"))
+    expect_apart_in_window(tab.bounding_boxes(overlays()), width, height)
+    tab.tap("Clues")
+  }
+}
+
 test "on a phone, all six buttons can be read, and nothing overlaps before or after a pounce at nothing" {
   set_time_limit(120s)
   (width, height) = each((320, 568), (568, 320), (390, 800), (360, 640), (667, 375), (844, 390))
