@@ -14,7 +14,7 @@
 main { position: fixed; inset: 0; overflow: hidden; background: #101e30; outline: none }
 .scene { display: block; width: 100%; height: 100%; touch-action: none; user-select: none }
 main :is(h1, h2, p) { margin: 0 }
-.toasts { --toasts-inset: 4.75rem 1rem auto auto }
+.toasts { --toasts-inset: 4rem 1rem auto auto }
 
 /* She's steered through a notice, and only its × takes a press. */
 .toasts, .toast { pointer-events: none }
@@ -42,14 +42,19 @@ main :is(h1, h2, p) { margin: 0 }
 
 @media (orientation: portrait) {
   .title {
-    inset: 0 0 50%;
+    inset: 0 0 auto;
     width: auto;
-    padding: 0 7vw;
+    min-height: 50%;
+    padding: 0.5rem 7vw;
     background: linear-gradient(#0c1826, #0c1826cc 75%, transparent);
 
     h1 { font-size: min(14vw, 7vh) }
     h1 + p { font-size: clamp(0.9rem, 2vh, 1.25rem) }
   }
+}
+
+@media (max-height: 340px) and (orientation: landscape) {
+  .title h1 + p { line-height: 1.25 }
 }
 
 /* What's laid over the walk. Only the buttons take presses, so that the rest can be steered through. */
@@ -164,7 +169,7 @@ main :is(h1, h2, p) { margin: 0 }
   main:has(.checklist.open) {
     .prompt { display: none }
     .whereabouts { max-width: calc(100% - 16.5rem) }
-    .toasts { --toasts-inset: auto auto 7.75rem 1rem }
+    .toasts { --toasts-inset: auto auto 4rem 1rem }
   }
 
   main:has(.toasts [data-kind]) .prompt { display: none }
@@ -180,7 +185,7 @@ main :is(h1, h2, p) { margin: 0 }
 }
 
 @media (max-height: 500px) and (orientation: landscape) {
-  main:has(.checklist.open) .toasts { --toasts-inset: 4.75rem auto auto 16rem; max-width: max(9rem, 100% - 26rem) }
+  main:has(.checklist.open) .toasts { --toasts-inset: 3rem auto auto 16rem; max-width: max(9rem, 100% - 26rem) }
   main:has(.checklist.open) .cricket-news { left: 16rem; translate: none; max-width: max(9rem, 100% - 26rem) }
 }
 
@@ -191,6 +196,7 @@ main :is(h1, h2, p) { margin: 0 }
     .toasts { --toasts-inset: 9rem 1rem auto auto }
   }
 
+  main:has(.checklist.open) .toasts { --toasts-inset: auto auto 7.75rem 1rem }
   .cricket-news { bottom: 4.75rem }
   .prompt-room { left: 4%; right: 4%; bottom: 6rem }
 
