@@ -28,7 +28,7 @@ A finger or the mouse steers through a notice or the first prompt, as if it were
 
 On a small screen, the checklist starts folded to five stars and its two counts. Pressing it, by pointer or keyboard, opens the five names, each with its clue or "Found", and pressing again folds it. A press on it never steers her. While it's open, the first prompt is hidden, and on the narrowest screens so are her whereabouts.
 
-The page fits any window of at least 320 by 568 pixels, or 568 by 320, at the usual font size. The first prompt is clear of the checklist and the buttons at every size, and only beyond that limit is it left out for want of room. Other things can overlap there, but the strip is always at least 120 pixels each way, and its screen scrolls to make room. The wheel then scrolls, and zooms only with Ctrl. The saved picture takes its shape from the strip's, but is always at least 1,000 pixels each way.
+The page fits any window of at least 320 by 568 pixels, or 568 by 320, at the usual font size. The first prompt is clear of the checklist and the buttons at every size, and only beyond that limit is it left out for want of room. On a small screen it also gives way to the open checklist or a notice, and then comes back. Other things can overlap there, but the strip is always at least 120 pixels each way, and its screen scrolls to make room. The wheel then scrolls, and zooms only with Ctrl. The saved picture takes its shape from the strip's, but is always at least 1,000 pixels each way.
 
 With a high-contrast theme, Pounce lights up in the theme's highlight. The dot beside the news of a cricket is still green, amber or red, and the list under the strip keeps its colors.
 
@@ -64,10 +64,10 @@ Four smaller rules were the programmer's choice:
 - **Other crickets** take a pounce as they take her being steered, so one that's watching bolts.
 - **A pounce ends** her lead or an about-turn as it begins. Until it's done, steering and another P do nothing.
 - **The button is lit** while there's a cricket to pounce on. With none, a press only makes the page say "Nothing to pounce on", once however often it's pressed. P does nothing on the title, in Help or behind the strip.
+- **Reach is measured over the surfaces,** by the way that she'd go, since she never passes through a solid or leaves a face but by an edge. So a cricket through a leaf or across a gap is out of reach, however close it is. The faces that she springs over are in the strip, with her footprints.
+- **Those faces count like any others.** She catches a settled cricket on one, or on her prey's own face, so one pounce may catch two. She finds a hiding place from one as well.
 
 These were the programmer's choice:
-- Reach is measured over the surfaces, by the way that she'd go, since she never passes through a solid or leaves a face but by an edge. So a cricket through a leaf or across a gap is out of reach, however close it is. The faces that she springs over are in the strip, with her footprints.
-- Those faces count like any others. She catches a settled cricket on one, or on her prey's own face, and finds a hiding place from one.
 - Nothing cuts a pounce short. "Let her lead" does nothing during one, and a find or the game's end waits for her to land. Help and Unfold only pause it.
 - The button acts as a finger or the mouse goes down, and not as it's let go, so that a second finger can press it. On the narrowest phones the buttons' names take two lines, and on a low screen they stand in two columns. On a small screen, the first prompt is hidden while a notice shows.
 
@@ -150,8 +150,8 @@ Underneath, the terrarium is a lattice of cubes, and the rules are proved there.
 - Neither: the question at Back, which is left to Stet's router, and the question after a catch that she makes without leaving the face where the picture was saved.
 
 **A picture that counts as saved shows her whole walk.** It counts once it's handed to the browser, even if the download is then blocked.
-- Proved: no walk counts as saved until a file has been handed over, and no file is handed over until that very file has been read back and passed.
-- Only tested: that reading, which looks for the paper in one corner, and that a file which passes has the whole strip. In tank 42, scripts count the faces and names in the file and on the screen. They restart the graphics at five moments, and spoil the making of the file in five ways.
+- Proved: the page doesn't note a save until it has handed a file over, and hands none over until that very file has been read back and has passed.
+- Only tested: that reading, which looks for the paper in one corner. So is that a good file passes, and that one which passes has the whole strip. In tank 42, scripts count the faces and names in the file and on the screen. They restart the graphics at five moments, and spoil the making of the file in five ways.
 - Only tested: the sizes of the strip and its file, and that every figure and button there can be reached, in windows from 240 by 130 up, and with fonts of 16, 24 and 32 pixels.
 
 The controls, steering through a notice, other keyboard layouts, the hints, what the page says of nearby crickets, the two endings, the checklist, the strip's colors, high-contrast themes and the layout on small screens are only tested.

@@ -55,7 +55,9 @@ test("a press anywhere but on a button reaches the tank, whatever the page is sa
     assert.deepEqual(await tab.run(whatStopsSteering), [])
     await tab.click("Let her lead")
     await tab.run(async () => { while (!document.querySelector(".found")) await play(1) })
-    await tab.click("Pounce")
+
+    // The notice lasts for two real seconds, so a slow machine has to finish painting first.
+    await tab.run(() => settle().then(() => button("Pounce").click()))
     assert.ok(await tab.shows("Nothing to pounce on") && await tab.shows("A cricket is"))
     assert.deepEqual(await tab.run(whatStopsSteering), [])
   }
