@@ -154,7 +154,7 @@ Underneath, the terrarium is a lattice of cubes, and the rules are proved there.
 - Only tested: that reading, which looks for the paper in one corner. So is that a good file passes, and that one which passes has the whole strip. In tank 42, scripts count the faces and names in the file and on the screen. They restart the graphics at five moments, and spoil the making of the file in five ways.
 - Only tested: the sizes of the strip and its file, and that every figure and button there can be reached, in windows from 240 by 130 up, and with fonts of 16, 24 and 32 pixels.
 
-The controls, steering through a notice, other keyboard layouts, the hints, what the page says of nearby crickets, the two endings, the checklist, the strip's colors, high-contrast themes and the layout on small screens are only tested.
+The controls, steering through a notice, other keyboard layouts, the hints, what the page says of nearby crickets, the two endings, the checklist, the strip's colors, high-contrast themes and the layout on small screens are only tested. No more than two notices at once are tested.
 
 ## The code
 
