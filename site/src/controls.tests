@@ -1,5 +1,5 @@
 import test_tabs { BoundingBox, BrowserTab, becomes_true, css, wait }
-import ./helpers { figures, listed, start_by_touch, start_walking, unfold, whereabouts }
+import ./helpers { figures, listed, open_tank, start_by_touch, start_walking, unfold, whereabouts }
 
 with test_tabs
 
@@ -101,6 +101,28 @@ test "the tools' keys work, whichever walking key is held" {
   expect tab.is_visible("Unfold")
   tab.press("u")
   expect not tab.is_visible("Unfold")
+}
+
+test "with Ctrl, Alt or Command held, no key does anything" {
+  set_time_limit(120s)
+  tab = open_tank(address: "/?tank=42")
+  tab.click("Wake her up")
+  for modifier in ["ctrl", "alt", "meta"] {
+    tab.key_down(modifier)
+    for key in ["p", "l", "v", "u", "w"] {
+      tab.key_down(key)
+      wait(500ms)
+      tab.key_up(key)
+      expect tab.count(css(".toast")) == 0 and tab.is_visible("Unfold")
+      expect tab.attribute("Let her lead", "aria-pressed") == "false"
+      expect tab.attribute("Whole tank", "aria-pressed") == "false"
+    }
+
+    tab.key_up(modifier)
+  }
+
+  unfold(tab)
+  expect figures(tab) == [1, 0, 0, 0]
 }
 
 // Her walk, after a finger has been held just ahead of her for a second and a half.

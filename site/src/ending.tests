@@ -339,6 +339,36 @@ test "leaving a finished strip that hasn't been saved asks first" {
   expect tab.is_visible("Every hiding place, found")
 }
 
+fn reason_to_stay(tab: BrowserTab) -> List<Text> {
+  tab.click("Another terrarium")
+  said = tab.texts(css("dialog p"))
+  tab.click("Stay")
+  said
+}
+
+test "the question on leaving says what would be lost" {
+  set_time_limit(240s)
+  tab = open_tank(address: "/?tank=42")
+  tab.click("Wake her up")
+  unfold(tab)
+  expect reason_to_stay(tab) == ["She hasn't found every hiding place, and this walk will be lost."]
+
+  tab.click("Keep walking")
+  find_all_five(tab)
+  wait(7s)
+  expect reason_to_stay(tab) == ["You haven't saved the picture, and this walk will be lost."]
+
+  tab.click("Save the picture")
+  expect becomes_true(10s, () => tab.downloads().size == 1)
+  tab.click("Keep walking")
+  tab.key_down("up")
+  wait(2s)
+  tab.key_up("up")
+  unfold(tab)
+  expect reason_to_stay(tab)
+    == ["She has done more since you saved the picture, and this walk will be lost."]
+}
+
 test "a reload asks first, once there's a walk to lose" {
   set_time_limit(120s)
   tab = open_tank()

@@ -198,3 +198,32 @@ test "with all five found, pouncing on the sixth cricket ends the game" {
   expect tab.texts(css(".ending h1")) == ["Every hiding place, and every cricket"]
   expect figures(tab)[0] == walk.gecko.trail.faces.size and figures(tab)[3] == 6
 }
+
+fn keys_in_help(tab: BrowserTab) -> List<Text> {
+  tab.click("Help")
+  keys = tab.texts(css("dialog dl div"))
+  tab.click("Back to the tank")
+  keys
+}
+
+test "Help lists six keys, and after the fifth find five, with T for a cricket" {
+  set_time_limit(240s)
+  var (tab, walk) = side_by_side()
+  expect keys_in_help(tab) == [
+    "Pounce on the nearest cricket in reach P",
+    "Taste the air, to see the way to a hiding place T",
+    "Let her lead, as far as the next one L",
+    "See the whole tank, which doesn't roll V",
+    "Unfold her walk so far U",
+    "Show this help ?",
+  ]
+  for _ in 0..5 { lead_both(tab, edit walk) }
+  tab.click("Keep walking")
+  expect keys_in_help(tab) == [
+    "Pounce on the nearest cricket in reach P",
+    "Taste the air, to see the way to a cricket T",
+    "See the whole tank, which doesn't roll V",
+    "Unfold her walk so far U",
+    "Show this help ?",
+  ]
+}
