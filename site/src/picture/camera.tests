@@ -299,13 +299,14 @@ test "whichever way she springs at a cricket, the view doesn't jump or lose her"
   set_time_limit(120s)
   seed = each(1..=40)
   var walk = new_hunt(seed), camera = Camera(walk.gecko), rng = random.new(seed)
-  var last_spin = Vector {}
+  var last_spin = Vector {}, pounces = 0
   for _ in 0..240 {
     camera.follow(walk.world.value, walk.gecko, :behind_her, tick)
   }
 
   for _ in 0..100 {
     hunt.pounce_at_random(edit walk, edit rng)
+    if walk.is_pouncing() { pounces += 1 }
     asked = if walk.is_pouncing() {
       Steering {}
     } else {
@@ -331,5 +332,5 @@ test "whichever way she springs at a cricket, the view doesn't jump or lose her"
     }
   }
 
-  expect walk.catches.size > 0
+  expect pounces > 0
 }

@@ -1,4 +1,5 @@
 import ../play/helpers { finished_hunt, lead, new_hunt, stalk, wandered_hunt }
+import ../play/steering { Steering }
 
 // These are the plate's sizes in windows of 390 by 800, 800 by 390 and 1280 by 800.
 const pages = [Point(359.0, 476.0), Point(620.0, 233.0), Point(1200.0, 563.0)]
@@ -153,10 +154,17 @@ test "after a game with all six caught, every caption is beside its own face, an
 
 test "marks and a star that share a tile all show, each with a line that passes over no other" {
   set_time_limit(120s)
-  var walk = finished_hunt(each(1..=13))
-  (step, count) = (walk.finds[each(0..5)].step, each(1, 2, 6))
+  var walk = new_hunt(each(1..=13))
+  (earlier_finds, count) = (each(0..5), each(1, 2, 6))
+  for _ in 0..earlier_finds { lead(edit walk) }
+
+  // The frames are short, so that she's still on the face that she finds it from.
+  walk.toggle_lead()
+  while walk.is_leading { walk.advance(Steering {}, 0.02) }
+  step = walk.finds[earlier_finds].step
   if not walk.world.value.facet(walk.gecko.trail.faces[step]).is_cricket_ground() { return }
-  hunt.add_catches(edit walk, step, count)
+  hunt.catch_on_her_face(edit walk, count)
+  for _ in earlier_finds + 1..5 { lead(edit walk) }
   for page in pages {
     sheet = Plate(walk, page)
     badges =

@@ -3,6 +3,11 @@ import ./helpers { crossings_between, expect_cricket_ground, new_hunt }
 import ./release
 import ./steering { Steering }
 
+// The same cricket, settled in the middle of another face.
+pub fn resettled(insect: Cricket, face: Face, clock: F64) -> Cricket {
+  Cricket { ..Cricket(insect.world, face, clock), origin: insect.origin }
+}
+
 test "it feeds for a second and a half, the last half about to look up, and watches for two" {
   tank = Frozen.of(World(42))
   her = Threat(tank.value, tank.start)

@@ -38,7 +38,7 @@ fn faces_beside(walk: Hunt, face: Face) -> List<Face> {
   [0, 1, 2, 3].map(side => crossing.cross(walk.world.grid.value, face, side).face)
 }
 
-// Lays a scent to any face, and has her follow it until her snout is there.
+// Lays a scent to any face, and has her follow it until her snout is there. She stops dead.
 fn lure(edit walk: Hunt, goal: Face) {
   walk.scent = scent.route(walk.world.value, walk.gecko.trail.here(), [goal])
   while walk.gecko.trail.here() != goal {
@@ -47,6 +47,29 @@ fn lure(edit walk: Hunt, goal: Face) {
   }
 
   walk.is_leading = false
+  walk.speed = 0.0
+}
+
+// A cricket's clock, as it begins to feed and as it begins to watch.
+pub const feeds = 0.0
+pub const watches = 1.5
+
+// Moves one of the loose crickets, so that there are still the same six.
+pub fn put_cricket(edit walk: Hunt, i: Int, face: Face, clock: F64) {
+  walk.loose[i] = cricket.resettled(walk.loose[i], face, clock)
+}
+
+// The same walk, in a game where she hasn't caught a cricket yet.
+pub fn with_all_six_loose(walk: Hunt) -> Hunt {
+  Hunt { ..walk, loose: release.crickets(walk.world), catches: [] }
+}
+
+// Moves every loose cricket to the ground that's farthest from her.
+pub fn send_crickets_away(edit walk: Hunt) {
+  far = Survey(walk.world.grid, walk.gecko.trail.here()).faces
+      .last_where(face => walk.world.value.facet(face).is_cricket_ground())
+    else panic("there's no cricket ground")
+  for i in 0..walk.loose.size { put_cricket(edit walk, i, far, walk.loose[i].clock) }
 }
 
 fn on_the_bark_beside_the_leaf(seed: Int) -> Hunt {
@@ -100,7 +123,7 @@ test "steering takes the lead back" {
 
 test "once she has found them all and no cricket is left, her trail is finished" {
   var walk = finished_hunt(1)
-  walk.loose = []
+  _ = stalk(edit walk, 6)
   faces = copy walk.gecko.trail.faces
   walk.toggle_lead()
   walk.advance(Steering { pace: 1.0 }, 2.0)
@@ -162,12 +185,11 @@ test "whatever the player has done, she can still lead to all five, and stalk al
   expect walk.is_over() and walk.catches.size == 6
 }
 
-// She's at rest on this face of tank 42, and the crickets are gone.
+// She's at rest on this face of tank 42, and the crickets are far away.
 fn alone_on(face: Face) -> Hunt {
   var walk = new_hunt(42)
-  walk.loose = []
   lure(edit walk, face)
-  walk.speed = 0.0
+  send_crickets_away(edit walk)
   walk
 }
 
@@ -184,14 +206,11 @@ fn face_at(walk: Hunt, material: Material, crossings: Int) -> Face {
   ) else panic("there's no such face")
 }
 
-// It has just begun to watch.
-fn add_watcher(edit walk: Hunt, face: Face) { walk.loose.push(Cricket(walk.world, face, 1.5)) }
-
 const creep = Steering { pace: 0.35 }
 
 test "a watching cricket bolts if she's steered at six crossings, and settles nine from her" {
   var walk = alone_on(start_of_42())
-  add_watcher(edit walk, face_at(walk, :soil, 6))
+  put_cricket(edit walk, 0, face_at(walk, :soil, 6), watches)
   walk.advance(creep, 0.02)
   expect walk.loose[0].mood() == :running
   while walk.loose[0].mood() == :running { walk.advance(Steering {}, 0.02) }
@@ -200,7 +219,7 @@ test "a watching cricket bolts if she's steered at six crossings, and settles ni
 
 test "it bolts if she's turned about or led, too" {
   var walk = alone_on(start_of_42())
-  add_watcher(edit walk, face_at(walk, :soil, 6))
+  put_cricket(edit walk, 0, face_at(walk, :soil, 6), watches)
   if each(true, false) { walk.turn_about() } else { walk.toggle_lead() }
   walk.advance(Steering {}, 0.02)
   expect walk.loose[0].mood() == :running
@@ -209,7 +228,7 @@ test "it bolts if she's turned about or led, too" {
 test "it doesn't bolt if she's steered at seven" {
   var walk = alone_on(start_of_42())
   face = face_at(walk, :soil, 7)
-  add_watcher(edit walk, face)
+  put_cricket(edit walk, 0, face, watches)
   walk.advance(creep, 0.2)
   expect distance_to(walk, face) == 7 and walk.loose[0].mood() == :watching
 }
@@ -217,7 +236,7 @@ test "it doesn't bolt if she's steered at seven" {
 test "it doesn't bolt at two with the controls let go, even while she glides to a stop" {
   var walk = alone_on(start_of_42())
   walk.advance(Steering { pace: 1.7 }, 0.4)
-  add_watcher(edit walk, face_at(walk, :soil, 2))
+  put_cricket(edit walk, 0, face_at(walk, :soil, 2), watches)
   traveled = walk.gecko.traveled
   walk.advance(Steering {}, 1.9)
   expect walk.gecko.traveled > traveled + 0.2 and walk.loose[0].mood() == :watching
@@ -226,7 +245,7 @@ test "it doesn't bolt at two with the controls let go, even while she glides to 
 test "it doesn't bolt if she's steered at two along the glass" {
   var walk = alone_on(face_at(new_hunt(42), :glass, 5))
   face = face_at(walk, :soil, 2)
-  add_watcher(edit walk, face)
+  put_cricket(edit walk, 0, face, watches)
   walk.advance(creep, 0.2)
   expect walk.whereabouts() == "Sideways on the glass" and distance_to(walk, face) == 2
   expect walk.loose[0].mood() == :watching
@@ -234,7 +253,7 @@ test "it doesn't bolt if she's steered at two along the glass" {
 
 test "a cricket that's feeding, or about to look up, doesn't bolt until it watches" {
   var walk = alone_on(start_of_42())
-  walk.loose.push(Cricket(walk.world, face_at(walk, :soil, 4), 0.0))
+  put_cricket(edit walk, 0, face_at(walk, :soil, 4), feeds)
   for _ in 0..14 {
     walk.advance(Steering { pace: 0.35, turn: 1.0 }, 0.1)
     expect walk.loose[0].mood() is :feeding | :about_to_look_up
@@ -246,10 +265,10 @@ test "a cricket that's feeding, or about to look up, doesn't bolt until it watch
 
 test "two that bolt together settle out of step" {
   var walk = alone_on(start_of_42())
-  for _ in 0..2 { add_watcher(edit walk, face_at(walk, :soil, 6)) }
+  for i in 0..2 { put_cricket(edit walk, i, face_at(walk, :soil, 6), watches) }
   walk.advance(creep, 0.02)
   walk.advance(Steering {}, 1.0)
-  expect walk.loose.all(insect => insect.mood() == :feeding)
+  expect walk.loose[..2].all(insect => insect.mood() == :feeding)
   expect (walk.loose[0].clock - walk.loose[1].clock).abs() > 0.075
 }
 
@@ -268,19 +287,27 @@ fn steer_to_next_face(edit walk: Hunt) {
 test "she catches a feeding cricket as her snout comes to its face, and not before" {
   var walk = alone_on(start_of_42())
   face = face_ahead(walk)
-  walk.loose = [Cricket(walk.world, face, each(0.0, 1.0))]
+  put_cricket(edit walk, 0, face, each(feeds, 1.0))
   walk.advance(Steering {}, 0.1)
   expect walk.catches.is_empty()
   steer_to_next_face(edit walk)
-  expect walk.loose.is_empty()
+  expect walk.loose.size == 5
   expect walk.catches.map(caught => (caught.step, caught.prey.face)) == [(1, face)]
+}
+
+test "she doesn't catch a cricket on a face that she has left" {
+  var walk = new_hunt(42)
+  while walk.gecko.trail.faces.size < 3 { steer_to_next_face(edit walk) }
+  put_cricket(edit walk, 0, walk.gecko.trail.faces[0], feeds)
+  walk.advance(Steering { pace: 1.0 }, 1.0)
+  expect walk.catches.is_empty() and walk.loose.size == 6
 }
 
 test "she catches both of two that share a face" {
   var walk = alone_on(start_of_42())
-  walk.loose = List.filled(2, Cricket(walk.world, face_ahead(walk), 0.0))
+  for i in 0..2 { put_cricket(edit walk, i, face_ahead(walk), feeds) }
   steer_to_next_face(edit walk)
-  expect walk.loose.is_empty() and walk.catches.map(caught => caught.step) == [1, 1]
+  expect walk.loose.size == 4 and walk.catches.map(caught => caught.step) == [1, 1]
 }
 
 test "she catches a watching cricket by stepping off the glass onto its face" {
@@ -288,17 +315,20 @@ test "she catches a watching cricket by stepping off the glass onto its face" {
   walk.turn_about()
   walk.advance(Steering {}, 2.0)
   while walk.world.plan.material_of(face_ahead(walk)) == :glass { steer_to_next_face(edit walk) }
-  add_watcher(edit walk, face_ahead(walk))
+  put_cricket(edit walk, 0, face_ahead(walk), watches)
   steer_to_next_face(edit walk)
   expect walk.catches.map(caught => caught.prey.mood()) == [:watching]
 }
 
 test "she doesn't catch a cricket that's running, even on her own face" {
   var walk = alone_on(start_of_42())
-  add_watcher(edit walk, walk.gecko.trail.here())
-  walk.loose[0].notice(walk.threat)
+  put_cricket(edit walk, 0, walk.gecko.trail.here(), watches)
+
+  // Leading frightens it, and catches nothing.
+  walk.toggle_lead()
+  walk.advance(Steering {}, 0.001)
   walk.advance(creep, 0.02)
-  expect walk.loose[0].face == walk.gecko.trail.here()
+  expect walk.loose[0].mood() == :running and walk.loose[0].face == walk.gecko.trail.here()
   walk.advance(Steering {}, 2.0)
   expect walk.catches.is_empty()
 }
@@ -306,10 +336,10 @@ test "she doesn't catch a cricket that's running, even on her own face" {
 test "she catches nothing while she leads, but does once she's steered on that face" {
   var walk = alone_on(start_of_42())
   walk.toggle_lead()
-  walk.loose = [Cricket(walk.world, walk.scent[1], 0.0)]
+  put_cricket(edit walk, 0, walk.scent[1], feeds)
   while walk.gecko.trail.faces.size == 1 { walk.advance(Steering {}, 0.02) }
   walk.advance(Steering {}, 0.04)
-  expect walk.loose.map(insect => insect.face) == [walk.gecko.trail.here()]
+  expect walk.catches.is_empty() and walk.loose[0].face == walk.gecko.trail.here()
   walk.advance(creep, 0.02)
   expect walk.catches.map(caught => caught.step) == [1]
 }
@@ -318,7 +348,7 @@ test "a cricket on the other side of the bark is eight crossings away, so nothin
   var walk = alone_on(face_of(new_hunt(42), :bark))
   inside = walk.gecko.trail.here()
   outside = Face { ..inside, outward: lattice.opposite(inside.outward) }
-  add_watcher(edit walk, outside)
+  put_cricket(edit walk, 0, outside, watches)
   walk.advance(creep, 0.2)
   expect walk.gecko.trail.here() == inside and distance_to(walk, outside) == 8
   expect walk.catches.is_empty() and walk.loose[0].mood() == :watching
@@ -327,8 +357,9 @@ test "a cricket on the other side of the bark is eight crossings away, so nothin
 
 test "crickets never block her or change her route" {
   seed = each(1..=6)
-  var walk = new_hunt(seed), alone = new_hunt(seed), rng = random.new(seed)
-  alone.loose = []
+  var alone = new_hunt(seed), rng = random.new(seed)
+  catch_on_her_face(edit alone, 6)
+  var walk = with_all_six_loose(alone)
   for i in 0..300 {
     asked = if i % 20 < 5 { Steering {} } else { Steering { pace: 1.7, turn: rng.float() - 0.5 } }
     if i % 20 == 0 {
@@ -362,46 +393,48 @@ test "after the fifth find, the scent leads to the nearest cricket, and follows 
 test "the scent follows a cricket that bolts, and ends when its cricket is caught" {
   var walk = finished_hunt(42)
   lure(edit walk, start_of_42())
-  walk.speed = 0.0
-  walk.loose = [walk.loose[1], Cricket(walk.world, face_ahead(walk), 1.5)]
+  send_crickets_away(edit walk)
+  put_cricket(edit walk, 1, face_ahead(walk), watches)
   walk.taste_air()
   walk.advance(creep, 0.02)
   walk.advance(Steering {}, 2.0)
   expect walk.scent.size == 10 and walk.scent.last() == walk.loose[1].face
 
-  walk.loose[1] = Cricket(walk.world, face_ahead(walk), 0.0)
+  put_cricket(edit walk, 1, face_ahead(walk), feeds)
   steer_to_next_face(edit walk)
   expect walk.catches.size == 1 and walk.scent_seconds == 0.0
 }
 
 test "of the settled crickets within eight crossings, the one that's most awake is told of" {
   var walk = alone_on(start_of_42())
-  add_watcher(edit walk, face_at(walk, :soil, 9))
-  add_watcher(edit walk, face_at(walk, :soil, 2))
-  walk.loose[1].notice(walk.threat)
+  put_cricket(edit walk, 0, face_at(walk, :soil, 9), watches)
+  put_cricket(edit walk, 1, face_at(walk, :soil, 2), watches)
+  walk.advance(creep, 0.02)
   expect walk.loose[1].mood() == :running and walk.mood_nearby() is none
-  for (crossings, clock, title) in [
-    (1, 0.9, "feeding"), (7, 1.0, "about to look up"), (8, 1.5, "watching"),
+  for i, (crossings, clock, title) in [
+    (1, 0.9, "feeding"),
+    (7, 1.0, "about to look up"),
+    (8, watches, "watching"),
   ] {
-    walk.loose.push(Cricket(walk.world, face_at(walk, :soil, crossings), clock))
+    put_cricket(edit walk, 2 + i, face_at(walk, :soil, crossings), clock)
     expect walk.mood_nearby()?.title == title
   }
 }
 
-// As if she had caught this many on that visit.
-pub fn add_catches(edit walk: Hunt, step: Int, count: Int) {
-  for _ in 0..count {
-    _ = walk.loose.pop()
-    prey = Cricket(walk.world, walk.gecko.trail.faces[step], 0.0)
-    walk.catches.push(Catch { prey, step, time: 0.0 })
-  }
+// So many crickets come to her face, where she catches them at once.
+pub fn catch_on_her_face(edit walk: Hunt, count: Int) {
+  total = walk.catches.size + count
+  send_crickets_away(edit walk)
+  for i in 0..count { put_cricket(edit walk, i, walk.gecko.trail.here(), feeds) }
+  walk.advance(Steering {}, 0.0)
+  expect walk.catches.size == total
 }
 
 // She catches her first cricket on the 40th face, and comes round to that face again as the 44th.
 pub fn catch_and_return() -> Hunt {
   var walk = alone_on(start_of_42())
   while walk.gecko.trail.faces.size < 39 { walk.advance(Steering { pace: 0.35, turn: 1.0 }, 0.002) }
-  walk.loose = [Cricket(walk.world, face_ahead(walk), 0.0)]
+  put_cricket(edit walk, 0, face_ahead(walk), feeds)
   steer_to_next_face(edit walk)
   face = walk.gecko.trail.here()
   while walk.gecko.trail.faces.size < 44 {
@@ -414,11 +447,11 @@ pub fn catch_and_return() -> Hunt {
 }
 
 // She's at rest in the middle of her first face, with a cricket on each face that lies at this
-// angle to her left and this far off. Its clock says what it's doing.
+// angle to her left and this far off. Its clock says what it's doing. The rest are far away.
 fn among(crickets: [(F64, F64, F64)]) -> Hunt {
   var walk = alone_on(start_of_42())
-  for (angle, distance, clock) in crickets {
-    walk.loose.push(Cricket(walk.world, face_toward(walk, angle, distance), clock))
+  for i, (angle, distance, clock) in crickets {
+    put_cricket(edit walk, i, face_toward(walk, angle, distance), clock)
   }
 
   walk
@@ -537,7 +570,7 @@ test "she can't pounce on one that's running, or through the bark" {
   walk = alone_on(face_of(walk, :bark))
   inside = walk.gecko.trail.here()
   outside = Face { ..inside, outward: lattice.opposite(inside.outward) }
-  walk.loose = [Cricket(walk.world, outside, 0.0)]
+  put_cricket(edit walk, 0, outside, feeds)
   expect gap_to(walk, walk.loose[0]) < 1.5 and not walk.can_pounce()
 }
 
@@ -547,7 +580,13 @@ test "of two in reach she catches the nearer alone, but if that's watching it bo
   (nearer, farther) = (walk.loose[0], walk.loose[1])
   stand_off(edit walk, 0.7)
   expect gap_to(walk, farther).is_near(1.2, 0.05)
-  if each(false, true) { walk.loose.reverse() }
+
+  // It makes no difference which of them is the first of the six.
+  if each(false, true) {
+    put_cricket(edit walk, 0, farther.face, farther.clock)
+    put_cricket(edit walk, 1, nearer.face, nearer.clock)
+  }
+
   pounce_and_land(edit walk)
   expect walk.catches.map(caught => caught.prey.face)
     == [if is_watching { farther.face } else { nearer.face }]
@@ -624,20 +663,26 @@ test "a pounce at nothing leaves her leading, so tank 42 is still 103 faces" {
 test "a pounce on the last cricket ends the game, once she has landed" {
   var walk = finished_hunt(42)
   lure(edit walk, start_of_42())
-  prey = Cricket(walk.world, face_ahead(walk), 0.0)
-  walk.loose = [prey]
+  catch_on_her_face(edit walk, 5)
+  put_cricket(edit walk, 0, face_ahead(walk), feeds)
+  prey = walk.loose[0]
   walk.pounce()
   while not walk.is_over() { walk.advance(Steering {}, 0.02) }
-  expect walk.catches.size == 1 and gap_to(walk, prey) < 1e-5
+  expect walk.catches.size == 6 and gap_to(walk, prey) < 1e-5
 }
 
 test "a pounce over the fifth hiding place isn't cut short, and finds it" {
   var start = new_hunt(42), overshot = 0
   tank = start.world
-  start.finds = Shelter.all.filter(other => other != :log).map(shelter => Find { shelter, step: 0 })
+  for shelter in Shelter.all.filter(other => other != :log) {
+    lure(edit start, face_of(start, shelter))
+    lure(edit start, tank.start)
+  }
+
   route = scent.route(tank.value, tank.start, [face_of(start, :log)])
   lure(edit start, route[route.size - 3])
-  expect not start.has_found_all()
+  send_crickets_away(edit start)
+  expect start.unfound().map(place => place.shelter) == [:log]
   for face in Survey.until(
     tank.grid,
     start.gecko.trail.here(),
@@ -645,7 +690,7 @@ test "a pounce over the fifth hiding place isn't cut short, and finds it" {
   ).faces {
     if not tank.value.facet(face).is_cricket_ground() { continue }
     var walk = copy start
-    walk.loose = [Cricket(tank, face, 0.0)]
+    put_cricket(edit walk, 0, face, feeds)
     if not walk.can_pounce() { continue }
     pounce_and_land(edit walk)
     expect walk.catches.size == 1
@@ -696,6 +741,7 @@ test "pouncing whenever she can catches all six, each where it stood, a quarter 
 pub fn pounce_at_random(edit walk: Hunt, edit rng: random.Rng) {
   face = face_toward(walk, 2.0 * pi * rng.float(), 1.0 + 1.1 * rng.float())
   if not walk.world.value.facet(face).is_cricket_ground() { return }
-  walk.loose = [Cricket(walk.world, face, 0.0)]
+  if walk.loose.is_empty() { walk = with_all_six_loose(walk) }
+  put_cricket(edit walk, 0, face, feeds)
   walk.pounce()
 }
