@@ -1,6 +1,8 @@
+import math { pi }
 import random
 import ../play/helpers { lead, new_hunt }
-import ../play/hunt { Hunt }
+import ../play/hunt { Hunt, put_cricket, with_all_six_loose }
+import ../play/staging { face_toward, feeds }
 import ../play/steering { Steering }
 import ../rules/crossing
 import ../rules/hiding { Shelter }
@@ -295,6 +297,15 @@ test "however she swerves in and out of a hollow, the view doesn't jump or lose 
   }
 }
 
+// Has her pounce on a cricket that's put somewhere near, if that's in reach.
+fn pounce_at_random(edit walk: Hunt, edit rng: random.Rng) {
+  face = face_toward(walk, 2.0 * pi * rng.float(), 1.0 + 1.1 * rng.float())
+  if not walk.world.value.facet(face).is_cricket_ground() { return }
+  if walk.loose.is_empty() { walk = with_all_six_loose(walk) }
+  put_cricket(edit walk, 0, face, feeds)
+  walk.pounce()
+}
+
 test "whichever way she springs at a cricket, the view doesn't jump or lose her" {
   set_time_limit(120s)
   seed = each(1..=40)
@@ -305,7 +316,7 @@ test "whichever way she springs at a cricket, the view doesn't jump or lose her"
   }
 
   for _ in 0..100 {
-    hunt.pounce_at_random(edit walk, edit rng)
+    pounce_at_random(edit walk, edit rng)
     if walk.is_pouncing() { pounces += 1 }
     asked = if walk.is_pouncing() {
       Steering {}

@@ -1,4 +1,8 @@
 import ../play/helpers { finished_hunt, lead, new_hunt, stalk, wandered_hunt }
+import ../play/hunt { lure, put_cricket }
+import ../play/staging {
+  alone_on, catch_on_her_face, face_ahead, faces_beside, feeds, start_of_42, steer_to_next_face,
+}
 import ../play/steering { Steering }
 
 // These are the plate's sizes in windows of 390 by 800, 800 by 390 and 1280 by 800.
@@ -163,7 +167,7 @@ test "marks and a star that share a tile all show, each with a line that passes 
   while walk.is_leading { walk.advance(Steering {}, 0.02) }
   step = walk.finds[earlier_finds].step
   if not walk.world.value.facet(walk.gecko.trail.faces[step]).is_cricket_ground() { return }
-  hunt.catch_on_her_face(edit walk, count)
+  catch_on_her_face(edit walk, count)
   for _ in earlier_finds + 1..5 { lead(edit walk) }
   for page in pages {
     sheet = Plate(walk, page)
@@ -185,8 +189,24 @@ test "marks and a star that share a tile all show, each with a line that passes 
   }
 }
 
+// She catches her first cricket on the 40th face, and comes round to that face again as the 44th.
+fn catch_and_return() -> Hunt {
+  var walk = alone_on(start_of_42())
+  while walk.gecko.trail.faces.size < 39 { walk.advance(Steering { pace: 0.35, turn: 1.0 }, 0.002) }
+  put_cricket(edit walk, 0, face_ahead(walk), feeds)
+  steer_to_next_face(edit walk)
+  face = walk.gecko.trail.here()
+  while walk.gecko.trail.faces.size < 44 {
+    beside = faces_beside(walk, face)[0]
+    lure(edit walk, if walk.gecko.trail.here() == face { beside } else { face })
+  }
+
+  expect walk.gecko.trail.faces[39] == face and walk.gecko.trail.faces[43] == face
+  walk
+}
+
 test "a catch is marked on the tile of that very visit, and not on a later one to the same face" {
-  sheet = Plate(hunt.catch_and_return(), each(pages))
+  sheet = Plate(catch_and_return(), each(pages))
   marks = sheet.captions.filter(caption => caption.label.has_badge())
   expect marks.map(mark => (mark.label.words(), faces_at(sheet, mark.line()[1])))
     == [("Cricket 1", [40])]
