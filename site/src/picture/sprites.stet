@@ -72,16 +72,16 @@ fn crickets(walk: Hunt, sight: Lens) -> List<Sprite> {
 // Pulses run along the scent, toward its end.
 fn scent(walk: Hunt, eye: Vector, time: F64) -> List<Sprite> {
   var sparks = List<Sprite>()
-  if walk.scent_seconds == 0.0 { return sparks }
-  for i in (walk.scent.find(walk.gecko.trail.here()) else 0) + 1..walk.scent.size {
-    facet = walk.world.value.facet(walk.scent[i])
+  if walk.scent.seconds_left == 0.0 { return sparks }
+  for i in (walk.scent.faces.find(walk.gecko.trail.here()) else 0) + 1..walk.scent.faces.size {
+    facet = walk.world.value.facet(walk.scent.faces[i])
     position = facet.quad.center() + facet.normal * 0.12
     if facet.normal.dot(eye - position) < -0.5 { continue }
     pulse = (time * 7.0 - F64(i) * 0.9).sin()
     sparks.push(Sprite {
       look: :spark(0.075 + 0.025 * pulse),
       position,
-      opacity: min(walk.scent_seconds, 1.0),
+      opacity: min(walk.scent.seconds_left, 1.0),
     })
   }
 

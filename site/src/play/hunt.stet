@@ -11,15 +11,13 @@ import ./cricket { Cricket, Mood }
 import ./gecko { Gecko }
 import ./pounce { Pounce }
 import ./release
-import ./scent
+import ./scent { Scent }
 import ./steering { Steering }
 import ./threat { Threat }
 
 // In cells a second, and radians a second.
 const walking_speed = 2.7
 const turning_speed = 2.4
-
-const scent_lasts = 15.0
 
 // In crossings. The page tells of a cricket a little before it can notice her.
 const sensed_within = 8
@@ -42,10 +40,7 @@ pub type Hunt {
   pub readonly catches: List<Catch> = [],
   // How long the game has run for.
   pub readonly seconds: F64 = 0.0,
-  pub readonly scent: List<Face> = [],
-  pub readonly scent_seconds: F64 = 0.0,
-  // The origin of the cricket that the scent leads to.
-  quarry: Material? = none,
+  pub readonly scent: Scent = Scent(),
   // While she leads, she walks to the next hiding place by herself.
   pub readonly is_leading: Bool = false,
   speed: F64 = 0.0,
@@ -189,29 +184,12 @@ pub fn Hunt.turn_about(edit self) {
 }
 
 pub fn Hunt.taste_air(edit self) {
-  if @has_found_all() {
-    @lay_scent(@loose.map(insect => insect.face))
-    @quarry = @loose.first_where(insect => insect.face == @scent.last())?.origin
+  here = @gecko.trail.here()
+  @scent = if @has_found_all() {
+    Scent.to_nearest_cricket(@world.value, here, @loose)
   } else {
-    @lay_scent(@unfound().map(place => place.face))
+    Scent.to_nearest(@world.value, here, @unfound().map(place => place.face))
   }
-
-  @scent_seconds = scent_lasts
-}
-
-fn Hunt.lay_scent(edit self, goals: [Face]) {
-  @scent = scent.route(@world.value, @gecko.trail.here(), goals)
-}
-
-// The scent follows its cricket, until that's caught.
-fn Hunt.track_quarry(edit self) {
-  if @quarry is none or @scent_seconds == 0.0 { return }
-  face = @loose.first_where(insect => insect.origin == @quarry)?.face else {
-    @scent_seconds = 0.0
-    return
-  }
-
-  if @scent.last() != face { @lay_scent([face]) }
 }
 
 pub fn Hunt.toggle_lead(edit self) {
@@ -222,7 +200,7 @@ pub fn Hunt.toggle_lead(edit self) {
 pub fn Hunt.advance(edit self, asked: Steering, seconds: F64) {
   @seconds += seconds
   if asked != Steering {} { @is_leading = false }
-  if not @is_leading { @scent_seconds = max(@scent_seconds - seconds, 0.0) }
+  if not @is_leading { @scent.fade(seconds) }
   ticks = (seconds / longest_tick).ceil().to_int_clamped(1, 100)
   for _ in 0..ticks {
     if @is_over() { return }
@@ -241,7 +219,7 @@ pub fn Hunt.advance(edit self, asked: Steering, seconds: F64) {
     }
 
     @move_crickets(is_stirring, seconds / F64(ticks))
-    @track_quarry()
+    @scent.track_quarry(@world.value, @gecko.trail.here(), @loose)
 
     // The strip unfolds here. She stops dead, so that she doesn't glide on when it's put away.
     if @has_found_all() and not had_found_all {
@@ -291,7 +269,7 @@ fn Hunt.follow_scent(edit self, seconds: F64) {
   proved require not @is_pouncing()
 
   here = @gecko.spot()
-  angle = scent.turn_to_follow(@world.value, @scent, here) else {
+  angle = scent.turn_to_follow(@world.value, @scent.faces, here) else {
     @taste_air()
     return
   }
@@ -309,7 +287,7 @@ fn Hunt.look_around(edit self, step: Int) {
   for place in @world.hiding_places {
     if @has_found(place.shelter) or not place.is_found_from(@world.grid.value, face) { continue }
     @finds.push(Find { shelter: place.shelter, step })
-    @scent_seconds = 0.0
+    @scent.end()
     @is_leading = false
   }
 }

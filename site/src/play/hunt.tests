@@ -72,7 +72,7 @@ test "three games without a pounce give their recorded figures" {
 
 // Lays a scent to any face, and has her follow it until her snout is there. She stops dead.
 pub fn lure(edit walk: Hunt, goal: Face) {
-  walk.scent = scent.route(walk.world.value, walk.gecko.trail.here(), [goal])
+  walk.scent = Scent.to_nearest(walk.world.value, walk.gecko.trail.here(), [goal])
   while walk.gecko.trail.here() != goal {
     walk.is_leading = true
     walk.advance(Steering {}, longest_tick)

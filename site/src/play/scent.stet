@@ -1,9 +1,49 @@
-// The shortest way to a hiding place or a cricket, and how to follow it.
+// The scent: the shortest way to a hiding place or a cricket, and how to follow it.
 import ../rules/crossing
 import ../rules/lattice { Face }
 import ../rules/survey { Survey }
+import ../terrarium/plan { Material }
 import ../terrarium/world { World }
+import ./cricket { Cricket }
 import ./spot { Spot }
+
+// In seconds.
+const lasts = 15.0
+
+pub type Scent {
+  pub readonly faces: List<Face> = [],
+  pub readonly seconds_left: F64 = 0.0,
+  // The origin of the cricket that it leads to.
+  quarry: Material? = none,
+}
+
+// There's none until she tastes the air.
+pub fn Scent.new() -> Scent { Scent {} }
+
+pub fn Scent.to_nearest(tank: World, from: Face, goals: [Face]) -> Scent {
+  Scent { faces: route(tank, from, goals), seconds_left: lasts }
+}
+
+pub fn Scent.to_nearest_cricket(tank: World, from: Face, crickets: [Cricket]) -> Scent {
+  faces = route(tank, from, crickets.map(insect => insect.face))
+  quarry = crickets.first_where(insect => insect.face == faces.last())?.origin
+  Scent { faces, seconds_left: lasts, quarry }
+}
+
+pub fn Scent.fade(edit self, seconds: F64) { @seconds_left = max(@seconds_left - seconds, 0.0) }
+
+pub fn Scent.end(edit self) { @seconds_left = 0.0 }
+
+// It follows its cricket, until that's no longer loose.
+pub fn Scent.track_quarry(edit self, tank: World, from: Face, loose: [Cricket]) {
+  if @quarry is none or @seconds_left == 0.0 { return }
+  face = loose.first_where(insect => insect.origin == @quarry)?.face else {
+    @end()
+    return
+  }
+
+  if @faces.last() != face { @faces = route(tank, from, [face]) }
+}
 
 // The route to the nearest goal, which is empty if there's none to reach.
 pub fn route(tank: World, from: Face, goals: [Face]) -> List<Face> {

@@ -134,7 +134,7 @@ test "she doesn't catch a cricket that's running, even on her own face" {
 test "she catches nothing while she leads, but does once she's steered on that face" {
   var walk = alone_on(start_of_42())
   walk.toggle_lead()
-  put_cricket(edit walk, 0, walk.scent[1], feeds)
+  put_cricket(edit walk, 0, walk.scent.faces[1], feeds)
   while walk.gecko.trail.faces.size == 1 { walk.advance(Steering {}, 0.02) }
   walk.advance(Steering {}, 0.04)
   expect walk.catches.is_empty() and walk.loose[0].face == walk.gecko.trail.here()
