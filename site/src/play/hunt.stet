@@ -1,6 +1,4 @@
 // One game: the gecko's search for the hiding places and the crickets of one terrarium.
-import math { pi }
-import ../geometry/ease { easing }
 import ../rules/crossing { is_step }
 import ../rules/hiding { HidingPlace, Shelter }
 import ../rules/lattice { Face }
@@ -8,16 +6,13 @@ import ../rules/trail { continues }
 import ../terrarium/plan { Material }
 import ../terrarium/world { World }
 import ./cricket { Cricket, Mood }
+import ./gait { Gait }
 import ./gecko { Gecko }
 import ./pounce { Pounce }
 import ./release
 import ./scent { Scent }
 import ./steering { Steering }
 import ./threat { Threat }
-
-// In cells a second, and radians a second.
-const walking_speed = 2.7
-const turning_speed = 2.4
 
 // In crossings. The page tells of a cricket a little before it can notice her.
 const sensed_within = 8
@@ -43,9 +38,7 @@ pub type Hunt {
   pub readonly scent: Scent = Scent(),
   // While she leads, she walks to the next hiding place by herself.
   pub readonly is_leading: Bool = false,
-  speed: F64 = 0.0,
-  // The radians that are left of an about-turn.
-  turning_about: F64 = 0.0,
+  gait: Gait = Gait(),
   // The pounce that she's in the middle of.
   leap: Pounce? = none,
   threat: Threat,
@@ -172,15 +165,14 @@ pub fn Hunt.pounce(edit self) {
   // One that's watching bolts at once, before she can come to its face.
   for edit insect in @loose { insect.notice(@threat) }
   @is_leading = false
-  @turning_about = 0.0
-  @speed = 0.0
+  @gait.stop()
   @leap = leap
 }
 
 pub fn Hunt.turn_about(edit self) {
   if @is_pouncing() { return }
   @is_leading = false
-  if @turning_about == 0.0 { @turning_about = pi }
+  @gait.begin_about_turn()
 }
 
 pub fn Hunt.taste_air(edit self) {
@@ -205,9 +197,9 @@ pub fn Hunt.advance(edit self, asked: Steering, seconds: F64) {
   for _ in 0..ticks {
     if @is_over() { return }
     (walked, had_found_all) = (@gecko.trail.faces.size, @has_found_all())
-    is_stirring = asked != Steering {} or @turning_about > 0.0 or @is_leading or @is_pouncing()
+    is_stirring = asked != Steering {} or @gait.is_turning_about() or @is_leading or @is_pouncing()
     unsearched = @leap?.first_step else walked
-    @tick(asked, seconds / F64(ticks))
+    @move_her(asked, seconds / F64(ticks))
 
     // A cricket may have settled on the face that she began the tick on.
     for step in walked - 1..@gecko.trail.faces.size { @snap(step) }
@@ -223,39 +215,26 @@ pub fn Hunt.advance(edit self, asked: Steering, seconds: F64) {
 
     // The strip unfolds here. She stops dead, so that she doesn't glide on when it's put away.
     if @has_found_all() and not had_found_all {
-      @speed = 0.0
-      @turning_about = 0.0
+      @gait.stop()
       return
     }
   }
 }
 
-fn Hunt.tick(edit self, asked: Steering, seconds: F64) {
-  if @is_pouncing() {
-    @spring(seconds)
-  } else if @turning_about > 0.0 {
-    angle = min(@turning_about, 2.0 * turning_speed * seconds)
-    @turning_about -= angle
-    @move(0.45, angle, seconds)
-  } else if @is_leading {
-    @follow_scent(seconds)
+fn Hunt.move_her(edit self, asked: Steering, seconds: F64) {
+  if edit @leap is some(leap) {
+    leap.advance(@world.value, edit @gecko, seconds)
+  } else if @gait.is_turning_about() {
+    @gait.turn_about(@world.value, edit @gecko, seconds)
+  } else if not @is_leading {
+    @gait.steer(@world.value, edit @gecko, asked, seconds)
+  } else if scent.turn_to_follow(@world.value, @scent.faces, @gecko.spot()) is some(angle) {
+    @gait.make_for(@world.value, edit @gecko, angle, seconds)
   } else {
-    @move(asked.pace, asked.turn * turning_speed * seconds, seconds)
+    // She has strayed from the scent, or come to its end.
+    @taste_air()
   }
-}
 
-fn Hunt.move(edit self, pace: F64, angle: F64, seconds: F64) {
-  proved require not @is_pouncing()
-
-  @speed += (pace * walking_speed - @speed) * easing(12.0, seconds)
-  @gecko.turn(angle)
-  if @speed > 0.05 { @gecko.walk(@world.value, @speed * seconds) }
-  if @threat.face() != @gecko.trail.here() { @threat = Threat(@world.value, @gecko.trail.here()) }
-}
-
-fn Hunt.spring(edit self, seconds: F64) {
-  edit leap = @leap else return
-  leap.has_arrived = @gecko.spring(@world.value, edit leap.ahead, leap.speed() * seconds)
   if @threat.face() != @gecko.trail.here() { @threat = Threat(@world.value, @gecko.trail.here()) }
 }
 
@@ -263,23 +242,6 @@ fn Hunt.land(edit self) {
   if @leap?.has_arrived != true { return }
   @snap(@gecko.trail.faces.size - 1)
   @leap = none
-}
-
-fn Hunt.follow_scent(edit self, seconds: F64) {
-  proved require not @is_pouncing()
-
-  here = @gecko.spot()
-  angle = scent.turn_to_follow(@world.value, @scent.faces, here) else {
-    @taste_air()
-    return
-  }
-
-  // She slows for a sharp turn, so that she's done turning well before the edge in front of her.
-  (_, room) = @world.value.facet(here.face).outline.exit(here.at, here.heading)
-  turn_rate = 2.5 * turning_speed
-  fastest = min(0.5 * max(room, 0.001) * turn_rate / max(angle.abs(), 1e-6), walking_speed)
-  @speed = min(@speed, fastest)
-  @move(fastest / walking_speed, angle.clamp(-turn_rate * seconds, turn_rate * seconds), seconds)
 }
 
 fn Hunt.look_around(edit self, step: Int) {

@@ -79,7 +79,7 @@ pub fn lure(edit walk: Hunt, goal: Face) {
   }
 
   walk.is_leading = false
-  walk.speed = 0.0
+  walk.gait.stop()
 }
 
 // Moves one of the loose crickets, so that there are still the same six.
@@ -102,14 +102,9 @@ pub fn shift(edit walk: Hunt, angle: F64, distance: F64) {
 }
 
 // A cricket's random numbers can't be compared, so neither can a whole game.
-pub data State { her: Gecko, is_leading: Bool, turning_about: F64, crickets: List<(Vector, Mood)> }
+pub data State { her: Gecko, is_leading: Bool, gait: Gait, crickets: List<(Vector, Mood)> }
 
 pub fn state_of(walk: Hunt) -> State {
   crickets = walk.loose.map(insect => (insect.position(), insect.mood()))
-  State {
-    her: walk.gecko,
-    is_leading: walk.is_leading,
-    turning_about: walk.turning_about,
-    crickets,
-  }
+  State { her: walk.gecko, is_leading: walk.is_leading, gait: walk.gait, crickets }
 }

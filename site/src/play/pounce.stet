@@ -51,8 +51,13 @@ fn way_to(tank: World, her: Gecko, insect: Cricket) -> Way? {
   way.between(tank, snout, Place { face: insect.face, at: insect.at }, reach)
 }
 
-// In cells a second. A way keeps its whole length as its gates are struck off.
-pub fn Pounce.speed(self) -> F64 { @ahead.length / lasts }
+pub fn Pounce.advance(edit self, tank: World, edit her: Gecko, seconds: F64) {
+  proved require her.lives_in(tank) and @ahead.starts_on(tank, her.trail.here())
+
+  // A way keeps its whole length as its gates are struck off, so her speed is steady.
+  speed = @ahead.length / lasts
+  @has_arrived = her.spring(tank, edit @ahead, speed * seconds)
+}
 
 pub fn Pounce.is_at(self, insect: Cricket) -> Bool {
   insect.origin == @prey.origin and insect.face == @prey.face
