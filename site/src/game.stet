@@ -158,7 +158,7 @@ fn walk_on(sight: Lens, seconds: F64) {
     toasts.show("Caught a cricket", kind: :success, duration: 3s)
   }
 
-  if @walk.is_over() or (@walk.has_found_all() and @walk.finds.size > found_before) { unfold() }
+  if @walk.has_come_to_an_ending(found_before) { unfold() }
 }
 
 fn vantage(time: F64) -> Vantage {

@@ -30,6 +30,8 @@ pub type Hunt {
   pub readonly world: Frozen<World>,
   pub readonly gecko: Gecko,
   pub readonly finds: List<Find> = [],
+  // The position in her trail of the next face to look for a hiding place from.
+  unsearched: Int = 1,
   pub readonly loose: List<Cricket>,
   // In the order caught.
   pub readonly catches: List<Catch> = [],
@@ -189,36 +191,43 @@ pub fn Hunt.toggle_lead(edit self) {
   if @is_leading { @taste_air() }
 }
 
+// Whether the strip should unfold, since she has just made her fifth find or the game is over.
+pub fn Hunt.has_come_to_an_ending(self, finds_before: Int) -> Bool {
+  @is_over() or (@has_found_all() and @finds.size > finds_before)
+}
+
 pub fn Hunt.advance(edit self, asked: Steering, seconds: F64) {
   @seconds += seconds
   if asked != Steering {} { @is_leading = false }
   if not @is_leading { @scent.fade(seconds) }
+  finds_before = @finds.size
   ticks = (seconds / longest_tick).ceil().to_int_clamped(1, 100)
   for _ in 0..ticks {
-    if @is_over() { return }
-    (walked, had_found_all) = (@gecko.trail.faces.size, @has_found_all())
-    is_stirring = asked != Steering {} or @gait.is_turning_about() or @is_leading or @is_pouncing()
-    unsearched = @leap?.first_step else walked
-    @move_her(asked, seconds / F64(ticks))
-
-    // A cricket may have settled on the face that she began the tick on.
-    for step in walked - 1..@gecko.trail.faces.size { @snap(step) }
-    @land()
-
-    // A find waits until she has landed, since the fifth would stop her short.
-    if not @is_pouncing() {
-      for step in unsearched..@gecko.trail.faces.size { @look_around(step) }
-    }
-
-    @move_crickets(is_stirring, seconds / F64(ticks))
-    @scent.track_quarry(@world.value, @gecko.trail.here(), @loose)
-
-    // The strip unfolds here. She stops dead, so that she doesn't glide on when it's put away.
-    if @has_found_all() and not had_found_all {
-      @gait.stop()
-      return
-    }
+    if @has_come_to_an_ending(finds_before) { return }
+    @tick(asked, seconds / F64(ticks))
   }
+}
+
+fn Hunt.tick(edit self, asked: Steering, seconds: F64) {
+  is_stirring = @is_stirring(asked)
+
+  // A cricket may have settled on the face that she begins on, so that counts too.
+  first_step = @gecko.trail.faces.size - 1
+  @move_her(asked, seconds)
+  @catch_crickets(first_step)
+
+  // If she has come to her prey, she has just caught it.
+  if @leap?.has_arrived == true { @leap = none }
+
+  // A find waits until she has landed, since the fifth would stop her short.
+  if not @is_pouncing() { @look_for_hiding_places() }
+  @move_crickets(is_stirring, seconds)
+  @scent.track_quarry(@world.value, @gecko.trail.here(), @loose)
+}
+
+// She glides on a little when the controls are let go, but that counts as keeping still.
+fn Hunt.is_stirring(self, asked: Steering) -> Bool {
+  asked != Steering {} or @gait.is_turning_about() or @is_leading or @is_pouncing()
 }
 
 fn Hunt.move_her(edit self, asked: Steering, seconds: F64) {
@@ -238,10 +247,33 @@ fn Hunt.move_her(edit self, asked: Steering, seconds: F64) {
   if @threat.face() != @gecko.trail.here() { @threat = Threat(@world.value, @gecko.trail.here()) }
 }
 
-fn Hunt.land(edit self) {
-  if @leap?.has_arrived != true { return }
-  @snap(@gecko.trail.faces.size - 1)
-  @leap = none
+// She snaps at each face of her trail from this step on.
+fn Hunt.catch_crickets(edit self, first_step: Int) {
+  proved require first_step >= 0
+
+  // She catches nothing while she leads, and otherwise misses none that has settled on those faces.
+  claim if old @is_leading { identical(self, old self) }
+  claim old @is_leading or every step in first_step..@gecko.trail.faces.size {
+    every insect in @loose {
+      insect.face != @gecko.trail.faces[step] or insect.mood() == :running
+    }
+  }
+
+  claim identical(@gecko, old @gecko)
+
+  if @is_leading { return }
+  for step in first_step..@gecko.trail.faces.size {
+    face = @gecko.trail.faces[step]
+    while @loose.find_where(insect => insect.face == face and insect.mood() != :running)
+        is some(i) {
+      @catches.push(Catch { prey: @loose.remove(i), step, time: @seconds })
+    }
+  }
+}
+
+fn Hunt.look_for_hiding_places(edit self) {
+  for step in @unsearched..@gecko.trail.faces.size { @look_around(step) }
+  @unsearched = @gecko.trail.faces.size
 }
 
 fn Hunt.look_around(edit self, step: Int) {
@@ -251,26 +283,12 @@ fn Hunt.look_around(edit self, step: Int) {
     @finds.push(Find { shelter: place.shelter, step })
     @scent.end()
     @is_leading = false
+
+    // She stops dead at the fifth, so that she doesn't glide on when the strip is put away.
+    if @has_found_all() { @gait.stop() }
   }
 }
 
-fn Hunt.snap(edit self, step: Int) {
-  // She catches nothing while she leads, and otherwise misses none that has settled on that face.
-  claim if old @is_leading { identical(self, old self) }
-  claim old @is_leading or every insect in @loose {
-    insect.face != @gecko.trail.faces[step] or insect.mood() == :running
-  }
-
-  claim identical(@gecko, old @gecko)
-
-  if @is_leading { return }
-  face = @gecko.trail.faces[step]
-  while @loose.find_where(insect => insect.face == face and insect.mood() != :running) is some(i) {
-    @catches.push(Catch { prey: @loose.remove(i), step, time: @seconds })
-  }
-}
-
-// She glides on a little when the controls are let go, but that counts as keeping still.
 fn Hunt.move_crickets(edit self, is_stirring: Bool, seconds: F64) {
   claim identical(self, Hunt { ..old self, loose: @loose })
   claim @loose.size == old @loose.size

@@ -11,8 +11,7 @@ const reach = gecko.body_length
 const lasts = 0.25
 
 // `prey` is the cricket as it was when she sprang, and `ahead` is what's left of her way to it.
-// `first_step` is the position in her trail of the first face that she springs onto.
-pub data Pounce { prey: Cricket, ahead: Way, first_step: Int, has_arrived: Bool = false }
+pub data Pounce { prey: Cricket, ahead: Way, has_arrived: Bool = false }
 
 // At the nearest cricket in reach that's feeding or about to look up.
 pub fn at_nearest(tank: World, her: Gecko, crickets: [Cricket]) -> Pounce? {
@@ -39,7 +38,7 @@ pub fn at_nearest(tank: World, her: Gecko, crickets: [Cricket]) -> Pounce? {
   for prey in crickets {
     ahead = way_to(tank, her, prey) else continue
     if nearest is some(rival) and not ahead.length < rival.ahead.length { continue }
-    nearest = Pounce { prey, ahead, first_step: her.trail.faces.size }
+    nearest = Pounce { prey, ahead }
   }
 
   nearest
