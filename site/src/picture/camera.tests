@@ -306,7 +306,7 @@ fn pounce_at_random(edit walk: Hunt, edit rng: random.Rng) {
   walk.pounce()
 }
 
-test "whichever way she springs at a cricket, the view doesn't jump or lose her" {
+test "whichever way she pounces on a cricket, the view doesn't jump or lose her" {
   set_time_limit(120s)
   seed = each(1..=40)
   var walk = new_hunt(seed), camera = Camera(walk.gecko), rng = random.new(seed)

@@ -33,7 +33,7 @@ pub type Gecko {
 }
   // Whatever she does, she only adds to her trail.
   claim every method { continues(@trail, old @trail) }
-  claim every method except [walk, inch, spring, dart] {
+  claim every method except [walk, inch, pounce, dart] {
     identical(@trail, old @trail) and identical(@at, old @at)
   }
   // No footprint is ever moved or rubbed out.
@@ -112,7 +112,7 @@ fn Gecko.inch(edit self, tank: World, distance: F64) {
 
 // She goes this far along a way, whose gates are struck off as she passes them. Returns whether
 // she has come to its end.
-pub fn Gecko.spring(edit self, tank: World, edit ahead: Way, distance: F64) -> Bool {
+pub fn Gecko.pounce(edit self, tank: World, edit ahead: Way, distance: F64) -> Bool {
   proved require @lives_in(tank) and ahead.starts_on(tank, @trail.here())
   claim ahead.starts_on(tank, @trail.here()) and ahead.end.face == old ahead.end.face
   claim if result { @trail.here() == ahead.end.face }

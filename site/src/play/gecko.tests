@@ -88,7 +88,7 @@ test "a face whose corner she only clips is in her trail" {
   expect her.trail.faces.size == 3
 }
 
-test "springing along a way, she never jumps, leaves her face or goes through another" {
+test "pouncing along a way, she never jumps, leaves her face or goes through another" {
   seed = each(1..=6)
   tank = World(seed)
   var her = Gecko(tank), rng = random.new(seed)
@@ -104,7 +104,7 @@ test "springing along a way, she never jumps, leaves her face or goes through an
     var traveled = her.traveled, has_come = false
     while not has_come {
       (from, first_step) = (her.spot().position(tank), her.trail.faces.size - 1)
-      has_come = her.spring(tank, edit ahead, 0.1)
+      has_come = her.pounce(tank, edit ahead, 0.1)
       to = her.spot().position(tank)
       expect (to - from).length() < 0.11 and (her.body_at(0.0).position - to).length() < 1e-6
 
@@ -123,7 +123,7 @@ test "springing along a way, she never jumps, leaves her face or goes through an
   expect F64(her.prints.size) == (her.traveled / (stride / 2.0)).floor()
 }
 
-test "a spring that ends on the very edge of a face leaves her facing on into it" {
+test "a pounce that ends on the very edge of a face leaves her facing on into it" {
   tank = World(1)
   var her = Gecko(tank)
   arrival = crossing.cross(tank.grid.value, tank.start, each(0..4))
@@ -132,13 +132,13 @@ test "a spring that ends on the very edge of a face leaves her facing on into it
   goal = Place { face: arrival.face, at: from.mix(to, 0.5) }
   var ahead = way.between(tank, Place { face: tank.start, at: her.at }, goal, body_length)
     else panic("there's no way")
-  expect her.spring(tank, edit ahead, 1.0)
+  expect her.pounce(tank, edit ahead, 1.0)
   her.walk(tank, 0.2)
   expect her.trail.faces == [tank.start, arrival.face]
   expect outline.clearance(arrival.side, her.at) > 0.15
 }
 
-test "whichever way she springs, she doesn't land folded in two" {
+test "whichever way she pounces, she doesn't land folded in two" {
   tank = World(1)
   var her = Gecko(tank)
   (goal, _) =
@@ -149,6 +149,6 @@ test "whichever way she springs, she doesn't land folded in two" {
     Place { face: goal.face, at: goal.at },
     body_length,
   ) else panic("there's no way")
-  expect her.spring(tank, edit ahead, 1.1)
+  expect her.pounce(tank, edit ahead, 1.1)
   expect (her.body_at(body_length).position - her.body_at(0.0).position).length() > 1.0
 }

@@ -42,7 +42,7 @@ pub type Hunt {
   pub readonly is_leading: Bool = false,
   gait: Gait = Gait(),
   // The pounce that she's in the middle of.
-  leap: Pounce? = none,
+  pouncing: Pounce? = none,
   threat: Threat,
 }
   claim @gecko.lives_in(@world.value)
@@ -84,14 +84,14 @@ pub type Hunt {
   // The crickets know where she really is.
   claim @threat.face() == @gecko.trail.here()
   // In a pounce she's on her way to her prey, which stays there until it's caught.
-  claim if @leap is some(leap) {
+  claim if @pouncing is some(pounce) {
     not @is_leading
-      and leap.ahead.starts_on(@world.value, @gecko.trail.here())
-      and leap.ahead.end.face == leap.prey.face
-      and (not leap.has_arrived or @gecko.trail.here() == leap.prey.face)
+      and pounce.ahead.starts_on(@world.value, @gecko.trail.here())
+      and pounce.ahead.end.face == pounce.prey.face
+      and (not pounce.has_arrived or @gecko.trail.here() == pounce.prey.face)
       and every insect in @loose {
-        insect.origin != leap.prey.origin
-          or (insect.face == leap.prey.face and insect.mood() != :running)
+        insect.origin != pounce.prey.origin
+          or (insect.face == pounce.prey.face and insect.mood() != :running)
       }
   }
   // The ticket's rule: whatever the player does, a pounce ends only with its prey caught.
@@ -101,7 +101,7 @@ pub type Hunt {
 
 // She's in the middle of a pounce at this cricket, or it's no longer loose.
 spec fn Hunt.is_doomed(self, origin: Material) -> Bool {
-  @leap?.prey.origin == origin or every insect in @loose { insect.origin != origin }
+  @pouncing?.prey.origin == origin or every insect in @loose { insect.origin != origin }
 }
 
 spec fn is_fair(find: Find, tank: World, walked: [Face]) -> Bool {
@@ -144,7 +144,7 @@ pub fn Hunt.is_over(self) -> Bool {
   @has_found_all() and @loose.is_empty() and not @is_pouncing()
 }
 
-pub fn Hunt.is_pouncing(self) -> Bool { @leap is not none }
+pub fn Hunt.is_pouncing(self) -> Bool { @pouncing is not none }
 
 // Whether the button is lit.
 pub fn Hunt.can_pounce(self) -> Bool { @next_pounce() is not none }
@@ -154,21 +154,21 @@ fn Hunt.next_pounce(self) -> Pounce? {
 }
 
 pub fn Hunt.pounce(edit self) {
-  // The ticket's rules: if the button is lit she springs at a loose cricket, and otherwise nothing
+  // The ticket's rules: if the button is lit she pounces on a loose cricket, and otherwise nothing
   // at all happens.
   claim if old @can_pounce() {
-    @leap is some(leap) and any insect in @loose { insect.origin == leap.prey.origin }
+    @pouncing is some(pounce) and any insect in @loose { insect.origin == pounce.prey.origin }
   } else {
     identical(self, old self)
   }
 
-  leap = @next_pounce() else return
+  chosen = @next_pounce() else return
 
   // One that's watching bolts at once, before she can come to its face.
   for edit insect in @loose { insect.notice(@threat) }
   @is_leading = false
   @gait.stop()
-  @leap = leap
+  @pouncing = chosen
 }
 
 pub fn Hunt.turn_about(edit self) {
@@ -217,7 +217,7 @@ fn Hunt.tick(edit self, asked: Steering, seconds: F64) {
   @catch_crickets(first_step)
 
   // If she has come to her prey, she has just caught it.
-  if @leap?.has_arrived == true { @leap = none }
+  if @pouncing?.has_arrived == true { @pouncing = none }
 
   // A find waits until she has landed, since the fifth would stop her short.
   if not @is_pouncing() { @look_for_hiding_places() }
@@ -231,8 +231,8 @@ fn Hunt.is_stirring(self, asked: Steering) -> Bool {
 }
 
 fn Hunt.move_her(edit self, asked: Steering, seconds: F64) {
-  if edit @leap is some(leap) {
-    leap.advance(@world.value, edit @gecko, seconds)
+  if edit @pouncing is some(pounce) {
+    pounce.advance(@world.value, edit @gecko, seconds)
   } else if @gait.is_turning_about() {
     @gait.turn_about(@world.value, edit @gecko, seconds)
   } else if not @is_leading {
@@ -300,7 +300,7 @@ fn Hunt.move_crickets(edit self, is_stirring: Bool, seconds: F64) {
     }
 
     // Her prey has no time to get away.
-    if @leap is some(leap) and leap.is_at(@loose[i]) { continue }
+    if @pouncing is some(pounce) and pounce.is_at(@loose[i]) { continue }
     if is_stirring { @loose[i].notice(@threat) }
     may_settle = not @loose.any(other => other.is_starting_round())
     @loose[i].advance(@threat, seconds, may_settle: may_settle)

@@ -1,4 +1,4 @@
-// A pounce: which cricket she springs at, and by which way.
+// A pounce: which cricket she pounces on, and by which way.
 import ../terrarium/world { World }
 import ./cricket { Cricket }
 import ./gecko { Gecko }
@@ -10,7 +10,7 @@ const reach = gecko.body_length
 // In seconds.
 const lasts = 0.25
 
-// `prey` is the cricket as it was when she sprang, and `ahead` is what's left of her way to it.
+// `prey` is the cricket as it was when she set off, and `ahead` is what's left of her way to it.
 pub data Pounce { prey: Cricket, ahead: Way, has_arrived: Bool = false }
 
 // At the nearest cricket in reach that's feeding or about to look up.
@@ -55,7 +55,7 @@ pub fn Pounce.advance(edit self, tank: World, edit her: Gecko, seconds: F64) {
 
   // A way keeps its whole length as its gates are struck off, so her speed is steady.
   speed = @ahead.length / lasts
-  @has_arrived = her.spring(tank, edit @ahead, speed * seconds)
+  @has_arrived = her.pounce(tank, edit @ahead, speed * seconds)
 }
 
 pub fn Pounce.is_at(self, insect: Cricket) -> Bool {
