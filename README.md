@@ -92,7 +92,8 @@ Underneath, the terrarium is a lattice of cubes, and the rules are proved there.
 - Proved: one starts on each of soil, rock, branch, log, bark and leaf. Moving the crickets, or catching one, changes nothing about her.
 - Proved: her movement frightens only a cricket that's watching. When it does so, and that nothing else makes one run, is only tested.
 - Checked as each walk begins, and tested on all 999 terrariums: each of those six things has cricket ground that's connected to her start, and at least ten crossings from it.
-- Only tested: that a cricket potters within two crossings of where it last settled. So are its timing, the counting of crossings, how fast and how far it runs, and that it moves at all and doesn't jump. A bolt is tried with her on every face of cricket ground in four terrariums.
+- Proved: unless it's running, a cricket is within two crossings of where it last settled, or else of where it started.
+- Only tested: its timing, the counting of crossings, how fast and how far it runs, and that it moves at all and doesn't jump. A bolt is tried with her on every face of cricket ground in four terrariums.
 - The rule is about where it stands. Its legs and antennae can overlap the scenery.
 
 **She catches a cricket only on its own face. Those caught and those loose always make six, and the strip marks exactly those caught.**

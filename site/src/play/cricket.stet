@@ -46,22 +46,24 @@ pub type Cricket {
   bearing: Frame,
   pub readonly traveled: F64 = 0.0,
   is_running: Bool = false,
-  // Where it last settled.
+  // Where it last settled, or else where it started.
   home: Face,
   // The seconds since it began to feed.
   pub readonly clock: F64,
   rng: Rng,
 }
-  // The ticket's rule: it stays on cricket ground, and moves only by a crossing that she could
-  // make.
+  // It stays on cricket ground, and moves only by a crossing that she could make.
   claim is_on_its_ground(@world.value, @face)
   claim every method {
     identical(@world, old @world)
       and @origin == old @origin
       and (@face == old @face or is_step(@world.grid.value, old @face, @face))
   }
-  // Unless it's running, it's within two crossings of where it last settled.
+  // Unless it's running, it's within two crossings of its home, which moves just when it settles.
   claim @is_running or is_within_two(@world.grid.value, @home, @face)
+  claim every method {
+    @home == if old @is_running and not @is_running { @face } else { old @home }
+  }
 
 spec fn is_on_its_ground(tank: World, face: Face) -> Bool {
   tank.grid.value.is_surface(face)
@@ -78,7 +80,7 @@ spec fn is_within_two(ground: Grid, from: Face, to: Face) -> Bool {
 
 pub fn Cricket.new(tank: Frozen<World>, face: Face, clock: F64) -> Cricket {
   require tank.grid.value.is_surface(face) and tank.value.facet(face).is_cricket_ground()
-  claim identical(result.world, tank) and result.face == face
+  claim identical(result.world, tank) and result.face == face and result.home == face
   claim result.origin == tank.plan.material_of(face)
 
   facet = tank.value.facet(face)
@@ -141,6 +143,8 @@ pub fn Cricket.advance(edit self, her: Threat, seconds: F64, may_settle: Bool = 
 
 // She may have moved, so it thinks again at each edge, and before it settles.
 fn Cricket.run(edit self, her: Threat, seconds: F64, may_settle: Bool) {
+  proved require @is_running
+
   if not @go(running_speed * seconds) { return }
   if @exit is some(side) {
     @cross(side, her.face())

@@ -60,7 +60,7 @@ pub fn crossings_between(tank: World, from: Face, to: Face) -> Int {
   crossings
 }
 
-// It's from the ticket's words, and not from the game's own rule.
+// It's from README.md's words, and not from the game's own rule.
 pub fn expect_cricket_ground(tank: World, face: Face) {
   expect not ["glass", "pane", "lid", "water"].has(tank.plan.material_of(face).name)
   expect tank.facet(face).posture().title != "Upside down"

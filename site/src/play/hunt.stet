@@ -60,16 +60,19 @@ pub type Hunt {
   claim every method {
     @finds.size >= old @finds.size and every i, find in old @finds { @finds[i] == find }
   }
-  // The ticket's rule: those caught and those loose always make six. They're the same six, too.
+  // Those caught and those loose always make six. They're the same six, too.
   claim @loose.size + @catches.size == 6
   claim every origin in release.origins {
     @loose.count(insect => insect.origin == origin)
         + @catches.count(caught => caught.prey.origin == origin)
       == 1
   }
+  // This follows from the two above, but the prover needs it said, to see that no other loose
+  // cricket can be taken for her prey.
   claim every i, insect in @loose {
     every j in 0..i { @loose[j].origin != insect.origin }
   }
+  // The crickets are in her terrarium.
   claim every insect in @loose { identical(insect.world, @world) }
   // She catches one only on its own face, and never as it runs. None gets away again.
   claim every caught in @catches {
@@ -94,7 +97,7 @@ pub type Hunt {
           or (insect.face == pounce.prey.face and insect.mood() != :running)
       }
   }
-  // The ticket's rule: whatever the player does, a pounce ends only with its prey caught.
+  // Whatever the player does, a pounce ends only with its prey caught.
   claim every method {
     every origin: Material { not old @is_doomed(origin) or @is_doomed(origin) }
   }
@@ -154,8 +157,7 @@ fn Hunt.next_pounce(self) -> Pounce? {
 }
 
 pub fn Hunt.pounce(edit self) {
-  // The ticket's rules: if the button is lit she pounces on a loose cricket, and otherwise nothing
-  // at all happens.
+  // If the button is lit she pounces on a loose cricket, and otherwise nothing at all happens.
   claim if old @can_pounce() {
     @pouncing is some(pounce) and any insect in @loose { insect.origin == pounce.prey.origin }
   } else {
