@@ -4,7 +4,6 @@ import extra/zoomable { Zoomable }
 import widgets/toasts
 import ./game
 import ./geometry/plane { Point }
-import ./picture/brush
 import ./picture/keepsake
 import ./picture/plate { Plate, wash }
 import ./strip/stretches
@@ -15,31 +14,36 @@ pub var corner = Point {}
 
 // While the screen has to scroll, the wheel is left to do that, since the strip may fill the
 // window.
-var scrolls = false
+var wheel_zooms = true
 
-fn keep_painted(canvas: HTMLCanvasElement) {
-  repaint(canvas)
-  ResizeObserver(_ => repaint(canvas)).observe(canvas)
+fn keep_laid_out(canvas: HTMLCanvasElement) {
+  lay_out(canvas)
+  ResizeObserver(_ => lay_out(canvas)).observe(canvas)
 
   // A restart of the browser's graphics hands the canvas back blank.
-  canvas.on_contextrestored(_ => repaint(canvas))
+  canvas.on_contextrestored(_ => lay_out(canvas))
+}
+
+// Brings up to date all that depends on the room that the strip has.
+fn lay_out(canvas: HTMLCanvasElement) {
+  painted = plate.paint_page(game.walk, size_of(canvas), canvas) else return
+  @sheet = Frozen.of(painted)
+  @corner = corner_of(canvas)
+  @wheel_zooms = not has_to_scroll()
 }
 
 fn size_of(canvas: HTMLCanvasElement) -> Point {
   Point(F64(max(canvas.client_width, 1)), F64(max(canvas.client_height, 1)))
 }
 
-fn repaint(canvas: HTMLCanvasElement) {
-  pen = canvas.get_context("2d") else return
-  size = size_of(canvas)
-  _ = brush.fit(canvas, pen, plate.diagonal / size.length())
-  fitted = Plate(game.walk, size)
-  fitted.paint_on_paper(pen)
+fn corner_of(canvas: HTMLCanvasElement) -> Point {
   box = canvas.get_bounding_client_rect()
-  @corner = Point(box.left, box.top)
-  @sheet = Frozen.of(fitted)
+  Point(box.left, box.top)
+}
+
+fn has_to_scroll() -> Bool {
   screen = document.element("section.ending")
-  @scrolls = screen.scroll_height > screen.client_height
+  screen.scroll_height > screen.client_height
 }
 
 fn save_picture() {
@@ -82,12 +86,12 @@ pub view Ending() {
       </dl>
     </header>
     <div class="plate">
-      <Zoomable label="The unfolded strip" fills={true} wheel_zooms={not @scrolls}>
+      <Zoomable label="The unfolded strip" fills={true} wheel_zooms={@wheel_zooms}>
         <canvas
           id="strip"
           role="img"
           aria-label="The faces that she walked, laid flat, with her footprints"
-          on.mount={keep_painted(element)}
+          on.mount={keep_laid_out(element)}
         ></canvas>
       </Zoomable>
     </div>

@@ -107,16 +107,15 @@ pub fn toggle_view() { @is_outside = not @is_outside }
 
 pub fn pounce() {
   if @is_helping or @walk.is_pouncing() { return }
-  if @walk.can_pounce() {
-    @walk.pounce()
-  } else if not is_showing_info() {
-    toasts.show("Nothing to pounce on", kind: :info, duration: 2s)
-  }
+  if @walk.can_pounce() { @walk.pounce() } else { show_once("Nothing to pounce on") }
 }
 
-// A toast stays while its × is pointed at, and goes when it's dismissed, so a timer couldn't tell.
-fn is_showing_info() -> Bool {
-  document.query_selector(".toasts [data-kind=info]") is not none
+// Shows a notice, unless it's still showing. One stays while its × is pointed at, and goes when
+// it's dismissed, so a timer couldn't tell.
+fn show_once(words: Str) {
+  shown = document.query_selector_all(".toasts [data-kind]")
+  if shown.any(notice => notice.text_content.contains(words)) { return }
+  toasts.show(words, kind: :info, duration: 2s)
 }
 
 pub fn show_help(is_shown: Bool) {

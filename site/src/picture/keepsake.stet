@@ -2,9 +2,8 @@
 import browser
 import ../geometry/plane { Point }
 import ../play/hunt { Hunt }
-import ./brush
 import ./color { rgb }
-import ./plate { Plate, paper }
+import ./plate { paper }
 
 // A page that's more oblong than this would have under 1,000 pixels on its short side.
 const most_oblong = 3.8
@@ -13,10 +12,8 @@ const most_oblong = 3.8
 // the size `shown`.
 pub fn make(walk: Hunt, shown: Point, name: Str) -> File? {
   canvas = document.create_element("canvas")
-  pen = try canvas.get_context("2d")
   page = Point(max(shown.x, shown.y / most_oblong), max(shown.y, shown.x / most_oblong))
-  brush.resize(canvas, pen, page, plate.diagonal / page.length())
-  Plate(walk, page).paint_on_paper(pen)
+  _ = try plate.paint_page(walk, page, canvas)
   File([try await canvas.blob("image/png")], name)
 }
 

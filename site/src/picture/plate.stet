@@ -24,7 +24,7 @@ const toe_length = 0.15
 const badge_radius = 0.45
 
 // A plate has about this many pixels along its diagonal, so that it's sharp when zoomed or saved.
-pub const diagonal = 4000.0
+const diagonal = 4000.0
 
 // The strip, fitted to a page. `origin` is where its top left corner goes. It keeps the walk that
 // it was made from, so that it can't be painted with another's footprints or materials.
@@ -152,10 +152,16 @@ pub table wash(material: Material) -> Color {
   else     => color_of(material).mix(paper, 0.3)
 }
 
-pub fn Plate.paint_on_paper(self, pen: Pen) {
+// Fits her walk to a page of this size, and has the canvas show that page. It's none if the canvas
+// can't be painted on.
+pub fn paint_page(walk: Hunt, page: Point, canvas: HTMLCanvasElement) -> Plate? {
+  pen = try canvas.get_context("2d")
+  brush.resize(canvas, pen, page, diagonal / page.length())
+  fitted = Plate(walk, page)
   pen.fill_style = paper.css()
-  pen.fill_rect(0, 0, @page.x, @page.y)
-  @paint(pen, @tiles.size)
+  pen.fill_rect(0, 0, page.x, page.y)
+  fitted.paint(pen, fitted.tiles.size)
+  fitted
 }
 
 // Paints the first `count` tiles, with all that belongs to them.
