@@ -57,7 +57,7 @@ test("in Russian, the keys in the places of T, L, V and U act as those do", () =
 
 test("no shortcut acts on the title, in Help or behind the strip", () => withTab(async tab => {
   const pressAll = async () => {
-    for (const [place, key] of ["Pз", "Tе", "Lд", "Vм", "Uг"]) await press(tab, `Key${place}`, key)
+    for (const [letter, key] of ["Pз", "Tе", "Lд", "Vм", "Uг"]) await press(tab, `Key${letter}`, key)
   }
 
   await tab.open(42, 600, 400)

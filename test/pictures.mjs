@@ -14,9 +14,9 @@ function watchPainting() {
   const watchers = {
     fillRect: () => window.painted = { tiles: [], words: [] },
     beginPath: () => corners = [],
-    lineTo: (place, x, y) => corners.push(place(x, y)),
+    lineTo: (onCanvas, x, y) => corners.push(onCanvas(x, y)),
     fill: () => corners.length === 4 && painted.tiles.push(corners),
-    fillText: (place, text, x, y) => painted.words.push({ text, at: place(x, y) }),
+    fillText: (onCanvas, text, x, y) => painted.words.push({ text, at: onCanvas(x, y) }),
   }
   for (const [name, watch] of Object.entries(watchers)) {
     const paint = CanvasRenderingContext2D.prototype[name]

@@ -41,11 +41,11 @@ pub fn Outline.center(self) -> Point {
   (@corners[0] + @corners[1] + @corners[2] + @corners[3]) / 4.0
 }
 
-// One of `count` places that are spread evenly along its longer diagonal.
-pub fn Outline.across(self, place: Int, count: Int) -> Point {
+// One of `count` slots that are spread evenly along its longer diagonal.
+pub fn Outline.across(self, slot: Int, count: Int) -> Point {
   [a, b, c, d] = @corners
   (from, to) = if (c - a).length() >= (d - b).length() { (a, c) } else { (b, d) }
-  from.mix(to, (F64(place) + 0.5) / F64(count))
+  from.mix(to, (F64(slot) + 0.5) / F64(count))
 }
 
 pub fn Outline.moved(self, motion: Motion) -> Outline {

@@ -147,7 +147,7 @@ pub spec fn number_the_pieces(labels: [Label], tiles: [Tile]) -> Bool {
   }
 }
 
-// Each catch has its place in the order and the tile of its visit, and there's no other cricket.
+// Each catch has its number in the order and the tile of its visit, and there's no other cricket.
 pub spec fn mark_the_catches(labels: [Label], catches: [Catch]) -> Bool {
   every number: Int {
     every step: Int {

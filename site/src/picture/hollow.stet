@@ -29,7 +29,7 @@ pub fn walled_by(tank: World, face: Face) -> Hollow? {
 
 fn Hollow.off_axis(self, point: Vector) -> Vector { (point - @center).without(@axis) }
 
-// A place near `eye` that's in the hollow, or looks in at one of its ends or through its glass.
+// A point near `eye` that's in the hollow, or looks in at one of its ends or through its glass.
 pub fn Hollow.viewpoint(self, eye: Vector, focus: Vector) -> Vector {
   aside = @off_axis(eye)
   var inside = eye - aside.unit() * max(aside.length() - @radius + clearance, 0.0)

@@ -67,7 +67,7 @@ pub type Plate {
   }
 
 // It's the middle of the tile, unless it's a badge that shares that with another. Then it's one of
-// the places in a row across the tile.
+// the slots in a row across the tile.
 spec fn is_pinned(
   label: Label,
   target: Point,
@@ -84,8 +84,8 @@ spec fn is_pinned(
   if label is :piece(_) or sharing == 1 {
     identical(target, middle_on_page(tile, origin, scale))
   } else {
-    any place in 0..sharing {
-      identical(target, on_page(tile.outline.across(place, sharing), origin, scale))
+    any slot in 0..sharing {
+      identical(target, on_page(tile.outline.across(slot, sharing), origin, scale))
     }
   }
 }
@@ -121,8 +121,8 @@ fn target_of(label: Label, labels: [Label], tile: Tile, origin: Point, scale: F6
   if not label.has_badge() { return middle_on_page(tile, origin, scale) }
   sharing = labels.filter(other => other.has_badge() and other.tile() == label.tile())
   if sharing.size == 1 { return middle_on_page(tile, origin, scale) }
-  place = sharing.find(label) else panic("it's one of the labels")
-  on_page(tile.outline.across(place, sharing.size), origin, scale)
+  slot = sharing.find(label) else panic("it's one of the labels")
+  on_page(tile.outline.across(slot, sharing.size), origin, scale)
 }
 
 fn on_page(point: Point, origin: Point, scale: F64) -> Point {

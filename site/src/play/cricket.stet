@@ -10,7 +10,7 @@ import ../rules/grid { Grid }
 import ../rules/lattice { Face, Side }
 import ../terrarium/plan { Material }
 import ../terrarium/world { World }
-import ./spot { Spot }
+import ./spot { Location, Spot }
 import ./threat { Threat }
 
 // In seconds. It feeds, and then watches for the rest of its round.
@@ -101,12 +101,14 @@ pub fn Cricket.new(tank: Frozen<World>, face: Face, clock: F64) -> Cricket {
   }
 }
 
-fn frame_at(tank: World, place: Spot) -> Frame {
-  normal = tank.facet(place.face).normal
-  Frame(place.forward(tank).without(normal), normal)
+fn frame_at(tank: World, spot: Spot) -> Frame {
+  normal = tank.facet(spot.face).normal
+  Frame(spot.forward(tank).without(normal), normal)
 }
 
-pub fn Cricket.position(self) -> Vector { @world.value.facet(@face).quad.lift(@at) }
+pub fn Cricket.location(self) -> Location { Location { face: @face, at: @at } }
+
+pub fn Cricket.position(self) -> Vector { @location().position(@world.value) }
 
 pub fn Cricket.mood(self) -> Mood {
   if @is_running { return :running }
@@ -171,7 +173,7 @@ fn Cricket.potter(edit self, her: Threat, seconds: F64) {
   }
 }
 
-// With no side to leave by, it picks a spot off the middle, so that two don't stand in one place.
+// With no side to leave by, it picks a point off the middle, so that two don't stand together.
 fn Cricket.head_for(edit self, exit: Side?) {
   outline = @world.value.facet(@face).outline
   @exit = exit

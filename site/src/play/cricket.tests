@@ -135,7 +135,7 @@ test "wherever she is, it outruns her to nine crossings, or as far as its ground
   expect endings == Set.of(Ending.all)
 }
 
-test "once it has settled, it potters round its new place" {
+test "once it has settled, it potters round its new home" {
   tank = Frozen.of(World(42))
   her = Threat(tank.value, tank.start)
   var insect = Cricket(tank, tank.start, 1.5)

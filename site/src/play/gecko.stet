@@ -73,8 +73,8 @@ fn straight_track(tank: World, snout: Spot, traveled: F64) -> List<Waypoint> {
   track
 }
 
-fn waypoint(tank: World, place: Spot, traveled: F64) -> Waypoint {
-  Waypoint { traveled, position: place.position(tank), normal: tank.facet(place.face).normal }
+fn waypoint(tank: World, spot: Spot, traveled: F64) -> Waypoint {
+  Waypoint { traveled, position: spot.position(tank), normal: tank.facet(spot.face).normal }
 }
 
 // Her face is read from the trail, so she can't be on one that the trail doesn't have.

@@ -1,7 +1,7 @@
 import random
-import ../rules/lattice { Cell, Direction, Face }
-import ./way { Place }
 import ../rules/crossing
+import ../rules/lattice { Cell, Direction, Face }
+import ./spot { Location }
 
 // Every face within two cells of this one, found without the crossing rule.
 fn faces_around(tank: World, face: Face) -> List<Face> {
@@ -97,8 +97,7 @@ test "pouncing along a way, she never jumps, leaves her face or goes through ano
       tank,
       2.0 * rng.float(),
     )
-    snout = Place { face: her.trail.here(), at: her.at }
-    var ahead = way.between(tank, snout, Place { face: goal.face, at: goal.at }, body_length)
+    var ahead = way.between(tank, her.spot().location(), goal.location(), body_length)
       else panic("there's no way")
     faces = her.trail.faces[..her.trail.faces.size - 1] + ahead.gates.map(gate => gate.face)
     var traveled = her.traveled, has_come = false
@@ -129,9 +128,9 @@ test "a pounce that ends on the very edge of a face leaves her facing on into it
   arrival = crossing.cross(tank.grid.value, tank.start, each(0..4))
   outline = tank.facet(arrival.face).outline
   (from, to) = outline.edge(arrival.side)
-  goal = Place { face: arrival.face, at: from.mix(to, 0.5) }
-  var ahead = way.between(tank, Place { face: tank.start, at: her.at }, goal, body_length)
-    else panic("there's no way")
+  goal = Location { face: arrival.face, at: from.mix(to, 0.5) }
+  var ahead =
+    way.between(tank, her.spot().location(), goal, body_length) else panic("there's no way")
   expect her.pounce(tank, edit ahead, 1.0)
   her.walk(tank, 0.2)
   expect her.trail.faces == [tank.start, arrival.face]
@@ -143,12 +142,8 @@ test "whichever way she pounces, she doesn't land folded in two" {
   var her = Gecko(tank)
   (goal, _) =
     Spot { ..her.spot(), heading: Point.at_angle(F64(each(0..21)) * 0.3) }.glide(tank, 1.0)
-  var ahead = way.between(
-    tank,
-    Place { face: tank.start, at: her.at },
-    Place { face: goal.face, at: goal.at },
-    body_length,
-  ) else panic("there's no way")
+  var ahead = way.between(tank, her.spot().location(), goal.location(), body_length)
+    else panic("there's no way")
   expect her.pounce(tank, edit ahead, 1.1)
   expect (her.body_at(body_length).position - her.body_at(0.0).position).length() > 1.0
 }

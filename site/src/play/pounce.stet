@@ -2,7 +2,7 @@
 import ../terrarium/world { World }
 import ./cricket { Cricket }
 import ./gecko { Gecko }
-import ./way { Place, Way }
+import ./way { Way }
 
 // It's measured from her snout, over the surfaces, so she can't reach through a leaf.
 const reach = gecko.body_length
@@ -46,8 +46,7 @@ pub fn at_nearest(tank: World, her: Gecko, crickets: [Cricket]) -> Pounce? {
 
 fn way_to(tank: World, her: Gecko, insect: Cricket) -> Way? {
   if insect.mood() is :watching | :running { return none }
-  snout = Place { face: her.trail.here(), at: her.spot().at }
-  way.between(tank, snout, Place { face: insect.face, at: insect.at }, reach)
+  way.between(tank, her.spot().location(), insect.location(), reach)
 }
 
 pub fn Pounce.advance(edit self, tank: World, edit her: Gecko, seconds: F64) {

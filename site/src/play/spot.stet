@@ -1,4 +1,4 @@
-// A place on a surface, and what it means to go straight on from there.
+// A point on a surface, and what it means to go straight on from there.
 import ../geometry/plane { Point }
 import ../geometry/space { Vector }
 import ../rules/crossing
@@ -6,10 +6,17 @@ import ../rules/lattice { Face, Side }
 import ../rules/trail { path }
 import ../terrarium/world { World }
 
-// `at` and `heading` are in the face's outline.
+// `at` is in the face's outline.
+pub data Location { face: Face, at: Point }
+
+pub fn Location.position(self, tank: World) -> Vector { tank.facet(@face).quad.lift(@at) }
+
+// A location with a heading, which is in the face's outline too.
 pub data Spot { face: Face, at: Point, heading: Point }
 
-pub fn Spot.position(self, tank: World) -> Vector { tank.facet(@face).quad.lift(@at) }
+pub fn Spot.location(self) -> Location { Location { face: @face, at: @at } }
+
+pub fn Spot.position(self, tank: World) -> Vector { @location().position(tank) }
 
 pub fn Spot.forward(self, tank: World) -> Vector {
   shape = tank.facet(@face).quad

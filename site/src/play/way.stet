@@ -1,25 +1,23 @@
-// The shortest way over the surfaces between two places that are close together.
+// The shortest way over the surfaces between two locations that are close together.
 import ../geometry/plane { Point }
 import ../rules/crossing
 import ../rules/grid { Grid }
 import ../rules/lattice { Face, Side }
 import ../terrarium/world { World }
+import ./spot { Location }
 
 // A way keeps off the very corners, by this share of an edge.
 const margin = 0.002
 
-// The search tries these places along each edge, so its way can be longer than need be, by `slack`.
+// The search tries these points along each edge, so its way can be longer than need be, by `slack`.
 const shares = [margin, 0.125, 0.25, 0.375, 0.5, 0.625, 0.75, 0.875, 1.0 - margin]
 const slack = 0.2
-
-// `at` is in the face's outline.
-pub data Place { face: Face, at: Point }
 
 // Where a way leaves a face: by this side, and this share of the way along it.
 pub data Gate { face: Face, side: Side, share: F64 }
 
 // A face is convex, so a way goes straight from each gate to the next.
-pub data Way { gates: List<Gate>, end: Place, length: F64 }
+pub data Way { gates: List<Gate>, end: Location, length: F64 }
 
 // Whether going through these gates in turn leads from the one face to the other.
 spec fn joins(ground: Grid, from: Face, gates: [Gate], to: Face) -> Bool {
@@ -40,14 +38,14 @@ pub fn Gate.exit(self, tank: World) -> Point {
 }
 
 // Where it is in the face beyond, whose side runs the other way.
-fn Gate.entry(self, tank: World) -> Place {
+fn Gate.entry(self, tank: World) -> Location {
   arrival = crossing.cross(tank.grid.value, @face, @side)
   (from, to) = tank.facet(arrival.face).outline.edge(arrival.side)
-  Place { face: arrival.face, at: to.mix(from, @share) }
+  Location { face: arrival.face, at: to.mix(from, @share) }
 }
 
 // It's none if there's no way that's short enough.
-pub fn between(tank: World, from: Place, to: Place, longest: F64) -> Way? {
+pub fn between(tank: World, from: Location, to: Location, longest: F64) -> Way? {
   claim if result is some(found) {
     found.starts_on(tank, from.face) and identical(found.end, to) and found.length <= longest
   }
@@ -64,38 +62,38 @@ pub fn between(tank: World, from: Place, to: Place, longest: F64) -> Way? {
   if length <= longest { Way { gates, end: to, length } } else { none }
 }
 
-// A way that has got as far as `place`. `least` is the shortest that it could be in the end.
-data Attempt { gates: List<Gate>, place: Place, gone: F64, least: F64 }
+// A way that has got as far as `reached`. `least` is the shortest that it could be in the end.
+data Attempt { gates: List<Gate>, reached: Location, gone: F64, least: F64 }
 
 spec fn Attempt.is_from(self, tank: World, face: Face) -> Bool {
-  joins(tank.grid.value, face, @gates, @place.face)
+  joins(tank.grid.value, face, @gates, @reached.face)
 }
 
-// This is A*. No way is shorter than a straight line, so a far place costs next to nothing.
-fn search(tank: World, from: Place, to: Place, longest: F64) -> List<Gate>? {
+// This is A*. No way is shorter than a straight line, so a far goal costs next to nothing.
+fn search(tank: World, from: Location, to: Location, longest: F64) -> List<Gate>? {
   claim if result is some(gates) { joins(tank.grid.value, from.face, gates, to.face) }
 
-  goal = tank.facet(to.face).quad.lift(to.at)
-  if (goal - tank.facet(from.face).quad.lift(from.at)).length() > longest { return none }
+  goal = to.position(tank)
+  if (goal - from.position(tank)).length() > longest { return none }
   var attempts = Heap<Attempt>(), best = Map<(Face, Side, Int), F64>()
-  attempts.push(Attempt { gates: [], place: from, gone: 0.0, least: 0.0 }, is_shorter)
+  attempts.push(Attempt { gates: [], reached: from, gone: 0.0, least: 0.0 }, is_shorter)
   while attempts.pop(is_shorter) is some(so_far) {
     invariant every attempt in attempts.items() { attempt.is_from(tank, from.face) }
 
-    if so_far.place.face == to.face { return so_far.gates }
-    facet = tank.facet(so_far.place.face)
+    if so_far.reached.face == to.face { return so_far.gates }
+    facet = tank.facet(so_far.reached.face)
     for side in 0..4 {
       next = crossing.cross(tank.grid.value, facet.face, side).face
       if next == so_far.gates.last()?.face { continue }
       (start, end) = facet.outline.edge(side)
       for i, share in shares {
-        (gate, at) = (Gate { face: so_far.place.face, side, share }, start.mix(end, share))
-        gone = so_far.gone + (at - so_far.place.at).length()
+        (gate, at) = (Gate { face: so_far.reached.face, side, share }, start.mix(end, share))
+        gone = so_far.gone + (at - so_far.reached.at).length()
         least = gone + (goal - facet.quad.lift(at)).length()
         if least > longest or gone >= (best.get((gate.face, side, i)) else longest) { continue }
         best[(gate.face, side, i)] = gone
         attempts.push(
-          Attempt { gates: so_far.gates + [gate], place: gate.entry(tank), gone, least },
+          Attempt { gates: so_far.gates + [gate], reached: gate.entry(tank), gone, least },
           is_shorter,
         )
       }
@@ -108,7 +106,7 @@ fn search(tank: World, from: Place, to: Place, longest: F64) -> List<Gate>? {
 fn is_shorter(a: Attempt, b: Attempt) -> Bool { a.least < b.least }
 
 // Slides each gate along its edge, to the line between its neighbors, as if pulling a string.
-fn tighten(tank: World, from: Place, edit gates: List<Gate>, to: Place) {
+fn tighten(tank: World, from: Location, edit gates: List<Gate>, to: Location) {
   proved require joins(tank.grid.value, from.face, gates, to.face)
   claim joins(tank.grid.value, from.face, gates, to.face)
 

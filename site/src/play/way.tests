@@ -1,20 +1,17 @@
 import random { Rng }
-import ../geometry/space { Vector }
 import ../rules/lattice { Cell }
 import ../rules/survey { Survey }
 import ./spot { Spot }
 
-fn anywhere_on(tank: World, face: Face, edit rng: Rng) -> Place {
+fn anywhere_on(tank: World, face: Face, edit rng: Rng) -> Location {
   [a, b, c, d] = tank.facet(face).outline.corners
   across = rng.float()
-  Place { face, at: a.mix(b, across).mix(d.mix(c, across), rng.float()) }
+  Location { face, at: a.mix(b, across).mix(d.mix(c, across), rng.float()) }
 }
 
-fn middle_of(tank: World, face: Face) -> Place {
-  Place { face, at: tank.facet(face).outline.center() }
+fn middle_of(tank: World, face: Face) -> Location {
+  Location { face, at: tank.facet(face).outline.center() }
 }
-
-fn position_of(tank: World, place: Place) -> Vector { tank.facet(place.face).quad.lift(place.at) }
 
 test "from every face, a way is found that's as short as walking straight there, within 0.05" {
   set_time_limit(120s)
@@ -24,15 +21,15 @@ test "from every face, a way is found that's as short as walking straight there,
     from = anywhere_on(tank, face, edit rng)
     (heading, distance) = (Point.at_angle(7.0 * rng.float()), 2.05 * rng.float().sqrt())
     (end, _) = Spot { face, at: from.at, heading }.glide(tank, distance)
-    to = Place { face: end.face, at: end.at }
+    to = end.location()
     found = between(tank, from, to, 2.1) else panic("none was found")
     expect found.length < distance + 0.05
-    expect found.length > (position_of(tank, to) - position_of(tank, from)).length() - 1e-9
+    expect found.length > (to.position(tank) - from.position(tank)).length() - 1e-9
   }
 }
 
 // The middle of a face of the lid, which is flat and ruled in whole cubes.
-fn on_lid(tank: World, x: Int, z: Int) -> Place {
+fn on_lid(tank: World, x: Int, z: Int) -> Location {
   middle_of(tank, Face { cell: Cell { x, y: grid.height, z }, outward: :down })
 }
 
@@ -52,6 +49,6 @@ test "the other side of the bark is close, but there's no short way to it" {
     else panic("no such place")
   from = middle_of(tank, inside)
   to = middle_of(tank, Face { ..inside, outward: lattice.opposite(inside.outward) })
-  expect (position_of(tank, to) - position_of(tank, from)).length() < 1.5
+  expect (to.position(tank) - from.position(tank)).length() < 1.5
   expect between(tank, from, to, 2.1) is none and between(tank, from, to, 9.0) is not none
 }

@@ -15,7 +15,7 @@ pub data Tile { face: Face, placement: Motion, outline: Outline, starts_piece: B
 pub data Strip { tiles: List<Tile>, size: Point }
 
 // Where each face goes, and whether it starts a piece.
-type Rows { places: List<(Motion, Bool)> = [], size: Point = Point { y: gap } }
+type Rows { placements: List<(Motion, Bool)> = [], size: Point = Point { y: gap } }
 
 // `page` is the size of what it will be shown on.
 pub fn unfold(tank: World, walked: Trail, page: Point) -> Strip {
@@ -27,7 +27,7 @@ pub fn unfold(tank: World, walked: Trail, page: Point) -> Strip {
   rows = best_rows(tank, walked.faces, page)
   var tiles = List<Tile>()
   for i, face in walked.faces {
-    (placement, starts_piece) = rows.places[i]
+    (placement, starts_piece) = rows.placements[i]
     tiles.push(Tile {
       face,
       placement,
@@ -71,7 +71,7 @@ fn Rows.add(edit self, row: [Piece]) {
   for piece in row {
     slide = Point(left, -@size.y - (height + piece.size.y) / 2.0)
     for i, placement in piece.placements {
-      @places.push((placement.then(Motion { slide }), i == 0))
+      @placements.push((placement.then(Motion { slide }), i == 0))
     }
 
     left += piece.size.x + gap
