@@ -1,11 +1,14 @@
-import test_tabs { BoundingBox, BrowserTab, becomes_true, css, open_blank_tab, wait }
-import ./helpers { figures, open_tank, start_by_touch, start_walking, unfold, whereabouts }
+import test_tabs { BoundingBox, BrowserTab, becomes_true, css, wait }
+import ./helpers {
+  Device, figures, lead_to_the_log, open_page, open_tank, start_walking, still_screen, touch_screen,
+  unfold, whereabouts,
+}
 
 with test_tabs
 
 test "she turns about, climbs the front glass and ends up on the lid" {
   set_time_limit(120s)
-  tab = start_walking()
+  tab = start_walking(1)
   expect whereabouts(tab) == "Right way up on the soil"
   tab.press("down")
   tab.key_down("up")
@@ -17,7 +20,7 @@ test "she turns about, climbs the front glass and ends up on the lid" {
 
 test "when she leads, she stops at a hiding place, and it's ticked off" {
   set_time_limit(120s)
-  tab = start_walking()
+  tab = start_walking(1)
   expect tab.texts(css(".checklist h2")) == ["0 of 5 hiding places"]
   tab.press("l")
   expect tab.attribute("Let her lead", "aria-pressed") == "true"
@@ -30,7 +33,7 @@ test "when she leads, she stops at a hiding place, and it's ticked off" {
 
 test "the address names the terrarium, and brings it back" {
   set_time_limit(120s)
-  tab = open_tank(address: "/?tank=42")
+  tab = open_tank(42)
   expect tab.texts(css(".eyebrow")) == ["Terrarium no. 42"]
   tab.click("Another terrarium")
   address = tab.address()
@@ -42,18 +45,13 @@ test "the address names the terrarium, and brings it back" {
 
 test "an address that names no terrarium gets one" {
   set_time_limit(120s)
-  tab = open_tank(address: each("/", "/?tank=0", "/?tank=1000", "/?tank=moss"))
+  tab = open_page(each("/", "/?tank=0", "/?tank=1000", "/?tank=moss"))
   expect 1 <= (tab.address().strip_prefix("/?tank=")?.to_int() else 0) <= 999
 }
 
 test "on a phone, with less motion, the view doesn't roll and the strip comes at once" {
   set_time_limit(120s)
-  tab = open_blank_tab()
-  tab.resize(360, 700)
-  tab.set_frame_rate(4)
-  tab.set_reduced_motion(true)
-  tab.visit("/?tank=1")
-  tab.click("Wake her up")
+  tab = start_walking(1, device: still_screen(360, 700))
   expect tab.attribute("Whole tank", "aria-pressed") == "true"
   expect not tab.overflows_horizontally(css(".tools"))
   expect not tab.bounding_box(css(".checklist")).overlaps(tab.bounding_box(css(".whereabouts")))
@@ -63,12 +61,12 @@ test "on a phone, with less motion, the view doesn't roll and the strip comes at
 
 test "nothing that's pressed at random breaks the page" {
   set_time_limit(240s)
-  start_walking().run_random_steps(30)
+  start_walking(1).run_random_steps(30)
 }
 
 test "the picture survives a window that suddenly gets narrower than the title was" {
   set_time_limit(120s)
-  tab = open_tank()
+  tab = open_tank(1)
   wait(1s)
   tab.resize(120, 520)
   wait(1s)
@@ -77,9 +75,8 @@ test "the picture survives a window that suddenly gets narrower than the title w
 
 test "on a phone that's held sideways, news of a find doesn't cover the button that leads on" {
   set_time_limit(120s)
-  tab = start_by_touch(667, 320)
-  tab.click("Let her lead")
-  expect becomes_true(20s, () => tab.is_visible("Found: In the hollow log"))
+  tab = start_walking(1, device: touch_screen(667, 320))
+  lead_to_the_log(tab)
   expect not tab.bounding_box(css(".toasts [data-kind]")).overlaps(tab.bounding_box("Let her lead"))
 }
 
@@ -102,9 +99,8 @@ fn expect_apart_in_window(boxes: [BoundingBox], width: Int, height: Int) {
 test "on any screen, all that's laid over the tank is in the window, and none of it overlaps" {
   set_time_limit(120s)
   (width, height) = each((320, 568), (568, 320), (844, 390), (720, 510), (390, 800))
-  tab = start_by_touch(width, height, seed: 42)
-  tab.click("Let her lead")
-  expect becomes_true(20s, () => tab.is_visible("Found: In the hollow log"))
+  tab = start_walking(42, device: touch_screen(width, height))
+  lead_to_the_log(tab)
   boxes = tab.bounding_boxes(overlays())
   expect boxes.size == 10
   expect_apart_in_window(boxes, width, height)
@@ -112,7 +108,7 @@ test "on any screen, all that's laid over the tank is in the window, and none of
 
 test "the title is all there in the smallest windows that the page must fit, and in larger ones" {
   set_time_limit(120s)
-  tab = open_tank(address: "/?tank=888")
+  tab = open_tank(888)
   for short in [320, 340, 381, 568] {
     for long in [568, 600, 700, 1280] {
       for (width, height) in [(short, long), (long, short)] {
@@ -126,9 +122,8 @@ test "the title is all there in the smallest windows that the page must fit, and
 test "in small windows, two notices overlap nothing, with the clues folded or open" {
   set_time_limit(120s)
   (width, height) = each((568, 320), (320, 568), (568, 501))
-  tab = start_by_touch(width, height, seed: 42)
-  tab.click("Let her lead")
-  expect becomes_true(20s, () => tab.is_visible("Found: In the hollow log"))
+  tab = start_walking(42, device: touch_screen(width, height))
+  lead_to_the_log(tab)
   tab.tap("Pounce")
   wait(500ms)
   for _ in 0..2 {
@@ -141,7 +136,7 @@ test "in small windows, two notices overlap nothing, with the clues folded or op
 test "on a phone, all six buttons can be read, and nothing overlaps before or after a pounce at nothing" {
   set_time_limit(120s)
   (width, height) = each((320, 568), (568, 320), (390, 800), (360, 640), (667, 375), (844, 390))
-  tab = start_by_touch(width, height, seed: 42)
+  tab = start_walking(42, device: touch_screen(width, height))
   names = ["Pounce", "Taste the air", "Let her lead", "Whole tank", "Unfold", "Help"]
   expect tab.texts(css(".tools button")) == names.map(name => Text(name))
   for name in names {
@@ -176,9 +171,8 @@ fn readable_entries(tab: BrowserTab) -> List<Text> {
 test "on a small screen, a press opens the clues, and another brings back the stars" {
   set_time_limit(120s)
   (width, height) = each((390, 800), (568, 320), (320, 568), (600, 510))
-  tab = start_by_touch(width, height, seed: 42)
-  tab.click("Let her lead")
-  expect becomes_true(20s, () => tab.is_visible("Found: In the hollow log"))
+  tab = start_walking(42, device: touch_screen(width, height))
+  lead_to_the_log(tab)
   wait(1s)
   expect readable_entries(tab) == [] and tab.attribute("Clues", "aria-expanded") == "false"
   tab.tap("Clues")
@@ -197,7 +191,7 @@ test "on a small screen, a press opens the clues, and another brings back the st
 
 test "the clues open and fold by keyboard, and the first prompt doesn't cover them" {
   set_time_limit(120s)
-  tab = start_by_touch(568, 320)
+  tab = start_walking(1, device: touch_screen(568, 320))
   key = each("enter", "space")
   tab.press("tab")
   expect tab.is_focused("Clues")
@@ -209,7 +203,7 @@ test "the clues open and fold by keyboard, and the first prompt doesn't cover th
 
 test "a press that's held on the checklist never steers her, whether it's folded or open" {
   set_time_limit(120s)
-  tab = start_by_touch(390, 800)
+  tab = start_walking(1, device: touch_screen(390, 800))
   for i, share in [0.1, 0.1, 0.5, 0.5, 0.9, 0.9] {
     box = tab.bounding_box(css(".checklist"))
     tab.point_at(css(".checklist"), box.width * share, box.height * share)
@@ -225,14 +219,13 @@ test "a press that's held on the checklist never steers her, whether it's folded
 
 test "a large screen shows the clues, and has no button to fold them" {
   set_time_limit(120s)
-  tab = start_walking()
+  tab = start_walking(1)
   expect readable_entries(tab).size == 5 and not tab.is_visible("Clues")
 }
 
 test "in a middling window, the first prompt is clear of the clues and the buttons" {
   set_time_limit(120s)
-  tab = open_tank(address: "/?tank=42")
-  tab.click("Wake her up")
+  tab = start_walking(42)
   for (width, height) in [(800, 520), (800, 600), (960, 540), (1024, 600), (701, 501)] {
     tab.resize(width, height)
     expect readable_entries(tab).size == 5 and not tab.overflows_horizontally(css(".prompt"))
@@ -246,7 +239,7 @@ test "in a middling window, the first prompt is clear of the clues and the butto
 
 test "in a low window, the help opens at its beginning" {
   set_time_limit(120s)
-  tab = start_by_touch(667, 320)
+  tab = start_walking(1, device: touch_screen(667, 320))
   tab.click("Help")
   expect tab.bounding_box(css("dialog h2")).y > tab.bounding_box(css("dialog")).y
 }
@@ -254,8 +247,7 @@ test "in a low window, the help opens at its beginning" {
 test "the title mentions the crickets, the checklist counts them, and Help explains stalking" {
   set_time_limit(120s)
   (width, height) = each((1280, 800), (390, 800))
-  tab = open_tank(address: "/?tank=42")
-  tab.resize(width, height)
+  tab = open_tank(42, device: Device { width, height })
   expect tab.has_text(css(".title"), "six crickets")
   tab.click("Wake her up")
   expect tab.texts(css(".checklist p")) == ["0 of 6 crickets"]

@@ -1,5 +1,5 @@
 import test_tabs { BoundingBox, BrowserTab, becomes_true, css, wait }
-import ./helpers { figures, listed, open_tank, start_by_touch, start_walking, unfold, whereabouts }
+import ./helpers { figures, hold_key, listed, start_walking, touch_screen, unfold, whereabouts }
 
 with test_tabs
 
@@ -8,7 +8,7 @@ const on_glass = "Sideways on the glass"
 
 // Three seconds of walking from here takes her up the front glass.
 fn facing_the_glass() -> BrowserTab {
-  tab = start_walking()
+  tab = start_walking(1)
   tab.press("s")
   wait(2s)
   tab
@@ -67,17 +67,15 @@ test "of two keys that do the same, letting go of one leaves the other held" {
 test "the dish is on her left, and the log is on her right" {
   set_time_limit(120s)
   (key, thing) = each(("left", "dish"), ("right", "log"))
-  tab = start_walking()
-  tab.key_down(key)
-  wait(500ms)
-  tab.key_up(key)
+  tab = start_walking(1)
+  hold_key(tab, key, 500ms)
   tab.key_down("up")
   expect becomes_true(4s, () => whereabouts(tab).ends_with("on the {thing}"))
 }
 
 test "V shows the whole tank while she's hurrying" {
   set_time_limit(120s)
-  tab = start_walking()
+  tab = start_walking(1)
   tab.key_down("shift")
   tab.key_down("up")
   tab.press("v")
@@ -86,7 +84,7 @@ test "V shows the whole tank while she's hurrying" {
 
 test "the tools' keys work, whichever walking key is held" {
   set_time_limit(120s)
-  tab = start_walking()
+  tab = start_walking(1)
   held = each("up", "left", "down", "shift")
   tab.key_down(held)
 
@@ -105,14 +103,11 @@ test "the tools' keys work, whichever walking key is held" {
 
 test "with Ctrl, Alt or Command held, no key does anything" {
   set_time_limit(120s)
-  tab = open_tank(address: "/?tank=42")
-  tab.click("Wake her up")
+  tab = start_walking(42)
   for modifier in ["ctrl", "alt", "meta"] {
     tab.key_down(modifier)
     for key in ["p", "l", "v", "u", "w"] {
-      tab.key_down(key)
-      wait(500ms)
-      tab.key_up(key)
+      hold_key(tab, key, 500ms)
       expect tab.count(css(".toast")) == 0 and tab.is_visible("Unfold")
       expect tab.attribute("Let her lead", "aria-pressed") == "false"
       expect tab.attribute("Whole tank", "aria-pressed") == "false"
@@ -127,7 +122,7 @@ test "with Ctrl, Alt or Command held, no key does anything" {
 
 // Her walk, after a finger has been held just ahead of her for a second and a half.
 fn walked_by_finger(has_notice: Bool) -> (List<Int>, List<Text>) {
-  tab = start_by_touch(568, 320, seed: 42)
+  tab = start_walking(42, device: touch_screen(568, 320))
   if has_notice { tab.tap("Pounce") }
   wait(250ms)
   finger = BoundingBox { x: 284.0, y: 125.0, width: 1.0, height: 1.0 }
@@ -147,7 +142,7 @@ test "a finger on a notice steers her as if the notice weren't there" {
 
 test "a press on a notice's × dismisses it, and doesn't steer" {
   set_time_limit(120s)
-  tab = start_by_touch(568, 320, seed: 42)
+  tab = start_walking(42, device: touch_screen(568, 320))
   tab.tap("Pounce")
   wait(250ms)
   if each(false, true) {

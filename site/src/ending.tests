@@ -1,7 +1,7 @@
-import test_tabs { BoundingBox, BrowserTab, becomes_true, css, open_blank_tab, wait }
+import test_tabs { BoundingBox, BrowserTab, becomes_true, css, wait }
 import ./helpers {
-  figures, lead_both, listed, open_tank, press_keys, side_by_side, start_by_touch, start_walking,
-  unfold,
+  Device, figures, hold_key, lead_both, lead_to_finds, listed, open_tank, press_keys,
+  side_by_side_on_a_phone, start_walking, still_screen, touch_screen, unfold,
 }
 import ./picture/brush { Lettering, Pen }
 import ./picture/captions { Area, Caption }
@@ -11,27 +11,52 @@ import ./play/steering { Steering }
 
 with test_tabs
 
-fn find_all_five(tab: BrowserTab) {
-  for found in 0..5 {
-    expect tab.texts(css(".checklist h2")) == ["{found} of 5 hiding places"]
-    tab.press("l")
-    expect becomes_true(40s, () => tab.count(css(".found")) != found)
-    wait(2s)
-  }
+// The plate that the page should show of this walk, fitted to the strip's box.
+fn plate_in(tab: BrowserTab, walk: Hunt) -> Plate {
+  box = tab.bounding_box(css("#strip"))
+  expect figures(tab)[0] == walk.gecko.trail.faces.size
+  Plate(walk, Point(box.width.round(), box.height.round()))
+}
+
+// Lets her lead to the end. The plate is of the same walk, taken again without the page.
+fn led_game(seed: Int, device: Device = Device {}) -> (BrowserTab, Plate) {
+  tab = start_walking(seed, device: device)
+  lead_to_finds(tab, 5)
+  wait(7s)
+  (tab, plate_in(tab, hunts.finished_hunt(seed, rests: true)))
+}
+
+// Those that lie on any of these areas of the picture.
+fn buttons_over(tab: BrowserTab, areas: [Area]) -> List<BoundingBox> {
+  picture = tab.bounding_box(css("#strip"))
+  boxes = areas.map(area => BoundingBox {
+    x: picture.x + area.low.x,
+    y: picture.y + area.low.y,
+    width: area.size().x,
+    height: area.size().y,
+  })
+
+  buttons = tab.bounding_boxes(css(".plate button"))
+  expect buttons.size == 3
+  buttons.filter(button => boxes.any(box => button.overlaps(box)))
+}
+
+fn save_the_picture(tab: BrowserTab) {
+  earlier = tab.downloads().size
+  tab.click("Save the picture")
+  expect becomes_true(10s, () => tab.downloads().size == earlier + 1)
 }
 
 test "a walk that's unfolded can be taken up again, and the strip then grows" {
   set_time_limit(120s)
-  tab = start_walking()
+  tab = start_walking(1)
   unfold(tab)
   expect tab.is_visible("Her walk so far") and tab.is_focused("Keep walking")
   expect figures(tab) == [1, 0, 0, 0] and listed(tab) == ["1 soil"]
 
   tab.click("Keep walking")
   tab.press("down")
-  tab.key_down("up")
-  wait(8s)
-  tab.key_up("up")
+  hold_key(tab, "up", 8s)
   unfold(tab)
 
   // She starts four rows from the glass, and turning about takes her one face to the side. The soil
@@ -44,7 +69,7 @@ test "a walk that's unfolded can be taken up again, and the strip then grows" {
 
 test "the picture has a footprint wherever she left one, and each tile has its material's color" {
   set_time_limit(120s)
-  tab = start_walking()
+  tab = start_walking(1)
   tab.press("l")
   wait(10s)
   unfold(tab)
@@ -53,12 +78,10 @@ test "the picture has a footprint wherever she left one, and each tile has its m
   var walk = hunts.new_hunt(1)
   hunts.lead(edit walk)
   for _ in 0..8 { walk.advance(Steering {}, 0.25) }
-  expect figures(tab)[0] == walk.gecko.trail.faces.size
-  box = tab.bounding_box(css("#strip"))
-  expected = Plate(walk, Point(box.width.round(), box.height.round()))
+  expected = plate_in(tab, walk)
   prints = walk.gecko.prints.map(print => expected.tiles[print.step].placement.move(print.at))
-  medal = expected.tiles[walk.finds[0].step].outline.center()
-  for print in prints.filter(at => (at - medal).length() > 0.5) {
+  star = expected.tiles[walk.finds[0].step].outline.center()
+  for print in prints.filter(at => (at - star).length() > 0.5) {
     at = expected.pixel(print)
     expect tab.color_at(css("#strip"), at.x, at.y).r < 90
   }
@@ -77,13 +100,13 @@ test "the picture has a footprint wherever she left one, and each tile has its m
 fn color_of_tile(tab: BrowserTab, expected: Plate, position: Int) -> Text? {
   (walk, outline) = (expected.walk, expected.tiles[position].outline)
   prints = walk.gecko.prints.map(print => expected.tiles[print.step].placement.move(print.at))
-  medals = walk.finds.map(find => expected.tiles[find.step].outline.center())
+  stars = walk.finds.map(find => expected.tiles[find.step].outline.center())
   lines = expected.captions.flat_map(
     caption => List.filled_by(41, i => caption.line()[0].mix(caption.target, F64(i) / 40.0))
   )
   inside = outline.corners.map(end => end.mix(outline.center(), 0.4)) + [outline.center()]
   bare = try inside.first_where(
-    at => medals.all(medal => (at - medal).length() > 0.5)
+    at => stars.all(star => (at - star).length() > 0.5)
       and prints.all(print => (print - at).length() > 0.22)
       and lines.all(pixel => (pixel - expected.pixel(at)).length() > 3.0)
       and [0, 1, 2, 3].all(side => outline.clearance(side, at) > 0.05)
@@ -106,23 +129,9 @@ fn has_ink(tab: BrowserTab, area: Area, x: F64) -> Bool {
   )
 }
 
-// Lets her lead to the end. The plate is of the same walk, taken again without the page.
-fn led_game(seed: Int, width: Int, height: Int) -> (BrowserTab, Plate) {
-  tab = open_tank(address: "/?tank={seed}")
-  tab.resize(width, height)
-  tab.click("Wake her up")
-  find_all_five(tab)
-  wait(7s)
-  box = tab.bounding_box(css("#strip"))
-  expected =
-    Plate(hunts.finished_hunt(seed, rests: true), Point(box.width.round(), box.height.round()))
-  expect figures(tab)[0] == expected.tiles.size
-  (tab, expected)
-}
-
 test "each entry of the list has its tiles' color, and no other material's" {
   set_time_limit(240s)
-  (tab, expected) = led_game(42, 1280, 800)
+  (tab, expected) = led_game(42, device: Device { width: 1280, height: 800 })
   var colors = Map<Text, Text>()
   for i, stretch in stretches.along(expected.walk.world.value, expected.walk.gecko.trail) {
     style = tab.attribute(css(".stretches li:nth-child({i + 1})"), "style") else panic("no color")
@@ -152,7 +161,7 @@ fn is_joined(tab: BrowserTab, expected: Plate, caption: Caption, face: Int) -> B
 
 test "on a phone, the captions between two rows are joined to their own faces" {
   set_time_limit(240s)
-  (tab, expected) = led_game(42, 390, 800)
+  (tab, expected) = led_game(42, device: Device { width: 390, height: 800 })
   expect figures(tab)[0] == 103
   for (words, face) in [("78", 78), ("In the coconut", 103), ("In the hollow log", 15)] {
     caption = expected.captions.first_where(other => other.label.words() == words)
@@ -164,7 +173,7 @@ test "on a phone, the captions between two rows are joined to their own faces" {
 test "on any screen, a line is painted from every caption to the face that it names" {
   set_time_limit(240s)
   (seed, width, height) = each((2, 390, 800), (74, 800, 390), (3, 1280, 800))
-  (tab, expected) = led_game(seed, width, height)
+  (tab, expected) = led_game(seed, device: Device { width, height })
   for caption in expected.captions {
     expect is_joined(tab, expected, caption, caption.label.tile() + 1)
   }
@@ -172,11 +181,9 @@ test "on any screen, a line is painted from every caption to the face that it na
 
 test "on a phone, each piece's number and each hiding place's name is painted, and can be seen" {
   set_time_limit(240s)
-  (tab, expected) = led_game(each(42, 2), 390, 800)
+  (tab, expected) = led_game(each(42, 2), device: Device { width: 390, height: 800 })
   expect expected.captions.size >= 10
-  box = tab.bounding_box(css("#strip"))
-  buttons = tab.bounding_boxes(css(".plate button"))
-  expect buttons.size == 3
+  expect buttons_over(tab, expected.captions.map(caption => caption.area)) == []
   for caption in expected.captions {
     share = inked_share(tab, caption.area)
     match caption.label.words().size {
@@ -184,10 +191,6 @@ test "on a phone, each piece's number and each hiding place's name is painted, a
       2 | 3 => expect 0.35 < share < 0.8
       else => expect 0.7 < share
     }
-
-    (low, size) = (caption.area.low, caption.area.size())
-    place = BoundingBox { x: box.x + low.x, y: box.y + low.y, width: size.x, height: size.y }
-    expect not buttons.any(button => button.overlaps(place))
   }
 }
 
@@ -201,7 +204,7 @@ FakeLettering is Lettering {
 test "the words on the picture are the five names and each piece's number, and no others"
     with Lettering = FakeLettering {} {
   set_time_limit(240s)
-  (_, expected) = led_game(42, 390, 800)
+  (_, expected) = led_game(42, device: Device { width: 390, height: 800 })
   var faces = Map<Text, Int>()
   for call in Lettering.write.calls {
     at = call.args.at
@@ -230,13 +233,10 @@ test "the words on the picture are the five names and each piece's number, and n
 
 test "finding all five unfolds the strip, and the strip can be saved" {
   set_time_limit(240s)
-  tab = start_walking()
-  find_all_five(tab)
-  wait(7s)
+  (tab, _) = led_game(1)
   expect tab.is_visible("Every hiding place, found") and tab.is_visible("Keep walking")
   expect listed(tab).last()?.contains("–{figures(tab)[0]} ") == true
-  tab.click("Save the picture")
-  expect becomes_true(10s, () => tab.downloads().size == 1)
+  save_the_picture(tab)
   expect tab.downloads()[0].name == "gecko-walk-1.png"
     and tab.downloads()[0].body[1..4] == "PNG".bytes
 
@@ -247,15 +247,14 @@ test "finding all five unfolds the strip, and the strip can be saved" {
   expect figures(tab) == [1, 0, 0, 0]
 
   // Neither the last walk's picture nor an unfinished one counts as having saved this walk.
-  tab.click("Save the picture")
-  expect becomes_true(10s, () => tab.downloads().size == 2)
+  save_the_picture(tab)
   tab.click("Another terrarium")
   expect tab.is_visible("Stay")
 }
 
 test "after the fifth find she can keep walking, but can't lead" {
   set_time_limit(240s)
-  (tab, _) = led_game(42, 800, 520)
+  (tab, _) = led_game(42)
   expect tab.texts(css(".ending h1")) == ["Every hiding place, found"]
   expect figures(tab)[0] == 103 and listed(tab)[0] == "1–7 soil"
   expect tab.texts(css(".ending dl div"))[3] == "Crickets 0"
@@ -267,26 +266,21 @@ test "after the fifth find she can keep walking, but can't lead" {
   expect figures(tab)[0] == 103
 
   tab.click("Keep walking")
-  tab.key_down("up")
-  wait(2s)
-  tab.key_up("up")
+  hold_key(tab, "up", 2s)
   unfold(tab)
   expect figures(tab)[0] > 103 and tab.is_visible("Every hiding place, found")
 }
 
 test "a picture that's saved after the fifth find spares the question, until she walks on" {
   set_time_limit(240s)
-  (tab, _) = led_game(42, 800, 520)
-  tab.click("Save the picture")
-  expect becomes_true(10s, () => tab.downloads().size == 1)
+  (tab, _) = led_game(42)
+  save_the_picture(tab)
   tab.click("Keep walking")
 
   // The first of these leaves her on the same face, and the second takes her to the next.
   walks_on = each(false, true)
   for key in (if walks_on { "up right" } else { "up" }).words() {
-    tab.key_down(key)
-    wait(250ms)
-    tab.key_up(key)
+    hold_key(tab, key, 250ms)
     wait(1s)
   }
 
@@ -302,7 +296,7 @@ test "a picture that's saved after the fifth find spares the question, until she
 
 test "leaving an unfinished walk asks first" {
   set_time_limit(120s)
-  tab = start_walking()
+  tab = start_walking(1)
   unfold(tab)
   tab.click("Another terrarium")
   tab.click("Stay")
@@ -314,14 +308,10 @@ test "leaving an unfinished walk asks first" {
 
 test "with less motion, a second terrarium can be finished after a first walk was unfolded" {
   set_time_limit(240s)
-  tab = open_blank_tab()
-  tab.resize(390, 800)
-  tab.set_frame_rate(4)
-  tab.set_reduced_motion(true)
-  tab.visit("/?tank=42")
+  tab = open_tank(42, device: still_screen(390, 800))
   for _ in 0..2 {
     tab.click("Wake her up")
-    find_all_five(tab)
+    lead_to_finds(tab, 5)
     expect tab.is_visible("Every hiding place, found")
     tab.click("Another terrarium")
     tab.click("Leave")
@@ -330,9 +320,7 @@ test "with less motion, a second terrarium can be finished after a first walk wa
 
 test "leaving a finished strip that hasn't been saved asks first" {
   set_time_limit(240s)
-  tab = start_walking()
-  find_all_five(tab)
-  wait(7s)
+  (tab, _) = led_game(1)
   tab.click("Another terrarium")
   expect tab.address() == "/?tank=1"
   tab.click("Stay")
@@ -348,22 +336,18 @@ fn reason_to_stay(tab: BrowserTab) -> List<Text> {
 
 test "the question on leaving says what would be lost" {
   set_time_limit(240s)
-  tab = open_tank(address: "/?tank=42")
-  tab.click("Wake her up")
+  tab = start_walking(42)
   unfold(tab)
   expect reason_to_stay(tab) == ["She hasn't found every hiding place, and this walk will be lost."]
 
   tab.click("Keep walking")
-  find_all_five(tab)
+  lead_to_finds(tab, 5)
   wait(7s)
   expect reason_to_stay(tab) == ["You haven't saved the picture, and this walk will be lost."]
 
-  tab.click("Save the picture")
-  expect becomes_true(10s, () => tab.downloads().size == 1)
+  save_the_picture(tab)
   tab.click("Keep walking")
-  tab.key_down("up")
-  wait(2s)
-  tab.key_up("up")
+  hold_key(tab, "up", 2s)
   unfold(tab)
   expect reason_to_stay(tab)
     == ["She has done more since you saved the picture, and this walk will be lost."]
@@ -371,7 +355,7 @@ test "the question on leaving says what would be lost" {
 
 test "a reload asks first, once there's a walk to lose" {
   set_time_limit(120s)
-  tab = open_tank()
+  tab = open_tank(1)
   tab.reload()
   expect tab.browser_messages().is_empty()
   tab.click("Wake her up")
@@ -384,23 +368,14 @@ test "a reload asks first, once there's a walk to lose" {
 
 test "on a phone that's held sideways, the zoom buttons don't hide the end of a game's strip" {
   set_time_limit(240s)
-  tab = start_by_touch(568, 320, seed: 5)
-  find_all_five(tab)
-  wait(7s)
-  box = tab.bounding_box(css("#strip"))
-  expected =
-    Plate(hunts.finished_hunt(5, rests: true), Point(box.width.round(), box.height.round()))
-  buttons = tab.bounding_boxes(css(".plate button"))
-  for tile in expected.tiles {
-    at = expected.pixel(tile.outline.center())
-    place = BoundingBox { x: box.x + at.x, y: box.y + at.y, width: 1.0, height: 1.0 }
-    expect not buttons.any(button => button.overlaps(place))
-  }
+  (tab, expected) = led_game(5, device: touch_screen(568, 320))
+  middles = expected.tiles.map(tile => expected.pixel(tile.outline.center()))
+  expect buttons_over(tab, middles.map(at => Area { low: at, high: at + Point(1.0, 1.0) })) == []
 }
 
 test "on any screen, the whole picture is in its frame, and no button lies on it" {
   set_time_limit(120s)
-  tab = start_by_touch(390, 800)
+  tab = start_walking(1, device: touch_screen(390, 800))
   unfold(tab)
   for width in [320, 390, 568, 844, 1280] {
     for height in [390, 510, 800] {
@@ -416,7 +391,7 @@ test "on any screen, the whole picture is in its frame, and no button lies on it
 
 test "the wheel zooms the strip, unless the screen has to scroll, and then it scrolls that" {
   set_time_limit(120s)
-  tab = start_walking()
+  tab = start_walking(1)
   unfold(tab)
   for (width, height, must_scroll) in [(341, 162, true), (568, 320, false)] {
     tab.resize(width, height)
@@ -438,15 +413,9 @@ fn stalk_both(tab: BrowserTab, edit walk: Hunt, total: Int) {
   expect tab.texts(css(".checklist p")) == ["{total} of 6 crickets"]
 }
 
-fn plate_in(tab: BrowserTab, walk: Hunt) -> Plate {
-  box = tab.bounding_box(css("#strip"))
-  expect figures(tab)[0] == walk.gecko.trail.faces.size
-  Plate(walk, Point(box.width.round(), box.height.round()))
-}
-
 test "with all six caught, the fifth find ends the game, and each catch is marked and captioned" {
   set_time_limit(10m)
-  var (tab, walk) = side_by_side()
+  var (tab, walk) = side_by_side_on_a_phone()
   for _ in 0..4 { lead_both(tab, edit walk) }
   stalk_both(tab, edit walk, 6)
   expect tab.texts(css(".checklist h2")) == ["4 of 5 hiding places"]
@@ -478,10 +447,9 @@ test "with all six caught, the fifth find ends the game, and each catch is marke
 
 test "with all five found, Stay keeps her catches, and the sixth catch ends the game" {
   set_time_limit(10m)
-  var (tab, walk) = side_by_side()
+  var (tab, walk) = side_by_side_on_a_phone()
   for _ in 0..5 { lead_both(tab, edit walk) }
-  tab.click("Save the picture")
-  expect becomes_true(10s, () => tab.downloads().size == 1)
+  save_the_picture(tab)
   tab.click("Keep walking")
   stalk_both(tab, edit walk, 1)
   tab.click("Unfold")

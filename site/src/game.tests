@@ -1,5 +1,5 @@
-import test_tabs { BrowserTab, becomes_true, css, open_blank_tab, wait }
-import ./helpers { figures, listed }
+import test_tabs { BrowserTab, becomes_true, css, wait }
+import ./helpers { figures, hold_key, lead_to_the_log, listed, still_screen }
 
 with test_tabs
 
@@ -14,16 +14,9 @@ fn report(tab: BrowserTab) -> Report {
   seen
 }
 
-// With less motion, the strip comes at once.
 fn after_one_find() -> BrowserTab {
-  tab = open_blank_tab()
-  tab.resize(390, 600)
-  tab.set_frame_rate(4)
-  tab.set_reduced_motion(true)
-  tab.visit("/?tank=42")
-  tab.click("Wake her up")
-  tab.click("Let her lead")
-  expect becomes_true(20s, () => tab.is_visible("Found: In the hollow log"))
+  tab = helpers.start_walking(42, device: still_screen(390, 600))
+  lead_to_the_log(tab)
   wait(1s)
   tab
 }
@@ -129,11 +122,7 @@ test "no key shortens her walk or forgets a find, on any screen" {
 
   // These also act for as long as they're held, and take back the lead that L gave her.
   go_to(tab, screen)
-  for key in "up left right down w a s d shift".words() {
-    tab.key_down(key)
-    wait(250ms)
-    tab.key_up(key)
-  }
+  for key in "up left right down w a s d shift".words() { hold_key(tab, key, 250ms) }
 
   go_to(tab, none)
   expect_nothing_lost(earlier, report(tab))

@@ -1,17 +1,19 @@
 import test_tabs { BrowserTab, css, wait }
-import ./helpers { figures, lead_both, open_tank, press_keys, side_by_side, unfold }
+import ./helpers {
+  Device, figures, lead_both, open_tank, press_keys, side_by_side, side_by_side_on_a_phone,
+  start_walking, toggle_lead_in_both, unfold, wait_both,
+}
 import ./play/helpers as hunts
 import ./play/hunt { Hunt }
 import ./play/steering { Steering }
 
 with test_tabs
 
-// The page and a game without it go on side by side. Returns what the page said in each frame.
+// Returns what the page said in each frame.
 fn watch(tab: BrowserTab, edit walk: Hunt, frames: Int) -> List<Text> {
   var said = List<Text>()
   for _ in 0..frames {
-    wait(250ms)
-    walk.advance(Steering {}, 0.25)
+    wait_both(edit walk, 1)
     said.push(tab.texts(css(".cricket-news")).join(""))
     expect said.last() == (walk.mood_nearby().map(mood => "A cricket is {mood.title}") else "")
   }
@@ -21,12 +23,11 @@ fn watch(tab: BrowserTab, edit walk: Hunt, frames: Int) -> List<Text> {
 
 test "the page says what the nearby crickets are doing, however long the title was shown" {
   set_time_limit(120s)
-  tab = open_tank(address: "/?tank=42")
+  tab = open_tank(42)
   wait(each(1s, 1m))
   tab.click("Wake her up")
-  tab.press("l")
   var walk = hunts.new_hunt(42)
-  walk.toggle_lead()
+  toggle_lead_in_both(tab, edit walk)
   expect Set.of(watch(tab, edit walk, 50)) == Set.of([
     "",
     "A cricket is about to look up",
@@ -37,12 +38,8 @@ test "the page says what the nearby crickets are doing, however long the title w
 
 test "a cricket that's halfway through a bolt waits out the help or the strip, and runs on" {
   set_time_limit(120s)
-  tab = open_tank(address: "/?tank=42")
-  wait(1s)
-  tab.click("Wake her up")
-  tab.press("l")
-  var walk = hunts.new_hunt(42)
-  walk.toggle_lead()
+  var (tab, walk) = side_by_side(Device {})
+  toggle_lead_in_both(tab, edit walk)
   while not walk.loose.any(insect => insect.mood() == :running) { _ = watch(tab, edit walk, 1) }
   (away, back) = each(("Help", "Back to the tank"), ("Unfold", "Keep walking"))
   tab.click(away)
@@ -61,8 +58,7 @@ fn notices(tab: BrowserTab, text: Str) -> Int {
 
 test "with nothing to pounce on, the page says so once, and she doesn't move" {
   set_time_limit(120s)
-  tab = open_tank(address: "/?tank=42")
-  tab.click("Wake her up")
+  tab = start_walking(42)
   expect not is_lit(tab)
   for _ in 0..3 { tab.press("p") }
   expect notices(tab, nothing) == 1
@@ -97,7 +93,7 @@ fn stalk_both_into_reach(tab: BrowserTab, edit walk: Hunt) {
 
 test "when the button is lit, its key or any press on it catches a cricket, and then she stays" {
   set_time_limit(120s)
-  var (tab, walk) = side_by_side()
+  var (tab, walk) = side_by_side_on_a_phone()
   stalk_both_into_reach(tab, edit walk)
   expect tab.texts(css(".checklist p")) == ["0 of 6 crickets"]
   match each("key", "mouse", "finger", "enter") {
@@ -119,7 +115,7 @@ test "when the button is lit, its key or any press on it catches a cricket, and 
 
 test "a press that's held until she has landed is still one press" {
   set_time_limit(120s)
-  var (tab, walk) = side_by_side()
+  var (tab, walk) = side_by_side_on_a_phone()
   stalk_both_into_reach(tab, edit walk)
   tab.point_at("Pounce", 20.0, 20.0)
   tab.pointer_down()
@@ -130,7 +126,7 @@ test "a press that's held until she has landed is still one press" {
 
 test "a second finger can press Pounce while the first is steering, which goes on afterward" {
   set_time_limit(120s)
-  var (tab, walk) = side_by_side()
+  var (tab, walk) = side_by_side_on_a_phone()
   stalk_both_into_reach(tab, edit walk)
   tab.finger_down(css(".scene"), 195.0, 330.0)
   tab.finger_down("Pounce", 20.0, 20.0, finger: 2)
@@ -147,12 +143,12 @@ test "a second finger can press Pounce while the first is steering, which goes o
 
 test "P does nothing on the title, in Help or behind the strip, and Help tells of it" {
   set_time_limit(120s)
-  title = open_tank(address: "/?tank=42")
+  title = open_tank(42)
   title.press("p")
   expect notices(title, nothing) == 0
   title.close()
 
-  var (tab, walk) = side_by_side()
+  var (tab, walk) = side_by_side_on_a_phone()
   if each(false, true) { stalk_both_into_reach(tab, edit walk) }
   tab.click("Help")
   expect tab.has_text(css("dialog dl"), "Pounce on the nearest cricket in reach")
@@ -169,7 +165,7 @@ test "P does nothing on the title, in Help or behind the strip, and Help tells o
 
 test "a pounce at nothing leaves her leading, and a pounce on a cricket ends her lead" {
   set_time_limit(120s)
-  var (tab, walk) = side_by_side()
+  var (tab, walk) = side_by_side_on_a_phone()
   tab.press("l")
   tab.press("p")
   expect tab.attribute("Let her lead", "aria-pressed") == "true"
@@ -184,15 +180,14 @@ test "a pounce at nothing leaves her leading, and a pounce on a cricket ends her
 
 test "with all five found, pouncing on the sixth cricket ends the game" {
   set_time_limit(10m)
-  var (tab, walk) = side_by_side()
+  var (tab, walk) = side_by_side_on_a_phone()
   for _ in 0..5 { lead_both(tab, edit walk) }
   tab.click("Keep walking")
   while not walk.is_over() {
     stalk_both_into_reach(tab, edit walk)
     tab.press("p")
     walk.pounce()
-    wait(250ms)
-    walk.advance(Steering {}, 0.25)
+    wait_both(edit walk, 1)
   }
 
   expect tab.texts(css(".ending h1")) == ["Every hiding place, and every cricket"]
@@ -208,7 +203,7 @@ fn keys_in_help(tab: BrowserTab) -> List<Text> {
 
 test "Help lists six keys, and after the fifth find five, with T for a cricket" {
   set_time_limit(240s)
-  var (tab, walk) = side_by_side()
+  var (tab, walk) = side_by_side_on_a_phone()
   expect keys_in_help(tab) == [
     "Pounce on the nearest cricket in reach P",
     "Taste the air, to see the way to a hiding place T",

@@ -1,22 +1,17 @@
-import test_tabs { BrowserTab, TestColor, becomes_true, css, open_blank_tab, wait }
-import ./helpers { open_tank }
+import test_tabs { BrowserTab, TestColor, css, wait }
+import ./helpers {
+  lead_to_finds, side_by_side, start_walking, still_screen, toggle_lead_in_both, wait_both,
+}
 import ./picture/camera { Camera }
 import ./picture/insect { Figure }
-import ./play/helpers as hunts
 import ./play/hunt { Hunt }
 import ./play/steering { Steering }
 
 with test_tabs
 
 fn resting_after(seed: Int, finds: Int) -> BrowserTab {
-  tab = open_tank(address: "/?tank={seed}")
-  tab.click("Wake her up")
-  for found in 1..=finds {
-    tab.press("l")
-    expect becomes_true(40s, () => tab.count(css(".found")) == found)
-    wait(2s)
-  }
-
+  tab = start_walking(seed)
+  lead_to_finds(tab, finds)
   tab.resize(1280, 800)
   wait(1s)
   tab
@@ -60,19 +55,10 @@ test "where the bark leaves no room behind her, she's seen through the misted gl
   }
 }
 
-// With less motion, she's seen from outside, and the view holds still. The hunt is the same
-// game, without the page.
+// The view holds still, and the crickets have had eight seconds to potter.
 fn whole_tank(size: Point) -> (BrowserTab, Hunt) {
-  tab = open_blank_tab()
-  tab.resize(size.x.to_int_clamped(), size.y.to_int_clamped())
-  tab.set_frame_rate(4)
-  tab.set_reduced_motion(true)
-  tab.visit("/?tank=42")
-  wait(1s)
-  tab.click("Wake her up")
-  wait(8s)
-  var walk = hunts.new_hunt(42)
-  for _ in 0..32 { walk.advance(Steering {}, 0.25) }
+  var (tab, walk) = side_by_side(still_screen(size.x.to_int_clamped(), size.y.to_int_clamped()))
+  wait_both(edit walk, 32)
   (tab, walk)
 }
 
@@ -102,13 +88,8 @@ test "a cricket that's halfway through a bolt is on the same spot after the help
   var (tab, walk) = whole_tank(size)
   on_bark = 4
   while walk.loose[on_bark].mood() != :running {
-    if not walk.is_leading {
-      tab.press("l")
-      walk.toggle_lead()
-    }
-
-    wait(250ms)
-    walk.advance(Steering {}, 0.25)
+    if not walk.is_leading { toggle_lead_in_both(tab, edit walk) }
+    wait_both(edit walk, 1)
   }
 
   expect is_painted(tab, walk, on_bark, size)
