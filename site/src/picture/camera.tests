@@ -12,13 +12,37 @@ import ../terrarium/plan { Material }
 
 const screen = Point(1280.0, 800.0)
 const phone = Point(390.0, 800.0)
+const slit = Point(250.0, 800.0)
+const banner = Point(2900.0, 800.0)
 const tick = 1.0 / 60.0
+
+// She keeps still for four seconds, by when the view has come to rest.
+fn settled(tank: World, her: Gecko, vantage: Vantage = :behind_her) -> Camera {
+  var camera = Camera(her)
+  for _ in 0..240 { camera.follow(tank, her, vantage, tick) }
+  camera
+}
+
+// One frame of a game, with the view behind her.
+fn play(edit walk: Hunt, edit camera: Camera, asked: Steering) {
+  walk.advance(asked, tick)
+  camera.follow(walk.world.value, walk.gecko, :behind_her, tick, is_pouncing: walk.is_pouncing())
+}
+
+// Her snout and her shoulders are in the picture, in each of these windows.
+fn expect_in_view(camera: Camera, her: Gecko, windows: [Point]) {
+  for size in windows {
+    for behind in [0.0, gecko.shoulder] {
+      expect camera.lens(size).sees(her.body_at(behind).position, 0.0)
+    }
+  }
+}
 
 test "from the soil to the lid, the view turns over without a jerk, and never loses her" {
   tank = World(1)
-  var her = Gecko(tank), camera = Camera(her)
+  var her = Gecko(tank)
   her.turn(180.0.to_radians())
-  for _ in 0..240 { camera.follow(tank, her, :behind_her, tick) }
+  var camera = settled(tank, her)
   expect camera.lens(screen).up.y > 0.8
 
   for frame in 0..500 {
@@ -26,7 +50,7 @@ test "from the soil to the lid, the view turns over without a jerk, and never lo
     if frame < 400 { her.walk(tank, 0.046) }
     camera.follow(tank, her, :behind_her, tick)
     expect before.spin_to(camera.frame).length() < 3.0.to_radians()
-    expect camera.lens(screen).sees(her.spot().position(tank), 0.0)
+    expect_in_view(camera, her, [screen])
   }
 
   // She's upside down now, and the water dish hangs in the top half of the picture.
@@ -36,16 +60,14 @@ test "from the soil to the lid, the view turns over without a jerk, and never lo
 }
 
 test "from outside, the whole tank is in the picture, on a wide screen or a tall one" {
-  sight = Camera(Gecko(World(1))).lens(each(screen, Point(390.0, 800.0)))
+  sight = Camera(Gecko(World(1))).lens(each(screen, phone))
   expect sight.sees(Vector(each(0.0, 26.0), each(0.0, 15.0), 18.0), 0.0)
 }
 
 test "a point to her left in the picture is to her left on the ground, from either vantage" {
   tank = World(1)
   her = Gecko(tank)
-  var camera = Camera(her)
-  vantage = each(Vantage.behind_her, Vantage.outside(0.0))
-  for _ in 0..240 { camera.follow(tank, her, vantage, tick) }
+  camera = settled(tank, her, vantage: each(Vantage.behind_her, Vantage.outside(0.0)))
 
   // She starts out heading north.
   west = camera.lens(screen).project(her.body_at(gecko.shoulder).position + Vector { x: -1.0 })
@@ -58,8 +80,7 @@ test "through a whole game, she stays in the picture and the camera keeps its di
   var camera = Camera(walk.gecko)
   for _ in 0..6000 {
     if not walk.is_leading { walk.toggle_lead() }
-    walk.advance(Steering {}, tick)
-    camera.follow(walk.world.value, walk.gecko, :behind_her, tick)
+    play(edit walk, edit camera, Steering {})
     sight = camera.lens(screen)
     expect sight.sees(camera.focus, 0.0) and (sight.eye - camera.focus).length() > 2.0
   }
@@ -104,8 +125,7 @@ fn roll_over(tank: World, take her: Gecko, side: Side, speed: F64, frames_a_seco
     camera.follow(tank, her, :behind_her, seconds)
     sight = camera.lens(screen)
     last_spin = expect_no_jump(before, sight, last_spin, seconds)
-    expect sight.sees(her.spot().position(tank), 0.0)
-    expect camera.lens(phone).sees(her.spot().position(tank), 0.0)
+    expect_in_view(camera, her, [screen, phone])
   }
 
   // Down is where her feet are again, and she's seen from behind. If her neck is still on another
@@ -154,17 +174,12 @@ test "the view rolls smoothly over every sharp outside edge, such as a leaf's ri
 
 test "on a phone, she stays in the picture however she hurries and swerves" {
   seed = each(1, 5, 42, 127)
-  var walk = new_hunt(seed), camera = Camera(walk.gecko), rng = random.new(seed)
-  for _ in 0..240 {
-    camera.follow(walk.world.value, walk.gecko, :behind_her, tick)
-  }
-
+  var walk = new_hunt(seed), camera = settled(walk.world.value, walk.gecko), rng = random.new(seed)
   for _ in 0..100 {
     asked = Steering { pace: 1.7, turn: rng.float() * 1.2 - 0.6 }
     for _ in 0..60 {
-      walk.advance(asked, tick)
-      camera.follow(walk.world.value, walk.gecko, :behind_her, tick)
-      expect camera.lens(phone).sees(walk.gecko.spot().position(walk.world.value), 0.0)
+      play(edit walk, edit camera, asked)
+      expect_in_view(camera, walk.gecko, [phone])
     }
   }
 }
@@ -182,22 +197,13 @@ test "she stays in the picture, whatever the window's shape" {
   set_time_limit(120s)
   seed = each(1..=12)
   windows = [250.0, 390.0, 800.0, 1280.0, 1650.0, 2000.0, 2900.0].map(width => Point(width, 800.0))
-  var walk = new_hunt(seed), camera = Camera(walk.gecko), rng = random.new(seed)
-  for _ in 0..240 {
-    camera.follow(walk.world.value, walk.gecko, :behind_her, tick)
-  }
-
+  var walk = new_hunt(seed), camera = settled(walk.world.value, walk.gecko), rng = random.new(seed)
   for _ in 0..200 {
     asked = Steering { pace: 1.7, turn: rng.float() * 1.2 - 0.6 }
     if rng.chance(0.1) { walk.turn_about() }
     for _ in 0..60 {
-      walk.advance(asked, tick)
-      camera.follow(walk.world.value, walk.gecko, :behind_her, tick)
-      for size in windows {
-        for behind in [0.0, gecko.shoulder] {
-          expect camera.lens(size).sees(walk.gecko.body_at(behind).position, 0.0)
-        }
-      }
+      play(edit walk, edit camera, asked)
+      expect_in_view(camera, walk.gecko, windows)
     }
   }
 }
@@ -243,17 +249,13 @@ test "in the whole tank, she goes straight to a press, on the soil, the glass or
 
 // She has led to this hiding place, and both she and the view have come to rest.
 fn resting_at(seed: Int, shelter: Shelter) -> (Hunt, Camera) {
-  var walk = new_hunt(seed), camera = Camera(walk.gecko)
+  var walk = new_hunt(seed)
   while not walk.has_found(shelter) {
     lead(edit walk)
     walk.advance(Steering {}, 2.0)
   }
 
-  for _ in 0..240 {
-    camera.follow(walk.world.value, walk.gecko, :behind_her, tick)
-  }
-
-  (walk, camera)
+  (walk, settled(walk.world.value, walk.gecko))
 }
 
 test "in the log or behind the bark, the eye is in line with the hollow, with no wall between it and her" {
@@ -285,14 +287,9 @@ test "however she swerves in and out of a hollow, the view doesn't jump or lose 
 
     for _ in 0..40 {
       before = camera.lens(screen)
-      walk.advance(asked, tick)
-      camera.follow(walk.world.value, walk.gecko, :behind_her, tick)
+      play(edit walk, edit camera, asked)
       last_spin = expect_no_jump(before, camera.lens(screen), last_spin, tick)
-      for size in [phone, Point(250.0, 800.0), Point(2900.0, 800.0)] {
-        for behind in [0.0, gecko.shoulder] {
-          expect camera.lens(size).sees(walk.gecko.body_at(behind).position, 0.0)
-        }
-      }
+      expect_in_view(camera, walk.gecko, [phone, slit, banner])
     }
   }
 }
@@ -309,12 +306,8 @@ fn pounce_at_random(edit walk: Hunt, edit rng: random.Rng) {
 test "whichever way she pounces on a cricket, the view doesn't jump or lose her" {
   set_time_limit(120s)
   seed = each(1..=40)
-  var walk = new_hunt(seed), camera = Camera(walk.gecko), rng = random.new(seed)
+  var walk = new_hunt(seed), camera = settled(walk.world.value, walk.gecko), rng = random.new(seed)
   var last_spin = Vector {}, pounces = 0
-  for _ in 0..240 {
-    camera.follow(walk.world.value, walk.gecko, :behind_her, tick)
-  }
-
   for _ in 0..100 {
     pounce_at_random(edit walk, edit rng)
     if walk.is_pouncing() { pounces += 1 }
@@ -326,20 +319,9 @@ test "whichever way she pounces on a cricket, the view doesn't jump or lose her"
 
     for _ in 0..30 + rng.below(90) {
       before = camera.lens(screen)
-      walk.advance(asked, tick)
-      camera.follow(
-        walk.world.value,
-        walk.gecko,
-        :behind_her,
-        tick,
-        is_pouncing: walk.is_pouncing(),
-      )
+      play(edit walk, edit camera, asked)
       last_spin = expect_no_jump(before, camera.lens(screen), last_spin, tick)
-      for size in [screen, phone, Point(250.0, 800.0), Point(2900.0, 800.0)] {
-        for behind in [0.0, gecko.shoulder] {
-          expect camera.lens(size).sees(walk.gecko.body_at(behind).position, 0.0)
-        }
-      }
+      expect_in_view(camera, walk.gecko, [screen, phone, slit, banner])
     }
   }
 
