@@ -1,4 +1,4 @@
-import test_tabs { BrowserTab, becomes_true, css, open_blank_tab, wait }
+import test_tabs { BoundingBox, BrowserTab, becomes_true, css, open_blank_tab, wait }
 import ./play/helpers as hunts
 import ./play/hunt { Hunt }
 import ./play/steering { Control, Steering }
@@ -134,5 +134,17 @@ pub fn press_keys(tab: BrowserTab, frames: [List<Control>]) {
     if frames.get(i + 1) == held { continue }
     wait(250ms * unwaited)
     unwaited = 0
+  }
+}
+
+pub fn is_inside(inner: BoundingBox, outer: BoundingBox) -> Bool {
+  outer.x <= inner.x <= outer.x + outer.width - inner.width
+    and outer.y <= inner.y <= outer.y + outer.height - inner.height
+}
+
+pub fn expect_apart_in_window(boxes: [BoundingBox], width: Int, height: Int) {
+  for i, box in boxes {
+    expect is_inside(box, BoundingBox { x: 0.0, y: 0.0, width: F64(width), height: F64(height) })
+    expect boxes[..i].filter(other => other.overlaps(box)) == []
   }
 }

@@ -1,13 +1,26 @@
-import test_tabs { BrowserTab, css, wait }
+import test_tabs { BrowserTab, becomes_true, css, wait }
 import ./helpers {
-  Device, figures, lead_both, open_tank, press_keys, side_by_side, side_by_side_on_a_phone,
-  start_walking, toggle_lead_in_both, unfold, wait_both,
+  Device, expect_apart_in_window, figures, is_inside, lead_both, lead_to_the_log, open_tank,
+  side_by_side, side_by_side_on_a_phone, start_walking, toggle_lead_in_both, touch_screen, unfold,
+  wait_both, whereabouts,
 }
 import ./play/helpers as hunts
 import ./play/hunt { Hunt }
-import ./play/steering { Steering }
 
 with test_tabs
+
+test "when she leads, she stops at a hiding place, and it's ticked off" {
+  set_time_limit(120s)
+  tab = start_walking(1)
+  expect tab.texts(css(".checklist h2")) == ["0 of 5 hiding places"]
+  tab.press("l")
+  expect tab.attribute("Let her lead", "aria-pressed") == "true"
+  expect becomes_true(20s, () => tab.is_visible("Found: In the hollow log"))
+  expect tab.texts(css(".checklist h2")) == ["1 of 5 hiding places"]
+  expect tab.texts(css(".found")) == ["In the hollow log Found"]
+  expect whereabouts(tab).ends_with("on the log")
+  expect tab.attribute("Let her lead", "aria-pressed") == "false"
+}
 
 // Returns what the page said in each frame.
 fn watch(tab: BrowserTab, edit walk: Hunt, frames: Int) -> List<Text> {
@@ -48,150 +61,164 @@ test "a cricket that's halfway through a bolt waits out the help or the strip, a
   expect Set.of(watch(tab, edit walk, 40)).size == 4
 }
 
-const nothing = "Nothing to pounce on"
-
-fn is_lit(tab: BrowserTab) -> Bool { tab.count(css(".tools .lit", text: "Pounce")) == 1 }
-
-fn notices(tab: BrowserTab, text: Str) -> Int {
-  tab.texts(css(".toasts [data-kind]")).count(shown => shown.starts_with(text))
+test "on a phone that's held sideways, news of a find doesn't cover the button that leads on" {
+  set_time_limit(120s)
+  tab = start_walking(1, device: touch_screen(667, 320))
+  lead_to_the_log(tab)
+  expect not tab.bounding_box(css(".toasts [data-kind]")).overlaps(tab.bounding_box("Let her lead"))
 }
 
-test "with nothing to pounce on, the page says so once, and she doesn't move" {
+fn overlays() -> Text {
+  css(".checklist, .whereabouts, .cricket-news, .tools button, .toasts [data-kind]")
+}
+
+test "on any screen, all that's laid over the tank is in the window, and none of it overlaps" {
+  set_time_limit(120s)
+  (width, height) = each((320, 568), (568, 320), (844, 390), (720, 510), (390, 800))
+  tab = start_walking(42, device: touch_screen(width, height))
+  lead_to_the_log(tab)
+  boxes = tab.bounding_boxes(overlays())
+  expect boxes.size == 10
+  expect_apart_in_window(boxes, width, height)
+}
+
+test "in small windows, two notices overlap nothing, with the clues folded or open" {
+  set_time_limit(120s)
+  (width, height) = each((568, 320), (320, 568), (568, 501))
+  tab = start_walking(42, device: touch_screen(width, height))
+  lead_to_the_log(tab)
+  tab.tap("Pounce")
+  wait(500ms)
+  for _ in 0..2 {
+    expect tab.count(css(".toast")) == 2 and tab.is_visible(css(".cricket-news"))
+    expect_apart_in_window(tab.bounding_boxes(overlays()), width, height)
+    tab.tap("Clues")
+  }
+}
+
+test "on a phone, all six buttons can be read, and nothing overlaps before or after a pounce at nothing" {
+  set_time_limit(120s)
+  (width, height) = each((320, 568), (568, 320), (390, 800), (360, 640), (667, 375), (844, 390))
+  tab = start_walking(42, device: touch_screen(width, height))
+  names = ["Pounce", "Taste the air", "Let her lead", "Whole tank", "Unfold", "Help"]
+  expect tab.texts(css(".tools button")) == names.map(name => Text(name))
+  for name in names {
+    box = tab.bounding_box(name)
+    expect min(box.width, box.height) >= 36.0 and not tab.overflows_horizontally(name)
+  }
+
+  expect_apart_in_window(
+    tab.bounding_boxes(overlays()) + [tab.bounding_box(css(".prompt"))],
+    width,
+    height,
+  )
+  tab.tap("Pounce")
+  wait(500ms)
+  expect tab.is_visible("Nothing to pounce on") and not tab.is_visible(css(".prompt"))
+  expect_apart_in_window(tab.bounding_boxes(overlays()), width, height)
+}
+
+// Folded entries are still there for a screen reader, so this asks which lie inside their rows.
+fn readable_entries(tab: BrowserTab) -> List<Text> {
+  (rows, texts) = (tab.bounding_boxes(css(".checklist li")), tab.texts(css(".checklist li")))
+  var readable = List<Text>()
+  for i, words in tab.bounding_boxes(css(".checklist li div")) {
+    if is_inside(words, rows[i]) and is_inside(words, tab.bounding_box(css(".checklist"))) {
+      readable.push(texts[i])
+    }
+  }
+
+  readable
+}
+
+test "on a small screen, a press opens the clues, and another brings back the stars" {
+  set_time_limit(120s)
+  (width, height) = each((390, 800), (568, 320), (320, 568), (600, 510))
+  tab = start_walking(42, device: touch_screen(width, height))
+  lead_to_the_log(tab)
+  wait(1s)
+  expect readable_entries(tab) == [] and tab.attribute("Clues", "aria-expanded") == "false"
+  tab.tap("Clues")
+  expect readable_entries(tab) == [
+    "In the hollow log Found",
+    "In the coconut Its vine hangs from the lid.",
+    "Under the ledge The flat stone has another side.",
+    "Behind the bark It curls against the back glass.",
+    "Under a leaf A top leaf touches the glass.",
+  ]
+  expect tab.is_visible("Found: In the hollow log") and tab.is_visible(css(".cricket-news"))
+  expect_apart_in_window(tab.bounding_boxes(overlays()), width, height)
+  tab.tap("Clues")
+  expect readable_entries(tab) == [] and tab.bounding_boxes(css(".checklist li svg")).size == 5
+}
+
+test "the clues open and fold by keyboard, and the first prompt doesn't cover them" {
+  set_time_limit(120s)
+  tab = start_walking(1, device: touch_screen(568, 320))
+  key = each("enter", "space")
+  tab.press("tab")
+  expect tab.is_focused("Clues")
+  tab.press(key)
+  expect readable_entries(tab).size == 5 and not tab.is_visible(css(".prompt"))
+  tab.press(key)
+  expect readable_entries(tab) == [] and tab.is_visible(css(".prompt"))
+}
+
+test "a press that's held on the checklist never steers her, whether it's folded or open" {
+  set_time_limit(120s)
+  tab = start_walking(1, device: touch_screen(390, 800))
+  for i, share in [0.1, 0.1, 0.5, 0.5, 0.9, 0.9] {
+    box = tab.bounding_box(css(".checklist"))
+    tab.point_at(css(".checklist"), box.width * share, box.height * share)
+    tab.pointer_down()
+    wait(1s)
+    tab.pointer_up()
+    expect tab.attribute("Clues", "aria-expanded") == "{i % 2 == 0}"
+  }
+
+  unfold(tab)
+  expect figures(tab) == [1, 0, 0, 0]
+}
+
+test "a large screen shows the clues, and has no button to fold them" {
+  set_time_limit(120s)
+  tab = start_walking(1)
+  expect readable_entries(tab).size == 5 and not tab.is_visible("Clues")
+}
+
+test "in a middling window, the first prompt is clear of the clues and the buttons" {
   set_time_limit(120s)
   tab = start_walking(42)
-  expect not is_lit(tab)
-  for _ in 0..3 { tab.press("p") }
-  expect notices(tab, nothing) == 1
-
-  // A toast stays past its time while its × is pointed at.
-  tab.hover("Dismiss")
-  for _ in 0..12 {
-    wait(250ms)
-    tab.press("p")
-    expect notices(tab, nothing) == 1
+  for (width, height) in [(800, 520), (800, 600), (960, 540), (1024, 600), (701, 501)] {
+    tab.resize(width, height)
+    expect readable_entries(tab).size == 5 and not tab.overflows_horizontally(css(".prompt"))
+    boxes = tab.bounding_boxes(overlays()) + [tab.bounding_box(css(".prompt"))]
+    expect_apart_in_window(boxes, width, height)
   }
 
-  tab.click("Dismiss")
-  wait(500ms)
-  expect notices(tab, nothing) == 0
-  tab.click("Pounce")
-  expect notices(tab, nothing) == 1
-  unfold(tab)
-  expect figures(tab) == [1, 0, 0, 0] and notices(tab, nothing) == 0
+  tab.resize(320, 256)
+  expect not tab.is_visible(css(".prompt"))
 }
 
-// She has just come within reach of a cricket, both on the page and in the game without it.
-fn stalk_both_into_reach(tab: BrowserTab, edit walk: Hunt) {
-  frames = hunts.stalk_into_reach(edit walk)
-  press_keys(tab, frames)
-  for control in frames.last() else [] {
-    tab.key_up(if control == :ahead { "up" } else { control.name })
-  }
-
-  expect is_lit(tab)
-}
-
-test "when the button is lit, its key or any press on it catches a cricket, and then she stays" {
+test "in a low window, the help opens at its beginning" {
   set_time_limit(120s)
-  var (tab, walk) = side_by_side_on_a_phone()
-  stalk_both_into_reach(tab, edit walk)
-  expect tab.texts(css(".checklist p")) == ["0 of 6 crickets"]
-  match each("key", "mouse", "finger", "enter") {
-    "key" => for _ in 0..3 { tab.press("p") }
-    "mouse" => tab.click("Pounce")
-    "finger" => tab.tap("Pounce")
-    else => tab.press_in("Pounce", "enter")
-  }
-
-  wait(250ms)
-  expect notices(tab, "Caught a cricket") == 1 and notices(tab, nothing) == 0 and not is_lit(tab)
-  expect tab.texts(css(".checklist p")) == ["1 of 6 crickets"]
-  walk.pounce()
-  walk.advance(Steering {}, 0.25)
-  wait(2s)
-  tab.click("Unfold")
-  expect figures(tab) == [walk.gecko.trail.faces.size, 0, walk.gecko.prints.size, 1]
-}
-
-test "a press that's held until she has landed is still one press" {
-  set_time_limit(120s)
-  var (tab, walk) = side_by_side_on_a_phone()
-  stalk_both_into_reach(tab, edit walk)
-  tab.point_at("Pounce", 20.0, 20.0)
-  tab.pointer_down()
-  wait(500ms)
-  tab.pointer_up()
-  expect notices(tab, "Caught a cricket") == 1 and notices(tab, nothing) == 0
-}
-
-test "a second finger can press Pounce while the first is steering, which goes on afterward" {
-  set_time_limit(120s)
-  var (tab, walk) = side_by_side_on_a_phone()
-  stalk_both_into_reach(tab, edit walk)
-  tab.finger_down(css(".scene"), 195.0, 330.0)
-  tab.finger_down("Pounce", 20.0, 20.0, finger: 2)
-  tab.finger_up(finger: 2)
-  wait(250ms)
-  expect tab.texts(css(".checklist p")) == ["1 of 6 crickets"]
-  walk.pounce()
-  walk.advance(Steering {}, 0.25)
-  wait(1s)
-  tab.finger_up()
-  tab.click("Unfold")
-  expect figures(tab)[2] > walk.gecko.prints.size + 3
-}
-
-test "P does nothing on the title, in Help or behind the strip, and Help tells of it" {
-  set_time_limit(120s)
-  title = open_tank(42)
-  title.press("p")
-  expect notices(title, nothing) == 0
-  title.close()
-
-  var (tab, walk) = side_by_side_on_a_phone()
-  if each(false, true) { stalk_both_into_reach(tab, edit walk) }
+  tab = start_walking(1, device: touch_screen(667, 320))
   tab.click("Help")
-  expect tab.has_text(css("dialog dl"), "Pounce on the nearest cricket in reach")
-  expect tab.has_text(css("dialog"), "within her own length of her snout")
-  tab.press("p")
-  tab.click("Back to the tank")
-  tab.click("Unfold")
-  tab.press("p")
-  expect notices(tab, nothing) == 0
-  tab.click("Keep walking")
-  wait(500ms)
-  expect tab.texts(css(".checklist p")) == ["0 of 6 crickets"]
+  expect tab.bounding_box(css("dialog h2")).y > tab.bounding_box(css("dialog")).y
 }
 
-test "a pounce at nothing leaves her leading, and a pounce on a cricket ends her lead" {
+test "the title mentions the crickets, the checklist counts them, and Help explains stalking" {
   set_time_limit(120s)
-  var (tab, walk) = side_by_side_on_a_phone()
-  tab.press("l")
-  tab.press("p")
-  expect tab.attribute("Let her lead", "aria-pressed") == "true"
-  tab.press("l")
-  stalk_both_into_reach(tab, edit walk)
-  tab.press("l")
-  tab.press("p")
-  expect tab.attribute("Let her lead", "aria-pressed") == "false"
-  wait(250ms)
-  expect tab.texts(css(".checklist p")) == ["1 of 6 crickets"]
-}
-
-test "with all five found, pouncing on the sixth cricket ends the game" {
-  set_time_limit(10m)
-  var (tab, walk) = side_by_side_on_a_phone()
-  for _ in 0..5 { lead_both(tab, edit walk) }
-  tab.click("Keep walking")
-  while not walk.is_over() {
-    stalk_both_into_reach(tab, edit walk)
-    tab.press("p")
-    walk.pounce()
-    wait_both(edit walk, 1)
-  }
-
-  expect tab.texts(css(".ending h1")) == ["Every hiding place, and every cricket"]
-  expect figures(tab)[0] == walk.gecko.trail.faces.size and figures(tab)[3] == 6
+  (width, height) = each((1280, 800), (390, 800))
+  tab = open_tank(42, device: Device { width, height })
+  expect tab.has_text(css(".title"), "six crickets")
+  tab.click("Wake her up")
+  expect tab.texts(css(".checklist p")) == ["0 of 6 crickets"]
+  expect readable_entries(tab).is_empty() == (width == 390)
+  count = tab.bounding_box(css(".checklist p"))
+  expect count.height > 14.0 and is_inside(count, tab.bounding_box(css(".checklist")))
+  tab.click("Help")
+  expect tab.has_text(css("dialog"), "To stalk a cricket")
 }
 
 fn keys_in_help(tab: BrowserTab) -> List<Text> {
