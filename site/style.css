@@ -14,11 +14,6 @@
 main { position: fixed; inset: 0; overflow: hidden; background: #101e30; outline: none }
 .scene { display: block; width: 100%; height: 100%; touch-action: none; user-select: none }
 main :is(h1, h2, p) { margin: 0 }
-.toasts { --toasts-inset: 4rem 1rem auto auto }
-
-/* She's steered through a notice, and only its × takes a press. */
-.toasts, .toast { pointer-events: none }
-.toast button { pointer-events: auto }
 
 .eyebrow { font-size: 0.8rem; letter-spacing: 0.16em; text-transform: uppercase; opacity: 0.8 }
 
@@ -53,11 +48,12 @@ main :is(h1, h2, p) { margin: 0 }
   }
 }
 
-@media (max-height: 340px) and (orientation: landscape) {
+@media (height <= 340px) and (orientation: landscape) {
   .title h1 + p { line-height: 1.25 }
 }
 
-/* What's laid over the walk. Only the buttons take presses, so that the rest can be steered through. */
+/* What's laid over the walk. Only the buttons take presses, so that the rest can be steered through.
+   The prompt, the news, the tools and the notices each go where the window's layout says, below. */
 .checklist, .whereabouts, .prompt, .cricket-news {
   position: absolute;
   padding: 0.55rem 0.9rem;
@@ -71,7 +67,7 @@ main :is(h1, h2, p) { margin: 0 }
 .checklist {
   top: 1rem;
   left: 1rem;
-  max-width: 16.5rem;
+  max-width: var(--checklist-width);
 
   h2, p { font-size: 1.15rem; font-weight: 500; line-height: 1.25 }
   button { display: none }
@@ -84,29 +80,21 @@ main :is(h1, h2, p) { margin: 0 }
 
 .whereabouts { top: 1rem; right: 1rem; font: italic 1.15rem var(--font-heading) }
 
-/* The first prompt has the room that the checklist and the tools leave, and goes if that's too small. */
-.prompt-room {
-  position: absolute;
-  inset: max(44%, 7rem) max(11rem, 50% - 17rem) 0 max(18rem, 50% - 17rem);
-  container-type: size;
-  pointer-events: none;
-}
+/* The first prompt is centered in its room, and goes if that's too small for its words. */
+.prompt-room { position: absolute; inset: var(--prompt-at); container-type: size; pointer-events: none }
 
-.prompt { inset-inline: 0; width: fit-content; margin-inline: auto; font-size: 1rem }
+.prompt {
+  inset-inline: 0;
+  width: fit-content;
+  margin-inline: auto;
+  font-size: 1rem;
 
-@container (width < 11rem) or (height < 5.5rem) {
-  .prompt { display: none }
-}
-
-/* Here it's below the checklist. */
-@media (min-height: 50em) {
-  .prompt-room { left: 11rem; right: 11rem }
+  @container (width < 11rem) or (height < 5.5rem) { display: none }
 }
 
 /* Its dot has the color that picture/insect.stet gives a cricket's rim. */
 .cricket-news {
-  bottom: 1rem;
-  left: 50%;
+  inset: var(--news-at);
   translate: -50%;
   width: max-content;
   font-size: 1rem;
@@ -119,7 +107,7 @@ main :is(h1, h2, p) { margin: 0 }
 
 .tools {
   position: absolute;
-  inset: auto 1rem 1rem auto;
+  inset: var(--tools-at);
   display: grid;
   gap: 0.35rem;
   touch-action: none;
@@ -128,10 +116,24 @@ main :is(h1, h2, p) { margin: 0 }
   button:hover { background: #1d3a4a }
   button:is([aria-pressed="true"], .lit) { background: var(--gold); color: var(--ink) }
   button:disabled { background: var(--smoke); color: rgb(246 237 217 / 0.4); opacity: 1 }
+
+  /* Where they stand in a row or in two columns, each name goes under its icon. */
+  @media (width <= 700px) and (orientation: portrait), (height <= 380px) and (orientation: landscape) {
+    gap: 0.25rem;
+
+    button { flex-direction: column; gap: 0.2rem; height: auto; padding: 0.5rem 0.2rem; font-size: 0.72rem }
+  }
 }
 
-@media (max-width: 700px), (max-height: 500px) {
+/* She's steered through a notice, and only its × takes a press. */
+.toasts { --toasts-inset: var(--notices-at) }
+.toasts, .toast { pointer-events: none }
+.toast button { pointer-events: auto }
+
+/* A small screen is any but the large layout's. There the checklist folds, and a button covers it. */
+@media (width <= 700px), (height <= 500px) {
   .checklist {
+    --clues-label-width: 2.9rem;
     top: 0.5rem;
     left: 0.5rem;
     pointer-events: auto;
@@ -156,70 +158,145 @@ main :is(h1, h2, p) { margin: 0 }
       line-height: 1rem;
     }
 
-    &:not(.open) ul { display: flex; gap: 0.1rem; margin-right: 2.9rem }
+    &:not(.open) ul { display: flex; gap: 0.1rem; margin-right: var(--clues-label-width) }
     &:not(.open) li div { position: absolute; clip-path: inset(50%) }
-    &.open { width: 15rem; max-height: calc(100% - 1rem); overflow-y: auto }
+    &.open { width: var(--open-checklist-width); max-height: calc(100% - 1rem); overflow-y: auto }
     &.open button { align-items: start; outline-offset: -3px }
   }
 
-  .whereabouts { top: 0.5rem; right: 0.5rem; max-width: calc(100% - 12rem); font-size: 0.95rem }
-  .prompt-room { left: clamp(0.5rem, 100% - 25rem, 10.5rem); right: 10.5rem }
+  /* Her whereabouts have the room that's left beside it, if there's any. */
+  .whereabouts {
+    top: 0.5rem;
+    right: 0.5rem;
+    max-width: calc(100% - var(--beside-folded-checklist) - 0.5rem);
+    font-size: 0.95rem;
 
-  /* The rest makes way for the open checklist. */
-  main:has(.checklist.open) {
-    .prompt { display: none }
-    .whereabouts { max-width: calc(100% - 16.5rem) }
-    .toasts { --toasts-inset: auto auto 4rem 1rem }
+    main:has(.checklist.open) & {
+      max-width: calc(100% - var(--beside-open-checklist) - 0.5rem);
+
+      @media (width <= 380px) { display: none }
+    }
   }
 
-  main:has(.toasts [data-kind]) .prompt { display: none }
+  main:has(.checklist.open, .toasts [data-kind]) .prompt { display: none }
 }
 
-@media (max-width: 380px) {
-  main:has(.checklist.open) .whereabouts { display: none }
+/* The room that things take. A length that's beside, below or above a thing is measured from the
+   window's edge, and is just clear of it. */
+main {
+  --checklist-width: 16.5rem;
+  --open-checklist-width: 15rem;
+  --beside-checklist: calc(var(--checklist-width) + 1.5rem);
+  --beside-open-checklist: calc(var(--open-checklist-width) + 1rem);
+  --beside-folded-checklist: 11.5rem;
+  --below-folded-checklist: 6rem;
+  --below-whereabouts: 3rem;
+  --beside-tools: 10rem;
+  --above-row-of-tools: 4.75rem;
+  --news-height: 3rem;
+  --widest-prompt: 34rem;
+  --narrowest-prompt: 14.5rem;
+  --narrowest-notice: 9rem;
+
+  /* These are shared by more than one layout. */
+  --prompt-top: max(44%, var(--below-folded-checklist) + 1rem);
+  --bottom-middle: auto auto 1rem 50%;
+  --bottom-right: auto 1rem 1rem auto;
+  --under-whereabouts: calc(var(--below-whereabouts) + 1rem) 1rem auto auto;
+  --under-folded-checklist: var(--below-folded-checklist) auto auto 0;
+
+  /* It stays clear of the tools, and gives up being centered before it gets too narrow. */
+  --prompt-right: calc(var(--beside-tools) + 0.5rem);
+  --left-of-tools: var(--prompt-top) var(--prompt-right) 0
+    clamp(0.5rem, 100% - var(--prompt-right) - var(--narrowest-prompt), var(--prompt-right));
 }
 
-/* In a low window, the tools reach up to where the toasts would be. */
-@media (max-height: 500px) {
-  .toasts { --toasts-inset: 6rem auto auto 0 }
+/* The layouts. Every window has just one of these four, and each places the same four things. */
+
+/* Large. */
+@media (width > 700px) and (height > 500px) {
+  main {
+    --centered: calc(50% - var(--widest-prompt) / 2);
+    --clear-of-tools: calc(var(--beside-tools) + 1rem);
+    --prompt-at: var(--prompt-top) max(var(--clear-of-tools), var(--centered)) 0 max(var(--beside-checklist), var(--centered));
+    --news-at: var(--bottom-middle);
+    --tools-at: var(--bottom-right);
+    --notices-at: var(--under-whereabouts);
+
+    /* Here the prompt is below the checklist. */
+    @media (height >= 50em) { --prompt-at: var(--prompt-top) var(--clear-of-tools) 0 }
+  }
 }
 
-@media (max-height: 500px) and (orientation: landscape) {
-  main:has(.checklist.open) .toasts { --toasts-inset: 3rem auto auto 16rem; max-width: max(9rem, 100% - 26rem) }
-  main:has(.checklist.open) .cricket-news { left: 16rem; translate: none; max-width: max(9rem, 100% - 26rem) }
+/* Narrow, but still wider than it's tall. */
+@media (width <= 700px) and (height > 500px) and (orientation: landscape) {
+  main {
+    --prompt-at: var(--left-of-tools);
+    --news-at: var(--bottom-middle);
+    --tools-at: var(--bottom-right);
+    --notices-at: var(--under-whereabouts);
+
+    &:has(.checklist.open) { --notices-at: auto auto calc(1rem + var(--news-height)) 1rem }
+  }
 }
 
-@media (max-width: 700px) and (orientation: portrait) {
-  /* The hand that steers would cover it at the bottom. */
-  main:has(.checklist:not(.open)) {
-    .cricket-news { top: 6.25rem; bottom: auto }
-    .toasts { --toasts-inset: 9rem 1rem auto auto }
+/* Low, as on a phone that's held sideways. The tools reach up to where the notices would be. */
+@media (height <= 500px) and (orientation: landscape) {
+  main {
+    --prompt-at: var(--left-of-tools);
+    --news-at: var(--bottom-middle);
+    --tools-at: var(--bottom-right);
+    --notices-at: var(--under-folded-checklist);
+
+    /* The news and the notices fit between the open checklist and the tools. */
+    &:has(.checklist.open) {
+      --news-at: auto auto 1rem var(--beside-open-checklist);
+      --notices-at: var(--below-whereabouts) auto auto var(--beside-open-checklist);
+
+      .cricket-news { translate: none }
+      .cricket-news, .toasts { max-width: max(var(--narrowest-notice), 100% - var(--beside-open-checklist) - var(--beside-tools)) }
+    }
+
+    /* One column of six would reach up to her whereabouts. */
+    @media (height <= 380px) {
+      --tools-at: auto 0.5rem 0.5rem auto;
+
+      .tools { grid-template-columns: auto auto }
+    }
+  }
+}
+
+/* Upright, as on a phone. The news is at the top, since the hand that steers would cover the bottom. */
+@media (width <= 700px) and (orientation: portrait) {
+  main {
+    --prompt-at: var(--prompt-top) 4% calc(var(--above-row-of-tools) + 1.25rem);
+    --news-at: calc(var(--below-folded-checklist) + 0.25rem) auto auto 50%;
+    --tools-at: auto 0.5rem 0.5rem;
+    --notices-at: calc(var(--below-folded-checklist) + var(--news-height)) 1rem auto auto;
+
+    &:has(.checklist.open) {
+      --news-at: auto auto var(--above-row-of-tools) 50%;
+      --notices-at: auto auto calc(var(--above-row-of-tools) + var(--news-height)) 1rem;
+    }
+
+    /* The title and the strip have no news, so a notice is where it would be in a wider window. */
+    &:not(:has(.checklist)) {
+      --notices-at: var(--under-whereabouts);
+
+      @media (height <= 500px) { --notices-at: var(--under-folded-checklist) }
+    }
   }
 
-  main:has(.checklist.open) .toasts { --toasts-inset: auto auto 7.75rem 1rem }
-  .cricket-news { bottom: 4.75rem }
-  .prompt-room { left: 4%; right: 4%; bottom: 6rem }
-
-  .tools { inset: auto 0.5rem 0.5rem; grid-auto-flow: column }
-}
-
-/* One column of six would reach up to her whereabouts. */
-@media (max-height: 380px) and (orientation: landscape) {
-  .tools { inset: auto 0.5rem 0.5rem auto; grid-template-columns: auto auto }
-}
-
-@media (max-width: 700px) and (orientation: portrait), (max-height: 380px) and (orientation: landscape) {
   .tools {
-    gap: 0.25rem;
+    grid-auto-flow: column;
 
-    button { flex-direction: column; gap: 0.2rem; height: auto; padding: 0.5rem 0.2rem; font-size: 0.72rem }
+    /* Six names don't fit on one line. */
+    @media (width <= 370px) {
+      grid-auto-columns: 1fr;
+
+      button { white-space: normal }
+    }
   }
-}
-
-/* Six names don't fit on one line. */
-@media (max-width: 370px) and (orientation: portrait) {
-  .tools { grid-auto-columns: 1fr }
-  .tools button { white-space: normal }
 }
 
 /* The ending is laid out while it's still hidden, so that the flying tiles know where to land. */
@@ -246,19 +323,19 @@ main :is(h1, h2, p) { margin: 0 }
 }
 
 /* A second row of buttons would take room from the picture. */
-@media (max-width: 480px) {
+@media (width <= 480px) {
   .ending footer { gap: 0.35rem }
   .ending footer button { padding-inline: 0.5rem; font-size: 0.82rem }
 }
 
 /* So would a second row of the header. */
-@media (max-width: 760px) and (orientation: landscape), (max-height: 340px) and (orientation: landscape) {
+@media (width <= 760px) and (orientation: landscape), (height <= 340px) and (orientation: landscape) {
   .ending {
     header { gap: 0.25rem 1rem }
     h1 { font-size: 1.2rem; line-height: 1.1 }
     dl { gap: 0.25rem 0.75rem }
 
-    @media (min-width: 30em) {
+    @media (width >= 30em) {
       header { flex-wrap: nowrap }
       dl { flex: none }
     }
@@ -268,25 +345,25 @@ main :is(h1, h2, p) { margin: 0 }
 /* The zoom buttons lie on the picture's margin, which is under it, or beside it in a low window.
    The picture is never under 120 pixels either way, even if the screen then has to scroll. */
 .plate {
-  --under: 2.75rem;
-  --beside: 0rem;
+  --buttons-under: 2.75rem;
+  --buttons-beside: 0rem;
   container-type: size;
-  min-width: calc(120px + var(--beside));
-  min-height: calc(120px + var(--under));
+  min-width: calc(120px + var(--buttons-beside));
+  min-height: calc(120px + var(--buttons-under));
 
   .zoomable-frame { background: none; border: 0 }
   .zoomable-buttons button { max-width: 25cqw }
 
   canvas {
     display: block;
-    width: calc(100cqw - var(--beside));
-    height: calc(100cqh - var(--under));
-    margin: 0 var(--beside) var(--under) 0;
+    width: calc(100cqw - var(--buttons-beside));
+    height: calc(100cqh - var(--buttons-under));
+    margin: 0 var(--buttons-beside) var(--buttons-under) 0;
   }
 }
 
-@media (max-height: 500px) and (min-width: 20em) and (orientation: landscape) {
-  .plate { --under: 0rem; --beside: 7.25rem }
+@media (height <= 500px) and (width >= 20em) and (orientation: landscape) {
+  .plate { --buttons-under: 0rem; --buttons-beside: 7.25rem }
 }
 
 .stretches {
