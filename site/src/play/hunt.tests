@@ -2,6 +2,7 @@
 import ../geometry/space { Vector }
 import ../terrarium/world { Seed }
 import ./helpers { finished_hunt, lead, new_hunt, stalk, wandered_hunt }
+import ./staging
 import ./steering { Control }
 
 test "once she has found them all and no cricket is left, her trail is finished" {
@@ -68,7 +69,7 @@ test "three games without a pounce give their recorded figures" {
 }
 
 // Only this file has the right to Hunt's own fields, so the other tests get at them through the
-// functions below. Each has to keep Hunt's claims, which `stet test FILE --only WORD` checks.
+// functions below. Each has to keep Hunt's claims, as the last test here checks.
 
 // Lays a scent to any face, and has her follow it until her snout is there. She stops dead.
 pub fn lure(edit walk: Hunt, goal: Face) {
@@ -107,4 +108,26 @@ pub data State { her: Gecko, is_leading: Bool, gait: Gait, crickets: List<(Vecto
 pub fn state_of(walk: Hunt) -> State {
   crickets = walk.loose.map(insect => (insect.position(), insect.mood()))
   State { her: walk.gecko, is_leading: walk.is_leading, gait: walk.gait, crickets }
+}
+
+fn expect_the_same_six(walk: Hunt) {
+  origins = walk.loose.map(insect => insect.origin) + walk.catches.map(caught => caught.prey.origin)
+  expect origins.size == 6 and release.origins.all(origin => origins.has(origin))
+  expect walk.catches.all(caught => walk.gecko.trail.faces[caught.step] == caught.prey.face)
+  expect walk.threat.face() == walk.gecko.trail.here()
+}
+
+// Run with `--only`, it also has Stet try Hunt's own claims on each call.
+test "a game that's set up for a test still has the same six crickets" {
+  var walk = staging.alone_on(staging.start_of_42())
+  expect_the_same_six(walk)
+  shift(edit walk, 0.0, 0.1)
+  for i in 0..2 {
+    put_cricket(edit walk, i, staging.face_ahead(walk), staging.feeds)
+  }
+
+  expect_the_same_six(walk)
+  staging.catch_on_her_face(edit walk, 4)
+  expect_the_same_six(walk)
+  expect_the_same_six(with_all_six_loose(walk))
 }
